@@ -1,0 +1,28 @@
+// Points and straight edges, seen from above with y pointing down. Positions are whole numbers of
+// ticks, so "touches" and "overlaps" have exact answers that no rounding can blur.
+
+pub const ticks_per_inch = 20
+pub const ticks_per_tenth = ticks_per_inch / 10
+
+// This range is far wider than a pallet. It lets the browser do the sums in plain numbers.
+pub type Coordinate = Int where -10_000 <= it <= 10_000
+
+pub data Point { x: Coordinate, y: Coordinate }
+pub data Edge { from: Point, to: Point }
+
+pub fn Point.new(x: Coordinate, y: Coordinate) -> Point { Point { x, y } }
+
+pub fn Point.squared_distance(self, other: Point) -> Int {
+  (@x - other.x) * (@x - other.x) + (@y - other.y) * (@y - other.y)
+}
+
+// This is positive for a point on the right of someone who walks along the edge, and zero for one
+// that's in line with it. Every outline runs clockwise, so the right is the inside.
+pub fn Edge.side(self, point: Point) -> Int {
+  (@to.x - @from.x) * (point.y - @from.y) - (@to.y - @from.y) * (point.x - @from.x)
+}
+
+// Whether none of the points is outside the edge.
+pub fn Edge.encloses(self, points: [Point]) -> Bool { points.all(point => @side(point) >= 0) }
+
+pub fn Edge.length(self) -> F64 { F64(@from.squared_distance(@to)).sqrt() }
