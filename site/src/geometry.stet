@@ -12,6 +12,8 @@ pub data Edge { from: Point, to: Point }
 
 pub fn Point.new(x: Coordinate, y: Coordinate) -> Point { Point { x, y } }
 
+pub fn Point.plus(self, other: Point) -> Point { Point(@x + other.x, @y + other.y) }
+
 pub fn Point.squared_distance(self, other: Point) -> Int {
   (@x - other.x) * (@x - other.x) + (@y - other.y) * (@y - other.y)
 }

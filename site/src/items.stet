@@ -1,0 +1,36 @@
+// The things that can be on a packing list. Sizes are in whole inches.
+import ./compass
+import ./geometry { Point, ticks_per_inch }
+
+pub type Shape =
+  | drum(diameter: Int)
+  | plank(length: Int, width: Int)
+  | crate(width: Int, depth: Int)
+  | ell(width: Int, depth: Int, arm: Int)
+
+pub data Item {
+  name: Text,
+  shape: Shape,
+  is_wobbly: Bool = false,
+  // These are places in the shape's outline. Its other corners are worn smooth.
+  sharp_corners: List<Int> = [],
+}
+
+// The corners in ticks, clockwise from the top left, about the point that the shape turns on.
+pub fn Shape.outline(self) -> List<Point> {
+  match self {
+    :drum(diameter) => List.filled_by(compass.bearings, i => compass.toward(i, half(diameter)))
+    :plank(width, depth) | :crate(width, depth) => {
+      (x, y) = (half(width), half(depth))
+      [Point(-x, -y), Point(x, -y), Point(x, y), Point(-x, y)]
+    }
+    :ell(width, depth, arm) => {
+      (x, y) = (half(width), half(depth))
+      nook = Point(arm * ticks_per_inch - x, y - arm * ticks_per_inch)
+      [Point(-x, -y), Point(nook.x, -y), nook, Point(x, nook.y), Point(x, y), Point(-x, y)]
+    }
+  }
+}
+
+// Half of a size, in ticks.
+pub fn half(inches: Int) -> Int { inches * ticks_per_inch / 2 }

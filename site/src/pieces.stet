@@ -1,0 +1,53 @@
+// An item, standing somewhere.
+import ./blocks { Block }
+import ./compass
+import ./geometry { Point, ticks_per_inch }
+import ./items { Item }
+
+// The pallet is six feet square, with the origin at its middle.
+pub const pallet_reach = 36 * ticks_per_inch
+
+// An item turns by notches of 15 degrees.
+pub const notches = 24
+pub type Notch = Int where 0 <= it < notches
+
+pub data Pose { at: Point, notch: Notch = 0 }
+
+pub fn Pose.new(x: Int, y: Int, notch: Notch) -> Pose { Pose { at: Point(x, y), notch } }
+pub fn Pose.degrees(self) -> Int { @notch * 360 / notches }
+
+pub type Piece {
+  pub readonly item: Item,
+  pub readonly pose: Pose,
+  pub readonly outline: List<Point>,
+  pub readonly blocks: List<Block>,
+}
+
+pub fn Piece.new(item: Item, pose: Pose) -> Piece {
+  claim result.item == item and result.pose == pose
+
+  // Turning a drum doesn't change its outline, and would only dent it by rounding.
+  bearing = if item.shape is :drum(_) { 0 } else { pose.notch * compass.bearings / notches }
+  outline = item.shape.outline().map(corner => compass.rotate(corner, bearing).plus(pose.at))
+  Piece { item, pose, outline, blocks: convex_parts(outline) }
+}
+
+// Only an L has six corners, and it's cut in two at its elbow. The other shapes are convex already.
+fn convex_parts(outline: [Point]) -> List<Block> {
+  [top_left, top_right, nook, toe_top, toe, heel] = outline else return [Block(outline)]
+  [Block([top_left, top_right, nook, heel]), Block([nook, toe_top, toe, heel])]
+}
+
+pub fn Piece.is_on_pallet(self) -> Bool { @blocks.all(block => block.is_within(pallet_reach)) }
+
+pub spec fn do_not_overlap(a: Piece, b: Piece) -> Bool {
+  every ours in a.blocks {
+    every theirs in b.blocks { blocks.can_be_fenced_off(ours, theirs) }
+  }
+}
+
+pub fn Piece.is_clear_of(self, other: Piece) -> Bool {
+  claim if result { do_not_overlap(self, other) and do_not_overlap(other, self) }
+
+  @blocks.all(ours => other.blocks.all(theirs => blocks.are_apart(ours, theirs)))
+}

@@ -1,0 +1,77 @@
+import ./geometry { Edge }
+import ./items { Shape }
+
+const shapes: List<Shape> = [:drum(10), :plank(30, 4), :crate(8, 8), :ell(20, 16, 6)]
+
+type Pick = Int where 0 <= it < 4
+type Near = Int where -40 <= it <= 40
+
+fn piece(shape: Shape, x: Int, y: Int, notch: Notch = 0) -> Piece {
+  Piece(Item { name: "Thing", shape }, Pose(x, y, notch))
+}
+
+test "an L turns clockwise about its middle" {
+  corners = piece(:ell(20, 16, 6), 10, 0, notch: 6).outline.map(corner => (corner.x, corner.y))
+  expect corners == [(170, -200), (170, -80), (-30, -80), (-30, 200), (-150, 200), (-150, -200)]
+}
+
+test "pieces may touch, but not overlap by a tick" {
+  crate = piece(:crate(8, 8), 0, 0)
+  expect crate.is_clear_of(piece(:drum(10), 180, 0))
+  expect not crate.is_clear_of(piece(:drum(10), 179, 0))
+}
+
+test "a drum fits in the nook of an L" {
+  ell = piece(:ell(20, 16, 6), 0, 0)
+  expect ell.is_clear_of(piece(:drum(10), 20, -60))
+  expect not ell.is_clear_of(piece(:drum(10), 19, -60))
+  expect not ell.is_clear_of(piece(:drum(10), 20, -59))
+}
+
+test "crossed planks overlap, and so does a piece that's inside another" {
+  expect not piece(:plank(30, 4), 0, 0).is_clear_of(piece(:plank(30, 4), 0, 0, notch: 6))
+  expect not piece(:drum(20), 0, 0).is_clear_of(piece(:crate(4, 4), 10, 10))
+}
+
+test "a piece may reach the pallet's edge, and no further" {
+  (x, y) = each((1, 0), (-1, 0), (0, 1), (0, -1))
+  expect piece(:drum(10), x * 620, y * 620).is_on_pallet()
+  expect not piece(:drum(10), x * 621, y * 621).is_on_pallet()
+}
+
+test "rounding leaves every drum convex" {
+  drum = piece(:drum(each(8..=24)), 0, 0, notch: each(0..notches))
+  expect sides(drum).all(side => side.encloses(drum.outline))
+}
+
+fn sides(of: Piece) -> List<Edge> {
+  corners = of.outline
+  List.filled_by(corners.size, i => Edge { from: corners[i], to: corners[(i + 1) % corners.size] })
+}
+
+// This is negative if each edge has its ends on opposite sides of the other, and positive if they
+// surely don't meet.
+fn crossing(a: Edge, b: Edge) -> Int {
+  max(a.side(b.from).sign() * a.side(b.to).sign(), b.side(a.from).sign() * b.side(a.to).sign())
+}
+
+// A ray from a point that's inside an outline crosses it an odd number of times.
+fn surrounds(outer: Piece, point: Point) -> Bool {
+  crossed = sides(outer).filter(side => (side.from.y > point.y) != (side.to.y > point.y))
+  crossed.count(side => (side.side(point) > 0) == (side.to.y > side.from.y)) % 2 == 1
+}
+
+test "pieces overlap just when their outlines cross or nest" (
+  first: Pick,
+  second: Pick,
+  x: Near,
+  y: Near,
+  turns: (Notch, Notch),
+) {
+  a = piece(shapes[first], 0, 0, notch: turns.0)
+  b = piece(shapes[second], x * 9, y * 9, notch: turns.1)
+  closest = sides(a).flat_map(ours => sides(b).map(theirs => crossing(ours, theirs))).min()
+  is_nested = surrounds(a, b.outline[0]) or surrounds(b, a.outline[0])
+  if closest == -1 { expect not a.is_clear_of(b) }
+  if closest == 1 { expect a.is_clear_of(b) != is_nested }
+}
