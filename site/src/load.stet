@@ -1,0 +1,55 @@
+// Everything that's on the pallet. Only this file can make or change a Load, so no gesture, undo or
+// saved game can lose an item, double one, or put one on top of another.
+import ./geometry { Point }
+import ./items { Item }
+import ./pieces { Piece, Pose }
+
+pub type Load { pub readonly pieces: List<Piece> }
+  claim every i, a in @pieces {
+    every j, b in @pieces { i == j or pieces.do_not_overlap(a, b) }
+  }
+  claim every piece in @pieces { piece.is_on_pallet() }
+
+// Sets out a packing list. It's none unless there's one pose for each item, and they all fit.
+pub fn Load.of(packing_list: [Item], poses: [Pose]) -> Load? {
+  claim if result is some(load) {
+    load.pieces.size == packing_list.size
+      and every i, piece in load.pieces { piece.item == packing_list[i] and piece.pose == poses[i] }
+  }
+
+  if poses.size != packing_list.size { return none }
+  var load = Load { pieces: [] }
+  for i, item in packing_list {
+    piece = Piece(item, poses[i])
+    if not load.has_room(piece, i) { return none }
+    load.pieces.push(piece)
+  }
+
+  load
+}
+
+pub fn Load.poses(self) -> List<Pose> { @pieces.map(piece => piece.pose) }
+pub fn Load.corners(self) -> List<Point> { @pieces.flat_map(piece => piece.outline) }
+
+pub fn Load.can_move(self, index: Int, pose: Pose) -> Bool {
+  @has_room(Piece(@pieces[index].item, pose), index)
+}
+
+// Moves one piece, unless something is in the way.
+pub fn Load.move(edit self, index: Int, pose: Pose) {
+  require 0 <= index < @pieces.size
+  claim @pieces.size == old @pieces.size
+  claim every i, was in old @pieces {
+    if i == index { @pieces[i].item == was.item } else { @pieces[i] == was }
+  }
+
+  claim if old @can_move(index, pose) { @pieces[index].pose == pose } else { self == old self }
+
+  piece = Piece(@pieces[index].item, pose)
+  if @has_room(piece, index) { @pieces[index] = piece }
+}
+
+// Whether `piece` could be the one at `index`.
+fn Load.has_room(self, piece: Piece, index: Int) -> Bool {
+  piece.is_on_pallet() and @pieces.size.all_below(i => i == index or piece.is_clear_of(@pieces[i]))
+}
