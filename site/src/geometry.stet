@@ -27,4 +27,10 @@ pub fn Edge.side(self, point: Point) -> Int {
 // Whether none of the points is outside the edge.
 pub fn Edge.encloses(self, points: [Point]) -> Bool { points.all(point => @side(point) >= 0) }
 
+pub fn Edge.passes_through(self, point: Point) -> Bool {
+  @side(point) == 0
+    and min(@from.x, @to.x) <= point.x <= max(@from.x, @to.x)
+    and min(@from.y, @to.y) <= point.y <= max(@from.y, @to.y)
+}
+
 pub fn Edge.length(self) -> F64 { F64(@from.squared_distance(@to)).sqrt() }

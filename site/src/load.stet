@@ -29,7 +29,30 @@ pub fn Load.of(packing_list: [Item], poses: [Pose]) -> Load? {
 }
 
 pub fn Load.poses(self) -> List<Pose> { @pieces.map(piece => piece.pose) }
-pub fn Load.corners(self) -> List<Point> { @pieces.flat_map(piece => piece.outline) }
+
+pub fn Load.corners(self) -> List<Point> {
+  claim every piece in @pieces {
+    every corner in piece.outline { result.has(corner) }
+  }
+
+  claim every corner in result {
+    any piece in @pieces { piece.outline.has(corner) }
+  }
+
+  @pieces.flat_map(piece => piece.outline)
+}
+
+pub fn Load.sharp_corners(self) -> List<Point> {
+  claim every piece in @pieces {
+    every corner in piece.sharp_corners { result.has(corner) }
+  }
+
+  claim every corner in result {
+    any piece in @pieces { piece.sharp_corners.has(corner) }
+  }
+
+  @pieces.flat_map(piece => piece.sharp_corners)
+}
 
 pub fn Load.can_move(self, index: Int, pose: Pose) -> Bool {
   @has_room(Piece(@pieces[index].item, pose), index)

@@ -20,6 +20,7 @@ pub type Piece {
   pub readonly item: Item,
   pub readonly pose: Pose,
   pub readonly outline: List<Point>,
+  pub readonly sharp_corners: List<Point>,
   pub readonly blocks: List<Block>,
 }
 
@@ -29,7 +30,8 @@ pub fn Piece.new(item: Item, pose: Pose) -> Piece {
   // Turning a drum doesn't change its outline, and would only dent it by rounding.
   bearing = if item.shape is :drum(_) { 0 } else { pose.notch * compass.bearings / notches }
   outline = item.shape.outline().map(corner => compass.rotate(corner, bearing).plus(pose.at))
-  Piece { item, pose, outline, blocks: convex_parts(outline) }
+  sharp_corners = item.sharp_corners.map(i => outline[i])
+  Piece { item, pose, outline, sharp_corners, blocks: convex_parts(outline) }
 }
 
 // Only an L has six corners, and it's cut in two at its elbow. The other shapes are convex already.
