@@ -1,0 +1,68 @@
+// Where a piece ends up when it's pushed or turned among the others. This only proposes poses, and
+// the Load decides whether they fit.
+import ./compass
+import ./geometry { Point, ticks_per_inch }
+import ./load { Load }
+import ./pieces { Pose }
+
+// A piece that's held this near to a gap drops into it.
+const gap_pull = 3 * ticks_per_inch
+
+// A piece may be shoved this far to make room for a turn.
+const turning_room = 16 * ticks_per_inch
+
+// Even the longest is shorter than any item is thick, so a step never passes through one.
+const step_lengths = [48, 12, 4, 1]
+
+// Slides a piece as near to the target as it goes, round whatever it meets.
+pub fn push(load: Load, index: Int, target: Point) -> Pose {
+  creep(load, index, load.pieces[index].pose, target)
+}
+
+// Like `push`, but if the piece is left far behind, it's lifted over to any room at the target.
+pub fn drag(load: Load, index: Int, target: Point) -> Pose {
+  wanted = Pose { ..load.pieces[index].pose, at: target }
+  if load.can_move(index, wanted) { return wanted }
+  pushed = push(load, index, target)
+  if pushed.at.squared_distance(target) <= (2 * gap_pull).pow(2) { return pushed }
+  room_near(load, index, wanted, gap_pull) else pushed
+}
+
+// Turns a piece, and backs it away from whatever it would hit. With no room, it stays as it is.
+pub fn turn(load: Load, index: Int, wanted: Pose) -> Pose {
+  if load.can_move(index, wanted) { return wanted }
+  room_near(load, index, wanted, turning_room) else load.pieces[index].pose
+}
+
+// Searches outward in rings for a place that fits.
+fn room_near(load: Load, index: Int, wanted: Pose, reach: Int) -> Pose? {
+  for radius in 6..=reach by 6 {
+    for spot in ring(wanted.at, radius) {
+      pose = Pose { ..wanted, at: spot }
+      if load.can_move(index, pose) { return creep(load, index, pose, wanted.at) }
+    }
+  }
+
+  none
+}
+
+fn creep(load: Load, index: Int, from: Pose, target: Point) -> Pose {
+  var pose = from
+  for length in step_lengths {
+    while best_step(load, index, pose, target, length) is some(spot) { pose.at = spot }
+  }
+
+  pose
+}
+
+// Of the steps that get closer to the target, the closest one that fits.
+fn best_step(load: Load, index: Int, from: Pose, target: Point, length: Int) -> Point? {
+  distance = from.at.squared_distance(target)
+  var spots = ring(from.at, length).filter(spot => spot.squared_distance(target) < distance)
+  spots.sort_by(spot => spot.squared_distance(target))
+  spots.first_where(spot => load.can_move(index, Pose { ..from, at: spot }))
+}
+
+fn ring(center: Point, radius: Int) -> List<Point> {
+  List.filled_by(compass.bearings, bearing => center.plus(compass.toward(bearing, radius)))
+}
