@@ -1,0 +1,34 @@
+main {
+  display: grid;
+  grid-template: "floor sign" auto "floor desk" minmax(0, 1fr) / minmax(0, 1fr) 25rem;
+  height: 100dvh;
+  background: #191c20;
+}
+
+header {
+  grid-area: sign;
+  display: flex;
+  align-items: center;
+  gap: 0.25rem;
+  padding: 1rem 1.25rem 0.5rem;
+}
+
+h1 { margin: 0 auto 0 0; color: var(--hazard); font-size: 2.1rem; line-height: 0.95; white-space: nowrap }
+h1 small { display: block; color: var(--film); font-size: 0.5em; letter-spacing: 0.24em }
+
+.floor {
+  grid-area: floor;
+  display: grid;
+  grid-template: "tape" auto "bay" minmax(0, 1fr) "tools" auto / minmax(0, 1fr);
+  overflow: clip;
+  background: radial-gradient(circle, #3a4249 40%, var(--concrete));
+}
+
+.bay { grid-area: bay; position: relative }
+
+@media (max-width: 56rem) {
+  main { grid-template: "sign" auto "floor" auto "desk" 1fr / minmax(0, 1fr); height: auto; min-height: 100dvh }
+  header { padding: 0.5rem 0.75rem }
+  h1 { font-size: 1.6rem }
+  .bay { height: min(100vw, 85svh, 38rem) }
+}
