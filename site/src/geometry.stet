@@ -13,6 +13,10 @@ pub data Edge { from: Point, to: Point }
 pub fn Point.new(x: Coordinate, y: Coordinate) -> Point { Point { x, y } }
 
 pub fn Point.plus(self, other: Point) -> Point { Point(@x + other.x, @y + other.y) }
+pub fn Point.minus(self, other: Point) -> Point { Point(@x - other.x, @y - other.y) }
+
+// The direction from the origin, clockwise from the right.
+pub fn Point.degrees(self) -> F64 { F64(@y).atan2(F64(@x)).to_degrees() }
 
 pub fn Point.squared_distance(self, other: Point) -> Int {
   (@x - other.x) * (@x - other.x) + (@y - other.y) * (@y - other.y)

@@ -32,5 +32,8 @@ pub fn Shape.outline(self) -> List<Point> {
   }
 }
 
+// The distance from the middle to the furthest corner, which the first corner always is.
+pub fn Shape.radius(self) -> Int { @outline()[0].squared_distance(Point(0, 0)).isqrt() }
+
 // Half of a size, in ticks.
 pub fn half(inches: Int) -> Int { inches * ticks_per_inch / 2 }

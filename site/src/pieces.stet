@@ -14,6 +14,7 @@ pub type Notch = Int where 0 <= it < notches
 pub data Pose { at: Point, notch: Notch = 0 }
 
 pub fn Pose.new(x: Int, y: Int, notch: Notch) -> Pose { Pose { at: Point(x, y), notch } }
+pub fn Pose.bearing(self) -> Int { @notch * compass.bearings / notches }
 pub fn Pose.degrees(self) -> Int { @notch * 360 / notches }
 
 pub type Piece {
@@ -28,7 +29,7 @@ pub fn Piece.new(item: Item, pose: Pose) -> Piece {
   claim result.item == item and result.pose == pose
 
   // Turning a drum doesn't change its outline, and would only dent it by rounding.
-  bearing = if item.shape is :drum(_) { 0 } else { pose.notch * compass.bearings / notches }
+  bearing = if item.shape is :drum(_) { 0 } else { pose.bearing() }
   outline = item.shape.outline().map(corner => compass.rotate(corner, bearing).plus(pose.at))
   sharp_corners = item.sharp_corners.map(i => outline[i])
   Piece { item, pose, outline, sharp_corners, blocks: convex_parts(outline) }

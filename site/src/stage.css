@@ -5,8 +5,21 @@
   width: 100%;
   height: 100%;
   overflow: visible;
+  touch-action: none;
   user-select: none;
   -webkit-user-select: none;
 }
 
 .shadows { opacity: 0.35; stroke: black; stroke-width: 14; stroke-linejoin: round; translate: 9px 14px }
+.shadows, .selection, .dial { pointer-events: none }
+
+.piece, .knob { cursor: grab; outline: none }
+.piece:active, .knob:active { cursor: grabbing }
+
+.selection { fill: #ffffff14; stroke: var(--hazard); stroke-width: 7; stroke-linejoin: round }
+.dial { fill: none; stroke: #f5c02eaa; stroke-width: 10; stroke-dasharray: 0 1; stroke-linecap: round }
+
+/* The clear stroke makes the knob large enough for a finger. */
+.knob circle { fill: var(--hazard); stroke: transparent; stroke-width: 24 }
+@media (pointer: coarse) { .knob circle { stroke-width: 90 } }
+.knob path { fill: none; stroke: var(--ink); stroke-width: 7; stroke-linecap: round; stroke-linejoin: round }

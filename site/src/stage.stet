@@ -1,7 +1,10 @@
 // The pallet and its load, seen from above.
+import page
 import ./drawing
 import ./film_art
 import ./game
+import ./geometry { Point }
+import ./grips { Hold }
 import ./item_art { ItemArt }
 import ./pieces { Piece }
 import ./scenery
@@ -9,34 +12,84 @@ import ./scenery
 // The stage shows at least this many ticks each way from the pallet's middle.
 const view_reach = 770
 
+// A pointer that's further off than this is treated as being this far.
+const pointer_reach = 5000
+
 pub view Stage() {
   <svg
     id="stage"
     viewBox="{-view_reach} {-view_reach} {2 * view_reach} {2 * view_reach}"
     role="group"
     aria-label="The pallet"
+    on.pointermove={if game.is_held_by(event.id) { game.follow(point_under(event)) }}
+    on.pointerup={if game.is_held_by(event.id) { game.let_go() }}
+    on.pointercancel={if game.is_held_by(event.id) { game.put_back() }}
   >
-    <scenery.Turntable/>
-    <scenery.Pallet/>
-    <g class="shadows">
-      for piece in game.load.pieces key piece.item.name {
-        <polygon points={drawing.polygon(piece.outline)}/>
-      }
+    <g on.pointerdown={game.select(none)}>
+      <scenery.Turntable/>
+      <scenery.Pallet/>
     </g>
-    for index, piece in game.load.pieces key piece.item.name {
-      <Cargo piece={piece} index={index}/>
-    }
+    <Cargo/>
     <film_art.Band path={game.report.path} roll={game.order.roll()}/>
+    if game.selected is some(index) {
+      <Selection piece={game.load.pieces[index]} index={index}/>
+    }
   </svg>
 }
 
-view Cargo(piece: Piece, index: Int) {
-  <g
-    class="piece"
-    role="img"
-    aria-label={piece.item.name}
-    transform={drawing.placement(piece.pose)}
-  >
-    <ItemArt item={piece.item} index={index}/>
+view Cargo() {
+  <g class="shadows">
+    for piece in game.load.pieces key piece.item.name {
+      <polygon points={drawing.polygon(piece.outline)}/>
+    }
   </g>
+  for index, piece in game.load.pieces key piece.item.name {
+    // The empty handler makes the piece keep hearing the pointer after it leaves the stage.
+    <g
+      class="piece"
+      role="img"
+      aria-label={piece.item.name}
+      transform={drawing.placement(piece.pose)}
+      on.pointerdown={press(event, index, :body(piece.pose.at.minus(point_under(event))))}
+      on.pointermove={}
+    >
+      <ItemArt item={piece.item} index={index}/>
+    </g>
+  }
 }
+
+// The selected piece's outline, and the knob that turns it. Turning a drum would change nothing.
+view Selection(piece: Piece, index: Int) {
+  live arm = if game.grip?.hold is some(:knob(held)) { held } else { grips.knob_arm(piece) }
+
+  <polygon class="selection" points={drawing.polygon(piece.outline)}/>
+  if piece.item.shape is not :drum(_) {
+    <g transform={drawing.placement(piece.pose)}>
+      <circle class="dial" r={@arm.abs()} pathLength={pieces.notches}/>
+      <g
+        class="knob"
+        transform="translate({@arm} 0)"
+        on.pointerdown={press(event, index, :knob(@arm))}
+        on.pointermove={}
+      >
+        <circle r="40"/>
+        <path d="M 16 12 A 20 20 0 1 1 18 -8 M 21 -23 V -6 H 4"/>
+      </g>
+    </g>
+  }
+}
+
+fn press(event: PointerEvent, index: Int, hold: Hold) {
+  if event.button == 0 { game.take_hold(event.id, index, hold) }
+}
+
+// The square picture is centered in the stage, whatever shape that is.
+fn point_under(event: PointerEvent) -> Point {
+  box = page.rect("#stage") else panic("the stage heard the event, so it's drawn")
+  scale = F64(2 * view_reach) / min(box.width, box.height)
+  x = (event.client_x - box.x - box.width / 2.0) * scale
+  y = (event.client_y - box.y - box.height / 2.0) * scale
+  Point(nearest_tick(x), nearest_tick(y))
+}
+
+fn nearest_tick(ticks: F64) -> Int { ticks.round().to_int_clamped(-pointer_reach, pointer_reach) }

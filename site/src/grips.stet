@@ -1,0 +1,38 @@
+// How a hand on a piece turns the pointer's position into a pose.
+import ./compass
+import ./geometry { Point }
+import ./load { Load }
+import ./pieces { Piece, Pose, notches, pallet_reach }
+import ./sliding
+
+// The knob stands this many ticks beyond the piece's furthest corner.
+const knob_clearance = 55
+
+pub type Hold = body(offset: Point) | knob(arm: Int)
+
+// `before` is the load as it was when the hand came down.
+pub data Grip { pointer_id: Int, index: Int, hold: Hold, before: Load }
+
+pub fn Grip.pose_for(self, load: Load, pointer: Point) -> Pose {
+  match @hold {
+    :body(offset) => sliding.drag(load, @index, onto_pallet(pointer.plus(offset)))
+    :knob(arm) => {
+      // Always turning about the first spot brings a piece back after it's been shoved aside.
+      pivot = @before.pieces[@index].pose.at
+      aim = if arm > 0 { pointer.minus(pivot) } else { pivot.minus(pointer) }
+      notch = (aim.degrees() * F64(notches) / 360.0).round().to_int_clamped()
+      sliding.turn(load, @index, Pose { at: pivot, notch: notch.floor_mod(notches) })
+    }
+  }
+}
+
+// How far along a piece its knob is. That's at the other end if it would be off the pallet.
+pub fn knob_arm(piece: Piece) -> Int {
+  arm = piece.item.shape.radius() + knob_clearance
+  knob = piece.pose.at.plus(compass.toward(piece.pose.bearing(), arm))
+  if knob == onto_pallet(knob) { arm } else { -arm }
+}
+
+fn onto_pallet(point: Point) -> Point {
+  Point(point.x.clamp(-pallet_reach, pallet_reach), point.y.clamp(-pallet_reach, pallet_reach))
+}

@@ -1,0 +1,21 @@
+// Steps that the page's tests share. Positions are in ticks, as the stage's are.
+import test_tabs { BrowserTab, css }
+
+pub fn stage() -> Text { css("#stage") }
+pub fn piece(name: Str) -> Text { css(".piece[aria-label='{name}']") }
+
+pub fn place_of(tab: BrowserTab, name: Str) -> Text? { tab.attribute(piece(name), "transform") }
+
+pub fn point_at(tab: BrowserTab, at: (Int, Int)) { tab.point_at(stage(), F64(at.0), F64(at.1)) }
+
+// Drags, and keeps the button down.
+pub fn carry(tab: BrowserTab, from: (Int, Int), to: (Int, Int)) {
+  point_at(tab, from)
+  tab.pointer_down()
+  point_at(tab, to)
+}
+
+pub fn drag(tab: BrowserTab, from: (Int, Int), to: (Int, Int)) {
+  carry(tab, from, to)
+  tab.pointer_up()
+}
