@@ -1,4 +1,5 @@
 import test_tabs { css, open_tab }
+import ./playing { drag, huddle_drums, listed, reading, verdict }
 
 with test_tabs
 
@@ -10,4 +11,33 @@ test "the first order is on the pallet, with the film round the outside of its d
   // These are the oil's left, the molasses' top and the pickles' bottom, and then the oil's right.
   expect corners.has("-560,-230") and corners.has("400,-510") and corners.has("170,570")
   expect not corners.has("-160,-230")
+}
+
+test "the tape follows the film, from far short to three stars" {
+  tab = open_tab("/")
+
+  // The drums' middles are 38.33, 38.75 and 41.55 inches apart, and the arcs come to 56.6.
+  expect reading(tab) == "55.3 in short" and verdict(tab) == "Not yet: the film won't reach."
+  expect tab.is_visible("Film: 3 yd 12 in") and tab.count(css(".goal.reached")) == 0
+  huddle_drums(tab)
+  expect reading(tab) == "7.9 in to spare"
+  expect verdict(tab) == "Ready to wrap, or squeeze it for more."
+  expect tab.texts(css(".goal.reached")) == ["★", "★★", "★★★"]
+}
+
+test "the band is solid for just the length of the roll" {
+  tab = open_tab("/")
+  expect tab.attribute(css("#stage g[stroke-dasharray]"), "stroke-dasharray") == "2400 99999"
+}
+
+test "a small drum between two larger ones is loose, and a line shows the way to the film" {
+  tab = open_tab("/")
+  drag(tab, (-360, -230), (-400, 0))
+  drag(tab, (400, -330), (400, 20))
+  drag(tab, (170, 410), (0, 30))
+  expect listed(tab) == ["Olive oil Held", "Molasses Held", "Pickles Loose"]
+  expect verdict(tab) == "Not yet: the film won't reach, 1 item is loose."
+  expect tab.attribute(css(".gap"), "y1") == "190" and tab.attribute(css(".gap"), "y2") == "200"
+  drag(tab, (0, 30), (0, 40))
+  expect listed(tab)[2] == "Pickles Held" and tab.count(css(".gap")) == 0
 }

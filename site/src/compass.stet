@@ -9,12 +9,10 @@ pub const bearings = 48
 pub fn rotate(point: Point, bearing: Int) -> Point {
   (cos, sin) = directions[bearing.floor_mod(bearings)]
   (x, y) = (F64(point.x), F64(point.y))
-  Point(nearest(x * cos - y * sin), nearest(x * sin + y * cos))
+  Point.nearest(x * cos - y * sin, x * sin + y * cos)
 }
 
 pub fn toward(bearing: Int, distance: Int) -> Point { rotate(Point(distance, 0), bearing) }
-
-fn nearest(ticks: F64) -> Int { ticks.round().to_int_clamped() }
 
 // These are worked out when the page is built, so that a saved load fits in every browser. They're
 // rounded so that the sine of 30 degrees is exactly a half, which keeps shapes symmetrical.

@@ -11,6 +11,12 @@ pub var grip: Grip? = none
 pub live order = order_book.all[@order_index]
 pub live report = @order.inspect(@load)
 
+// The selected piece, unless it's a drum, which is the same whichever way it faces.
+pub live turnable = match @selected {
+  some(index) if @load.pieces[index].item.shape is not :drum(_) => some(index)
+  else => none
+}
+
 pub fn select(index: Int?) {
   if @grip is none { @selected = index }
 }

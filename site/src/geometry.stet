@@ -12,6 +12,10 @@ pub data Edge { from: Point, to: Point }
 
 pub fn Point.new(x: Coordinate, y: Coordinate) -> Point { Point { x, y } }
 
+pub fn Point.nearest(x: F64, y: F64) -> Point {
+  Point(x.round().to_int_clamped(), y.round().to_int_clamped())
+}
+
 pub fn Point.plus(self, other: Point) -> Point { Point(@x + other.x, @y + other.y) }
 pub fn Point.minus(self, other: Point) -> Point { Point(@x - other.x, @y - other.y) }
 
@@ -35,6 +39,13 @@ pub fn Edge.passes_through(self, point: Point) -> Bool {
   @side(point) == 0
     and min(@from.x, @to.x) <= point.x <= max(@from.x, @to.x)
     and min(@from.y, @to.y) <= point.y <= max(@from.y, @to.y)
+}
+
+// The nearest point to this one that's in line with the edge.
+pub fn Edge.foot_of(self, point: Point) -> Point {
+  along = @to.minus(@from)
+  share = F64(@side(point)) / F64(@from.squared_distance(@to))
+  point.plus(Point.nearest(F64(along.y) * share, F64(-along.x) * share))
 }
 
 pub fn Edge.length(self) -> F64 { F64(@from.squared_distance(@to)).sqrt() }

@@ -48,6 +48,8 @@ pub fn Inspection.has_passed(self) -> Bool {
   @spare >= 0 and @loose_pieces.is_empty() and @bare_corners.is_empty()
 }
 
+pub fn Inspection.is_loose(self, piece: Piece) -> Bool { @loose_pieces.has(piece) }
+
 fn find_loose(load: Load, path: [Edge]) -> List<Piece> {
   claim result.is_empty() == holds_all_wobblers(load, path)
 

@@ -30,6 +30,12 @@ pub fn Load.of(packing_list: [Item], poses: [Pose]) -> Load? {
 
 pub fn Load.poses(self) -> List<Pose> { @pieces.map(piece => piece.pose) }
 
+// The average of the pieces' positions.
+pub fn Load.middle(self) -> Point {
+  (x, y) = (@pieces.sum(piece => piece.pose.at.x), @pieces.sum(piece => piece.pose.at.y))
+  Point(x / @pieces.size, y / @pieces.size)
+}
+
 pub fn Load.corners(self) -> List<Point> {
   claim every piece in @pieces {
     every corner in piece.outline { result.has(corner) }

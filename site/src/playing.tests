@@ -19,3 +19,15 @@ pub fn drag(tab: BrowserTab, from: (Int, Int), to: (Int, Int)) {
   carry(tab, from, to)
   tab.pointer_up()
 }
+
+pub fn reading(tab: BrowserTab) -> Text { tab.texts(css(".reading")).join("") }
+pub fn verdict(tab: BrowserTab) -> Text { tab.texts(css(".verdict")).join("") }
+pub fn listed(tab: BrowserTab) -> List<Text> { tab.texts(css(".clipboard li")) }
+
+// Puts the first order's drums on a triangle with sides of 19, 18.4 and 17.9 inches. With 56.8 for
+// the arcs round them, that takes 112.1 inches of the roll's 120.
+pub fn huddle_drums(tab: BrowserTab) {
+  drag(tab, (-360, -230), (-200, -100))
+  drag(tab, (400, -330), (180, -100))
+  drag(tab, (170, 410), (0, 209))
+}

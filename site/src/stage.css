@@ -23,3 +23,9 @@
 .knob circle { fill: var(--hazard); stroke: transparent; stroke-width: 24 }
 @media (pointer: coarse) { .knob circle { stroke-width: 90 } }
 .knob path { fill: none; stroke: var(--ink); stroke-width: 7; stroke-linecap: round; stroke-linejoin: round }
+
+@media (prefers-reduced-motion: no-preference) {
+  .wobbling { animation: wobble 0.35s ease-in-out infinite alternate }
+}
+
+@keyframes wobble { from { rotate: -1.5deg; translate: -3px 1px } to { rotate: 1.5deg; translate: 3px -1px } }

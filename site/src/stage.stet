@@ -6,6 +6,7 @@ import ./game
 import ./geometry { Point }
 import ./grips { Hold }
 import ./item_art { ItemArt }
+import ./markers { Markers }
 import ./pieces { Piece }
 import ./scenery
 
@@ -32,8 +33,10 @@ pub view Stage() {
     <Cargo/>
     <film_art.Band path={game.report.path} roll={game.order.roll()}/>
     if game.selected is some(index) {
-      <Selection piece={game.load.pieces[index]} index={index}/>
+      <polygon class="selection" points={drawing.polygon(game.load.pieces[index].outline)}/>
     }
+    <Markers load={game.load} report={game.report}/>
+    if game.turnable is some(index) { <Dial piece={game.load.pieces[index]} index={index}/> }
   </svg>
 }
 
@@ -53,30 +56,27 @@ view Cargo() {
       on.pointerdown={press(event, index, :body(piece.pose.at.minus(point_under(event))))}
       on.pointermove={}
     >
-      <ItemArt item={piece.item} index={index}/>
+      <g class.wobbling={game.report.is_loose(piece)}><ItemArt item={piece.item} index={index}/></g>
     </g>
   }
 }
 
-// The selected piece's outline, and the knob that turns it. Turning a drum would change nothing.
-view Selection(piece: Piece, index: Int) {
+// The knob that turns a piece, on a ring with a dot for each notch.
+view Dial(piece: Piece, index: Int) {
   live arm = if game.grip?.hold is some(:knob(held)) { held } else { grips.knob_arm(piece) }
 
-  <polygon class="selection" points={drawing.polygon(piece.outline)}/>
-  if piece.item.shape is not :drum(_) {
-    <g transform={drawing.placement(piece.pose)}>
-      <circle class="dial" r={@arm.abs()} pathLength={pieces.notches}/>
-      <g
-        class="knob"
-        transform="translate({@arm} 0)"
-        on.pointerdown={press(event, index, :knob(@arm))}
-        on.pointermove={}
-      >
-        <circle r="40"/>
-        <path d="M 16 12 A 20 20 0 1 1 18 -8 M 21 -23 V -6 H 4"/>
-      </g>
+  <g transform={drawing.placement(piece.pose)}>
+    <circle class="dial" r={@arm.abs()} pathLength={pieces.notches}/>
+    <g
+      class="knob"
+      transform="translate({@arm} 0)"
+      on.pointerdown={press(event, index, :knob(@arm))}
+      on.pointermove={}
+    >
+      <circle r="40"/>
+      <path d="M 16 12 A 20 20 0 1 1 18 -8 M 21 -23 V -6 H 4"/>
     </g>
-  }
+  </g>
 }
 
 fn press(event: PointerEvent, index: Int, hold: Hold) {

@@ -1,0 +1,62 @@
+.clipboard {
+  grid-area: desk;
+  position: relative;
+  display: flex;
+  flex-direction: column;
+  gap: 0.4rem;
+  margin: 1rem 1.25rem 1.25rem;
+  padding: 1.5rem 1rem 1rem;
+  border: 0.5rem solid #7a5634;
+  border-radius: 0.8rem;
+  background: var(--paper);
+  box-shadow: inset 0 0 0.4rem #0005, 0 0.5rem 1.5rem #0008;
+  color: var(--ink);
+}
+
+/* This is the clip. */
+.clipboard::before {
+  content: "";
+  position: absolute;
+  inset: -1rem 33% auto;
+  height: 1.7rem;
+  border-radius: 0.7rem 0.7rem 0.2rem 0.2rem;
+  background: radial-gradient(circle at 50% 35%, #22272b 0.25rem, #0000 0.3rem), linear-gradient(#e6eaee, #8b949c);
+  box-shadow: 0 0.15rem 0.25rem #0007;
+}
+
+p, h2, ul { margin: 0 }
+h2 { font-size: 1.9rem; line-height: 1 }
+
+.particulars, .name { font-family: ui-monospace, "Liberation Mono", monospace }
+.particulars { display: flex; justify-content: space-between; color: #6b6150; font-size: 0.8rem }
+.note { color: #27437d; font: italic 1rem/1.3 Georgia, serif }
+
+ul { flex: 1; padding: 0; overflow-y: auto; border-top: 2px solid }
+li { display: flex; align-items: center; gap: 0.6rem; padding: 0.3rem 0.4rem; border-bottom: 1px solid #d9cfb7 }
+li.selected { background: #f5c02e55 }
+li svg { flex: none; width: 1.9rem; height: 1.9rem }
+li svg :global(text) { display: none }
+.name { flex: 1; font-size: 0.95rem }
+
+.stamp {
+  padding: 0 0.4em;
+  border: 2px solid;
+  border-radius: 0.25em;
+  color: #1b7043;
+  font: 700 0.8rem/1.4 var(--font-heading);
+  letter-spacing: 0.06em;
+  text-transform: uppercase;
+  white-space: nowrap;
+}
+.stamp.fault { color: #bd2a1b; rotate: -3deg }
+.stamp.steady { border-color: transparent; color: #6b6150 }
+
+footer { display: grid; gap: 0.4rem }
+
+/* The verdict has room for two lines, so that nothing moves when it changes during a drag. */
+.verdict { align-content: center; min-height: 2.6em; font-size: 0.9rem; line-height: 1.3; text-align: center }
+
+@media (max-width: 56rem) {
+  .clipboard { margin: 1.25rem 0.75rem }
+  ul { order: 1; margin-top: 0.5rem }
+}

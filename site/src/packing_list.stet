@@ -1,0 +1,48 @@
+// The clipboard, with the order and how each of its items stands.
+import ./game
+import ./item_art { ItemArt }
+import ./order_book
+import ./pieces { Piece }
+import ./wording
+
+pub view PackingList() {
+  <section class="clipboard light" aria-label="Packing list">
+    <p class="particulars">
+      <span>"Order {game.order_index + 1} of {order_book.all.size}"</span>
+      <span>"Film: {wording.yards(game.order.roll_inches)}"</span>
+    </p>
+    <h2>{game.order.title}</h2>
+    <p class="note">{game.order.note}</p>
+    <ul>
+      for index, piece in game.load.pieces key piece.item.name {
+        <Entry piece={piece} index={index}/>
+      }
+    </ul>
+    <footer>
+      <p class="verdict" role="status">{wording.verdict(game.report)}</p>
+    </footer>
+  </section>
+}
+
+view Entry(piece: Piece, index: Int) {
+  live reach = piece.item.shape.radius()
+  live bare = piece.sharp_corners.count(corner => game.report.bare_corners.has(corner))
+
+  <li class.selected={game.selected == index}>
+    <svg viewBox="{-@reach} {-@reach} {2 * @reach} {2 * @reach}" aria-hidden="true">
+      <ItemArt item={piece.item} index={index}/>
+    </svg>
+    <span class="name">"{piece.item.name} "</span>
+    if game.report.is_loose(piece) {
+      <span class="stamp fault">"Loose"</span>
+    } else if @bare > 0 {
+      <span class="stamp fault">{@bare.with_noun("bare corner")}</span>
+    } else if piece.item.is_wobbly {
+      <span class="stamp">"Held"</span>
+    } else if piece.sharp_corners.is_empty() {
+      <span class="stamp steady">"Steady"</span>
+    } else {
+      <span class="stamp">"Buried"</span>
+    }
+  </li>
+}
