@@ -1,14 +1,23 @@
+import widgets/shortcuts
+import ./commands
 import ./game
 import ./packing_list { PackingList }
 import ./stage { Stage }
 import ./tape { Tape }
+import ./toolbar { Toolbar }
 
 view Page() {
-  <main class="dark">
+  var keys = shortcuts.Listener()
+
+  <main
+    class="dark"
+    on.keydown={if @keys.press(event, commands.available) is some(id) { commands.run(id) }}
+  >
     <header><h1><small>"The last of "</small>"the wrap"</h1></header>
     <div class="floor">
       <Tape order={game.order} spare={game.report.spare}/>
       <div class="bay"><Stage/></div>
+      <Toolbar/>
     </div>
     <PackingList/>
   </main>

@@ -1,12 +1,17 @@
 // The order that's being worked on, and what the player can do to its load.
+import extra/undo { History }
 import ./geometry { Point }
 import ./grips { Grip, Hold }
+import ./load { Load }
 import ./order_book
+import ./pieces { Pose }
+import ./sliding
 
 pub var order_index = 0
 pub var load = order_book.all[0].as_delivered()
 pub var selected: Int? = none
 pub var grip: Grip? = none
+pub var history = History<Load>.new()
 
 pub live order = order_book.all[@order_index]
 pub live report = @order.inspect(@load)
@@ -34,9 +39,47 @@ pub fn follow(pointer: Point) {
   if @grip is some(grip) { @load.move(grip.index, grip.pose_for(@load, pointer)) }
 }
 
-pub fn let_go() { @grip = none }
+pub fn let_go() {
+  if @grip.take() is some(grip) { finish_step(grip.before) }
+}
 
 // Ends a gesture as if it had never begun.
 pub fn put_back() {
   if @grip.take() is some(grip) { @load = grip.before }
+}
+
+pub fn slide(step: Point) {
+  index = @selected else return
+  move(index, sliding.push(@load, index, @load.pieces[index].pose.at.plus(step)))
+}
+
+pub fn turn(notches: Int) {
+  index = @turnable else return
+  move(index, sliding.turn(@load, index, @load.pieces[index].pose.turned(notches)))
+}
+
+// A move that's made during a drag is part of that drag's step.
+fn move(index: Int, pose: Pose) {
+  before = copy @load
+  @load.move(index, pose)
+  if @grip is none { finish_step(before) }
+}
+
+pub fn start_over() {
+  let_go()
+  finish_step(replace(edit @load, @order.as_delivered()))
+}
+
+pub fn step_back() {
+  let_go()
+  @history.undo(edit @load)
+}
+
+pub fn step_forward() {
+  let_go()
+  @history.redo(edit @load)
+}
+
+fn finish_step(before: Load) {
+  if before != @load { @history.record(before) }
 }

@@ -13,7 +13,7 @@ test "orders, and the items on each, can be told apart" {
 }
 
 test "three drums need the triangle between their middles, and about one drum's girth" {
-  // True circles would need 110.88 inches of the 120, and 48 flat sides need a shade less.
+  // True circles would need 110.91 inches of the 120, and 48 flat sides need a shade less.
   expect all[0].foreman_spare() == 92
 }
 

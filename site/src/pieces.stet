@@ -17,6 +17,10 @@ pub fn Pose.new(x: Int, y: Int, notch: Notch) -> Pose { Pose { at: Point(x, y), 
 pub fn Pose.bearing(self) -> Int { @notch * compass.bearings / notches }
 pub fn Pose.degrees(self) -> Int { @notch * 360 / notches }
 
+pub fn Pose.turned(self, by: Int) -> Pose {
+  Pose { at: @at, notch: (@notch + by).floor_mod(notches) }
+}
+
 pub type Piece {
   pub readonly item: Item,
   pub readonly pose: Pose,

@@ -16,7 +16,21 @@ const view_reach = 770
 // A pointer that's further off than this is treated as being this far.
 const pointer_reach = 5000
 
+// A trackpad scrolls a few pixels at a time, so it takes this many to turn a piece by a notch.
+const scroll_per_notch = 50.0
+
 pub view Stage() {
+  var scrolled = 0.0
+
+  fn turn_by_wheel(event: PointerEvent) {
+    if game.turnable is none or event.ctrl { return }
+    event.prevent_default()
+    @scrolled += event.dy
+    if @scrolled.abs() < scroll_per_notch { return }
+    game.turn(if @scrolled > 0.0 { 1 } else { -1 })
+    @scrolled = 0.0
+  }
+
   <svg
     id="stage"
     viewBox="{-view_reach} {-view_reach} {2 * view_reach} {2 * view_reach}"
@@ -25,6 +39,7 @@ pub view Stage() {
     on.pointermove={if game.is_held_by(event.id) { game.follow(point_under(event)) }}
     on.pointerup={if game.is_held_by(event.id) { game.let_go() }}
     on.pointercancel={if game.is_held_by(event.id) { game.put_back() }}
+    on.wheel={turn_by_wheel(event)}
   >
     <g on.pointerdown={game.select(none)}>
       <scenery.Turntable/>
@@ -50,9 +65,12 @@ view Cargo() {
     // The empty handler makes the piece keep hearing the pointer after it leaves the stage.
     <g
       class="piece"
-      role="img"
+      role="application"
+      aria-roledescription="movable item"
+      tabindex="0"
       aria-label={piece.item.name}
       transform={drawing.placement(piece.pose)}
+      on.focus={game.select(index)}
       on.pointerdown={press(event, index, :body(piece.pose.at.minus(point_under(event))))}
       on.pointermove={}
     >

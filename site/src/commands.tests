@@ -1,0 +1,47 @@
+import test_tabs { open_tab }
+import ./playing { carry, drag, piece, place_of, point_at }
+
+with test_tabs
+
+const delivered = "translate(170 410) rotate(0)"
+
+test "the arrows slide the piece that has the focus by an inch, or by a tick with Shift" {
+  tab = open_tab("/")
+  (key, x, y) = each(("left", -21, 0), ("right", 21, 0), ("up", 0, -21), ("down", 0, 21))
+  tab.press_in(piece("Pickles"), key)
+  tab.press("shift+{key}")
+  expect place_of(tab, "Pickles") == "translate({170 + x} {410 + y}) rotate(0)"
+}
+
+test "a whole drag is one step to undo, and a press that moves nothing is none" {
+  tab = open_tab("/")
+  drag(tab, (170, 410), (170, 410))
+  expect tab.is_disabled("Undo")
+  carry(tab, (170, 410), (200, 300))
+  point_at(tab, (300, 300))
+  tab.pointer_up()
+  tab.click("Undo")
+  expect place_of(tab, "Pickles") == delivered and tab.is_disabled("Undo")
+  tab.click("Redo")
+  expect place_of(tab, "Pickles") == "translate(300 300) rotate(0)"
+}
+
+test "Escape or Undo in the middle of a drag ends it, and puts just that back" {
+  tab = open_tab("/")
+  drag(tab, (170, 410), (100, 400))
+  carry(tab, (100, 400), (300, 300))
+  tab.press(each("escape", "ctrl+z"))
+  point_at(tab, (400, 400))
+  tab.pointer_up()
+  expect place_of(tab, "Pickles") == "translate(100 400) rotate(0)"
+}
+
+test "starting over can be undone" {
+  tab = open_tab("/")
+  expect tab.is_disabled("Start over")
+  tab.press_in(piece("Pickles"), "left")
+  tab.click("Start over")
+  expect place_of(tab, "Pickles") == delivered
+  tab.press("ctrl+z")
+  expect place_of(tab, "Pickles") == "translate(150 410) rotate(0)"
+}

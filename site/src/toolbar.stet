@@ -1,0 +1,20 @@
+// The buttons under the pallet.
+import icons { Icon }
+import ./commands { Action }
+
+pub view Toolbar() {
+  <div class="tools" role="group" aria-label="Tools">
+    <Tool label="Turn left" chosen={:turn(-1)}><Icon name={icons.rotate_ccw}/></Tool>
+    <Tool label="Turn right" chosen={:turn(1)}><Icon name={icons.rotate_cw}/></Tool>
+    <Tool label="Undo" chosen={:undo}><Icon name={icons.undo_2}/></Tool>
+    <Tool label="Redo" chosen={:redo}><Icon name={icons.redo_2}/></Tool>
+    <Tool label="Start over" chosen={:start_over}><Icon name={icons.forklift}/></Tool>
+  </div>
+}
+
+view Tool(label: Str, chosen: Action, children: view()) {
+  <button class="ghost" disabled={not commands.can_run(chosen)} on.click={commands.run(chosen)}>
+    children()
+    {label}
+  </button>
+}
