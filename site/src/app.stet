@@ -2,6 +2,7 @@ import widgets/shortcuts
 import ./commands
 import ./game
 import ./packing_list { PackingList }
+import ./shipping_label { ShippingLabel }
 import ./stage { Stage }
 import ./tape { Tape }
 import ./toolbar { Toolbar }
@@ -16,7 +17,12 @@ view Page() {
     <header><h1><small>"The last of "</small>"the wrap"</h1></header>
     <div class="floor">
       <Tape order={game.order} spare={game.report.spare}/>
-      <div class="bay"><Stage/></div>
+      <div class="bay">
+        <Stage/>
+        if game.phase == :wrapped {
+          <ShippingLabel order={game.order} spare={game.report.spare}/>
+        }
+      </div>
       <Toolbar/>
     </div>
     <PackingList/>

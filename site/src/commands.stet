@@ -28,6 +28,7 @@ pub const all: List<Command<Action>> = [
 pub live available = all.filter(command => can_run(command.id))
 
 pub fn can_run(chosen: Action) -> Bool {
+  if game.phase != :packing { return false }
   match chosen {
     :slide(_) => game.selected is not none
     :turn(_) => game.turnable is not none

@@ -6,15 +6,22 @@ import ./load { Load }
 import ./order_book
 import ./pieces { Pose }
 import ./sliding
+import ./winding
+
+const spin_milliseconds = 3400.0
+
+pub type Phase = packing | spinning(degrees: F64) | wrapped
 
 pub var order_index = 0
 pub var load = order_book.all[0].as_delivered()
+pub var phase = Phase.packing
 pub var selected: Int? = none
 pub var grip: Grip? = none
 pub var history = History<Load>.new()
 
 pub live order = order_book.all[@order_index]
 pub live report = @order.inspect(@load)
+pub live can_wrap = @phase == :packing and @report.has_passed()
 
 // The selected piece, unless it's a drum, which is the same whichever way it faces.
 pub live turnable = match @selected {
@@ -22,13 +29,22 @@ pub live turnable = match @selected {
   else => none
 }
 
+pub fn open(index: Int) {
+  let_go()
+  @order_index = index
+  @load = @order.as_delivered()
+  @phase = :packing
+  @selected = none
+  @history.clear()
+}
+
 pub fn select(index: Int?) {
-  if @grip is none { @selected = index }
+  if @grip is none and @phase == :packing { @selected = index }
 }
 
 // There's one hand on the load at a time, so a second finger is ignored.
 pub fn take_hold(pointer_id: Int, index: Int, hold: Hold) {
-  if @grip is not none { return }
+  if @grip is not none or @phase != :packing { return }
   @selected = index
   @grip = Grip { pointer_id, index, hold, before: @load }
 }
@@ -82,4 +98,27 @@ pub fn step_forward() {
 
 fn finish_step(before: Load) {
   if before != @load { @history.record(before) }
+}
+
+pub fn wrap() {
+  let_go()
+  if not @can_wrap { return }
+  @selected = none
+  is_calm = Window.matches_media("(prefers-reduced-motion: reduce)")
+  @phase = if is_calm { :wrapped } else { :spinning(0.0) }
+
+  // On a phone, the button may be a scroll away from the pallet.
+  Window.scroll_into_view("stage")
+}
+
+pub fn repack() { @phase = :packing }
+
+task spin {
+  run while @phase is :spinning(_)
+
+  start = await Window.next_frame()
+  loop {
+    time = (await Window.next_frame() - start) / spin_milliseconds
+    @phase = if time < 1.0 { :spinning(winding.degrees_at(time)) } else { :wrapped }
+  }
 }

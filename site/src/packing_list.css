@@ -52,9 +52,24 @@ li svg :global(text) { display: none }
 .stamp.steady { border-color: transparent; color: #6b6150 }
 
 footer { display: grid; gap: 0.4rem }
+.actions { display: flex; gap: 0.5rem }
+.actions button {
+  flex: 1;
+  height: 3rem;
+  font: 700 1.3rem var(--font-heading);
+  text-transform: uppercase;
+}
+.actions button:not(.primary:enabled) { border: 1px solid #9a8f78; background: none }
 
 /* The verdict has room for two lines, so that nothing moves when it changes during a drag. */
-.verdict { align-content: center; min-height: 2.6em; font-size: 0.9rem; line-height: 1.3; text-align: center }
+.verdict {
+  align-content: center;
+  min-height: 2.6em;
+  font-size: 0.9rem;
+  line-height: 1.3;
+  text-align: center;
+  text-wrap: balance;
+}
 
 @media (max-width: 56rem) {
   .clipboard { margin: 1.25rem 0.75rem }

@@ -19,9 +19,31 @@ pub view PackingList() {
       }
     </ul>
     <footer>
-      <p class="verdict" role="status">{wording.verdict(game.report)}</p>
+      <p class="verdict" role="status">
+        match game.phase {
+          :packing => "{wording.verdict(game.report)}"
+          :spinning(_) => "Stand clear of the turntable."
+          :wrapped => "{wording.outcome(game.report.spare, game.order.foreman_spare())}"
+        }
+      </p>
+      <Actions/>
     </footer>
   </section>
+}
+
+view Actions() {
+  live next = game.order_index + 1
+
+  <div class="actions">
+    if game.phase == :wrapped {
+      <button on.click={game.repack()}>"Repack"</button>
+      if @next < order_book.all.size {
+        <button class="primary" on.click={game.open(@next)}>"Next order"</button>
+      }
+    } else {
+      <button class="primary" disabled={not game.can_wrap} on.click={game.wrap()}>"Wrap it"</button>
+    }
+  </div>
 }
 
 view Entry(piece: Piece, index: Int) {

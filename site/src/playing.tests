@@ -1,5 +1,5 @@
 // Steps that the page's tests share. Positions are in ticks, as the stage's are.
-import test_tabs { BrowserTab, css }
+import test_tabs { BrowserTab, css, wait }
 
 pub fn stage() -> Text { css("#stage") }
 pub fn piece(name: Str) -> Text { css(".piece[aria-label='{name}']") }
@@ -30,4 +30,10 @@ pub fn huddle_drums(tab: BrowserTab) {
   drag(tab, (-360, -230), (-200, -100))
   drag(tab, (400, -330), (180, -100))
   drag(tab, (170, 410), (0, 209))
+}
+
+pub fn wrap_and_wait(tab: BrowserTab) {
+  tab.set_frame_rate(4)
+  tab.click("Wrap it")
+  wait(5s)
 }

@@ -10,3 +10,10 @@
 .shade-1 { fill: #554535 }
 .grain { fill: none; stroke: #0000001c; stroke-width: 4 }
 .nails { stroke: #2b2621; stroke-width: 11; stroke-linecap: round }
+
+.mast { fill: #c79c27; stroke: #14181c; stroke-width: 10; stroke-linejoin: round }
+.vents { stroke: #14181c; stroke-width: 14; stroke-linecap: round }
+.lamp { fill: var(--good); stroke: #14181c; stroke-width: 10 }
+.spool { fill: #22272b; stroke: #59636d; stroke-width: 8 }
+.roll { fill: var(--film) }
+.core { fill: #14181c; stroke: #b58750; stroke-width: 22 }

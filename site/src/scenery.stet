@@ -1,5 +1,7 @@
-// The turntable, and the pallet that stands on it.
+// The wrapping machine, and the pallet that stands on it.
+import ./drawing
 import ./pieces { pallet_reach }
+import ./winding
 
 const board_count = 9
 const board_gap = 18
@@ -41,4 +43,18 @@ view Board(number: Int) {
   for x in runners {
     <path class="nails" d="M {x - 14} 36 h 0 M {x + 14} 108 h 0"/>
   }
+}
+
+// The post that holds the roll. `fullness` is the share of its film that's left, from 0 to 1.
+pub view Mast(fullness: F64) {
+  <g transform={drawing.moved_to(winding.roll_at(0.0))}>
+    <g transform="rotate(35)">
+      <path class="mast" d="M -330 -130 h 170 v 80 h 160 v 100 h -160 v 80 h -170 Z"/>
+      <path class="vents" d="M -295 -90 h 100 m -100 34 h 100 m -100 34 h 100"/>
+      <circle class="lamp" cx="-245" cy="60" r="32"/>
+    </g>
+    <circle class="spool" r="104"/>
+    <circle class="roll" r={52.0 + 42.0 * fullness}/>
+    <circle class="core" r="38"/>
+  </g>
 }

@@ -10,6 +10,9 @@
   -webkit-user-select: none;
 }
 
+/* The camera draws back to show the whole machine at work. */
+.camera.far { scale: 0.66; pointer-events: none }
+
 .shadows { opacity: 0.35; stroke: black; stroke-width: 14; stroke-linejoin: round; translate: 9px 14px }
 .shadows, .selection, .dial { pointer-events: none }
 
@@ -25,6 +28,7 @@
 .knob path { fill: none; stroke: var(--ink); stroke-width: 7; stroke-linecap: round; stroke-linejoin: round }
 
 @media (prefers-reduced-motion: no-preference) {
+  .camera { transition: scale 0.6s ease-in-out }
   .wobbling { animation: wobble 0.35s ease-in-out infinite alternate }
 }
 

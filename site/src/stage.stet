@@ -9,6 +9,7 @@ import ./item_art { ItemArt }
 import ./markers { Markers }
 import ./pieces { Piece }
 import ./scenery
+import ./winding
 
 // The stage shows at least this many ticks each way from the pallet's middle.
 const view_reach = 770
@@ -41,18 +42,44 @@ pub view Stage() {
     on.pointercancel={if game.is_held_by(event.id) { game.put_back() }}
     on.wheel={turn_by_wheel(event)}
   >
-    <g on.pointerdown={game.select(none)}>
-      <scenery.Turntable/>
-      <scenery.Pallet/>
-    </g>
-    <Cargo/>
-    <film_art.Band path={game.report.path} roll={game.order.roll()}/>
-    if game.selected is some(index) {
-      <polygon class="selection" points={drawing.polygon(game.load.pieces[index].outline)}/>
-    }
-    <Markers load={game.load} report={game.report}/>
-    if game.turnable is some(index) { <Dial piece={game.load.pieces[index]} index={index}/> }
+    <Machine/>
   </svg>
+}
+
+view Machine() {
+  live degrees = match game.phase {
+    :packing => 0.0
+    :spinning(turned) => turned
+    :wrapped => winding.full_spin
+  }
+
+  live share_needed = 1.0 - F64(game.report.spare) / F64(game.order.roll())
+
+  <g class="camera" class.far={game.phase != :packing}>
+    <g transform="rotate({-@degrees})">
+      <g on.pointerdown={game.select(none)}>
+        <scenery.Turntable/>
+        <scenery.Pallet/>
+      </g>
+      <Cargo/>
+      if game.phase == :packing {
+        <Guides/>
+      } else {
+        <film_art.Wrapping path={game.report.path} degrees={@degrees}/>
+      }
+    </g>
+    <scenery.Mast fullness={1.0 - @share_needed * min(@degrees / 360.0, 1.0)}/>
+  </g>
+}
+
+// What's drawn over the load while it's being packed.
+view Guides() {
+  if game.selected is some(index) {
+    <polygon class="selection" points={drawing.polygon(game.load.pieces[index].outline)}/>
+  }
+  <film_art.Band path={game.report.path} roll={game.order.roll()}/>
+  <Markers load={game.load} report={game.report}/>
+  if game.turnable is some(index) { <Dial piece={game.load.pieces[index]} index={index}/> }
 }
 
 view Cargo() {
@@ -67,7 +94,7 @@ view Cargo() {
       class="piece"
       role="application"
       aria-roledescription="movable item"
-      tabindex="0"
+      tabindex={if game.phase == :packing { 0 } else { -1 }}
       aria-label={piece.item.name}
       transform={drawing.placement(piece.pose)}
       on.focus={game.select(index)}

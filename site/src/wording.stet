@@ -25,5 +25,17 @@ pub fn verdict(report: Inspection) -> Text {
   "Not yet: {faults.join(", ")}."
 }
 
+pub fn outcome(spare: Int, foreman_spare: Int) -> Text {
+  comparison = match (spare - foreman_spare).sign() {
+    1 => "You beat the foreman by {inches(spare - foreman_spare)}!"
+    0 => "That matches the foreman!"
+    else => "The foreman saves {inches(foreman_spare - spare)} more."
+  }
+
+  "Shipped with {inches(spare)} left. {comparison}"
+}
+
+expect outcome(95, 92) == "Shipped with 9.5 in left. You beat the foreman by 0.3 in!"
+expect outcome(92, 92) == "Shipped with 9.2 in left. That matches the foreman!"
 expect inches(7) == "0.7 in" and inches(1200) == "120.0 in"
 expect yards(120) == "3 yd 12 in" and yards(144) == "4 yd"

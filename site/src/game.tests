@@ -1,0 +1,43 @@
+import test_tabs { css, open_tab, wait }
+import ./playing { drag, huddle_drums, piece, place_of, reading, verdict, wrap_and_wait }
+
+with test_tabs
+
+test "a load can't be wrapped until it passes, and then what's left is the score" {
+  tab = open_tab("/")
+  expect tab.is_disabled("Wrap it")
+  huddle_drums(tab)
+  wrap_and_wait(tab)
+  expect tab.texts(css(".score")) == ["7.9 in left on the roll"]
+  expect tab.name_of(css(".shipping-label .stars")) == "3 of 3 stars"
+  expect verdict(tab) == "Shipped with 7.9 in left. The foreman saves 1.3 in more."
+  tab.click("Next order")
+  expect tab.is_visible("Elbow Room") and tab.count(css(".score")) == 0
+  expect tab.is_disabled("Undo") and tab.is_disabled("Wrap it")
+}
+
+test "nothing moves a load that's spinning or wrapped, until it's repacked" {
+  tab = open_tab("/")
+  huddle_drums(tab)
+  tab.set_frame_rate(4)
+  tab.click("Wrap it")
+  for pause in [1s, 4s] {
+    wait(pause)
+    tab.press("ctrl+z")
+    tab.press("down")
+    drag(tab, (0, 150), (0, 500))
+    expect reading(tab) == "7.9 in to spare" and tab.is_disabled("Start over")
+  }
+
+  tab.click("Repack")
+  tab.press_in(piece("Pickles"), "down")
+  expect place_of(tab, "Pickles") == "translate(0 229) rotate(0)"
+}
+
+test "someone who prefers less motion gets the score without the spin" {
+  tab = open_tab("/")
+  tab.set_reduced_motion(true)
+  huddle_drums(tab)
+  tab.click("Wrap it")
+  expect tab.texts(css(".score")) == ["7.9 in left on the roll"]
+}
