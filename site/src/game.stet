@@ -5,6 +5,7 @@ import ./grips { Grip, Hold }
 import ./load { Load }
 import ./order_book
 import ./pieces { Pose }
+import ./saves
 import ./sliding
 import ./winding
 
@@ -12,8 +13,8 @@ const spin_milliseconds = 3400.0
 
 pub type Phase = packing | spinning(degrees: F64) | wrapped
 
-pub var order_index = 0
-pub var load = order_book.all[0].as_delivered()
+pub var order_index = saves.last_order_index
+pub var load = saves.saved.draft(order_book.all[saves.last_order_index])
 pub var phase = Phase.packing
 pub var selected: Int? = none
 pub var grip: Grip? = none
@@ -32,10 +33,11 @@ pub live turnable = match @selected {
 pub fn open(index: Int) {
   let_go()
   @order_index = index
-  @load = @order.as_delivered()
+  @load = saves.saved.draft(@order)
   @phase = :packing
   @selected = none
   @history.clear()
+  saves.keep_draft(@order, @load)
 }
 
 pub fn select(index: Int?) {
@@ -81,28 +83,40 @@ fn move(index: Int, pose: Pose) {
   if @grip is none { finish_step(before) }
 }
 
-pub fn start_over() {
+pub fn start_over() { set_out(@order.as_delivered()) }
+
+pub fn restore_best() {
+  if saves.saved.best_load(@order) is some(best) { set_out(best) }
+}
+
+fn set_out(layout: Load) {
   let_go()
-  finish_step(replace(edit @load, @order.as_delivered()))
+  @phase = :packing
+  finish_step(replace(edit @load, layout))
 }
 
 pub fn step_back() {
   let_go()
   @history.undo(edit @load)
+  saves.keep_draft(@order, @load)
 }
 
 pub fn step_forward() {
   let_go()
   @history.redo(edit @load)
+  saves.keep_draft(@order, @load)
 }
 
 fn finish_step(before: Load) {
-  if before != @load { @history.record(before) }
+  if before == @load { return }
+  @history.record(before)
+  saves.keep_draft(@order, @load)
 }
 
 pub fn wrap() {
   let_go()
   if not @can_wrap { return }
+  saves.keep_wrap(@order, @load)
   @selected = none
   is_calm = Window.matches_media("(prefers-reduced-motion: reduce)")
   @phase = if is_calm { :wrapped } else { :spinning(0.0) }

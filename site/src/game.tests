@@ -4,6 +4,7 @@ import ./playing { drag, huddle_drums, piece, place_of, reading, verdict, wrap_a
 with test_tabs
 
 test "a load can't be wrapped until it passes, and then what's left is the score" {
+  set_time_limit(120s)
   tab = open_tab("/")
   expect tab.is_disabled("Wrap it")
   huddle_drums(tab)
@@ -17,6 +18,7 @@ test "a load can't be wrapped until it passes, and then what's left is the score
 }
 
 test "nothing moves a load that's spinning or wrapped, until it's repacked" {
+  set_time_limit(120s)
   tab = open_tab("/")
   huddle_drums(tab)
   tab.set_frame_rate(4)

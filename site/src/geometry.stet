@@ -1,5 +1,6 @@
 // Points and straight edges, seen from above with y pointing down. Positions are whole numbers of
 // ticks, so "touches" and "overlaps" have exact answers that no rounding can blur.
+import json { Json }
 
 pub const ticks_per_inch = 20
 pub const ticks_per_tenth = ticks_per_inch / 10
@@ -8,6 +9,8 @@ pub const ticks_per_tenth = ticks_per_inch / 10
 pub type Coordinate = Int where -10_000 <= it <= 10_000
 
 pub data Point { x: Coordinate, y: Coordinate }
+pub Point is Json
+
 pub data Edge { from: Point, to: Point }
 
 pub fn Point.new(x: Coordinate, y: Coordinate) -> Point { Point { x, y } }

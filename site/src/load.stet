@@ -20,6 +20,8 @@ pub fn Load.of(packing_list: [Item], poses: [Pose]) -> Load? {
   if poses.size != packing_list.size { return none }
   var load = Load { pieces: [] }
   for i, item in packing_list {
+    // A saved pose may be so far off that its corners would be out of a Coordinate's range.
+    if max(poses[i].at.x.abs(), poses[i].at.y.abs()) > pieces.pallet_reach { return none }
     piece = Piece(item, poses[i])
     if not load.has_room(piece, i) { return none }
     load.pieces.push(piece)

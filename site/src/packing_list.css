@@ -51,6 +51,9 @@ li svg :global(text) { display: none }
 .stamp.fault { color: #bd2a1b; rotate: -3deg }
 .stamp.steady { border-color: transparent; color: #6b6150 }
 
+.best { display: flex; align-items: baseline; gap: 0.5rem; font-size: 0.9rem; font-weight: 700 }
+.best button { margin-left: auto; color: #27437d }
+
 footer { display: grid; gap: 0.4rem }
 .actions { display: flex; gap: 0.5rem }
 .actions button {
@@ -73,5 +76,5 @@ footer { display: grid; gap: 0.4rem }
 
 @media (max-width: 56rem) {
   .clipboard { margin: 1.25rem 0.75rem }
-  ul { order: 1; margin-top: 0.5rem }
+  ul, .best { order: 1; margin-top: 0.5rem }
 }

@@ -3,6 +3,8 @@ import ./game
 import ./item_art { ItemArt }
 import ./order_book
 import ./pieces { Piece }
+import ./saves
+import ./shipping_label { StarRow }
 import ./wording
 
 pub view PackingList() {
@@ -18,6 +20,7 @@ pub view PackingList() {
         <Entry piece={piece} index={index}/>
       }
     </ul>
+    if saves.saved.best_score(game.order) is some(spare) { <Best spare={spare}/> }
     <footer>
       <p class="verdict" role="status">
         match game.phase {
@@ -29,6 +32,14 @@ pub view PackingList() {
       <Actions/>
     </footer>
   </section>
+}
+
+view Best(spare: Int) {
+  <p class="best">
+    <span>"Your best: {wording.inches(spare)}"</span>
+    <StarRow stars={game.order.stars_for(spare)}/>
+    <button class="link" on.click={game.restore_best()}>"Put it back"</button>
+  </p>
 }
 
 view Actions() {

@@ -1,4 +1,5 @@
 // An item, standing somewhere.
+import json { Json }
 import ./blocks { Block }
 import ./compass
 import ./geometry { Point, ticks_per_inch }
@@ -12,6 +13,7 @@ pub const notches = 24
 pub type Notch = Int where 0 <= it < notches
 
 pub data Pose { at: Point, notch: Notch = 0 }
+pub Pose is Json
 
 pub fn Pose.new(x: Int, y: Int, notch: Notch) -> Pose { Pose { at: Point(x, y), notch } }
 pub fn Pose.bearing(self) -> Int { @notch * compass.bearings / notches }

@@ -1,5 +1,9 @@
 // Steps that the page's tests share. Positions are in ticks, as the stage's are.
-import test_tabs { BrowserTab, css, wait }
+import json
+import test_tabs { BrowserTab, css, open_blank_tab, wait }
+import ./order_book
+import ./pieces { Pose }
+import ./progress { Progress }
 
 pub fn stage() -> Text { css("#stage") }
 pub fn piece(name: Str) -> Text { css(".piece[aria-label='{name}']") }
@@ -36,4 +40,18 @@ pub fn wrap_and_wait(tab: BrowserTab) {
   tab.set_frame_rate(4)
   tab.click("Wrap it")
   wait(5s)
+}
+
+// Opens the page as if it had been left at this order, with its items in these poses.
+pub fn open_order(index: Int, poses: [Pose]) -> BrowserTab {
+  var saved = Progress { current: order_book.all[index].id }
+  saved.drafts[saved.current] = poses
+  open_saved(saved)
+}
+
+pub fn open_saved(saved: Progress) -> BrowserTab {
+  tab = open_blank_tab()
+  tab.store(:local, "progress", json.encode(saved))
+  tab.visit("/")
+  tab
 }

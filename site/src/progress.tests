@@ -1,0 +1,70 @@
+import test_tabs { open_blank_tab, open_tab }
+import ./order_book
+import ./playing { drag, huddle_drums, open_order, place_of, reading, wrap_and_wait }
+
+test "a layout that breaks a rule is never a best" {
+  order = order_book.all[0]
+  var saved = Progress {}
+  saved.record(order, order.delivered)
+  expect saved.bests.is_empty()
+  saved.bests[order.id] = each(order.delivered, List.filled(3, Pose(0, 0, 0)))
+  expect saved.best_score(order) is none and saved.best_load(order) is none
+}
+
+test "a reload keeps the layout, and a score whose spin it cut short" with test_tabs {
+  tab = open_tab("/")
+  huddle_drums(tab)
+  tab.click("Wrap it")
+  tab.reload()
+  expect reading(tab) == "7.9 in to spare" and tab.is_visible("Your best: 7.9 in")
+}
+
+test "a worse wrap leaves the best, which can be put back on the pallet" with test_tabs {
+  set_time_limit(120s)
+  tab = open_order(0, order_book.all[0].foreman)
+  wrap_and_wait(tab)
+  tab.reload()
+  tab.click("Start over")
+  huddle_drums(tab)
+  wrap_and_wait(tab)
+  tab.click("Repack")
+  expect reading(tab) == "7.9 in to spare" and tab.is_visible("Your best: 9.2 in")
+  tab.click("Put it back")
+  expect reading(tab) == "9.2 in to spare"
+}
+
+test "an undo is saved too" with test_tabs {
+  tab = open_tab("/")
+  drag(tab, (170, 410), (300, 300))
+  tab.click("Undo")
+  tab.reload()
+  expect place_of(tab, "Pickles") == "translate(170 410) rotate(0)"
+}
+
+test "a saved layout with an overlap or a missing item is set aside" with test_tabs {
+  tab = open_order(0, List.filled(each(1, 3), Pose(0, 0, 0)))
+  expect reading(tab) == "55.3 in short"
+}
+
+test "a saved layout that's far off the pallet is set aside" with test_tabs {
+  tab = open_order(0, [Pose(10_000, 0, 0), Pose(0, -10_000, 0), Pose(0, 0, 0)])
+  expect reading(tab) == "55.3 in short"
+}
+
+test "a save that can't be read starts the first order" with test_tabs {
+  tab = open_blank_tab()
+  tab.store(:local, "progress", "not json")
+  tab.visit("/")
+  expect tab.is_visible("Three Drums")
+}
+
+test "a worse wrap in a second tab doesn't replace the first tab's best" with test_tabs {
+  first = open_order(0, order_book.all[0].foreman)
+  second = open_tab("/")
+  second.click("Start over")
+  huddle_drums(second)
+  first.click("Wrap it")
+  second.click("Wrap it")
+  first.reload()
+  expect first.is_visible("Your best: 9.2 in")
+}

@@ -1,0 +1,20 @@
+// The player's progress, in the browser's storage.
+import storage
+import ./load { Load }
+import ./order_book
+import ./orders { Order }
+import ./progress { Progress }
+
+live slot = storage.slot("progress", Progress {})
+
+pub live saved = @slot.value
+pub live last_order_index = order_book.all.find_where(order => order.id == @saved.current) else 0
+
+pub fn keep_draft(order: Order, load: Load) {
+  @slot.change(it => {
+    it.current = order.id
+    it.drafts[order.id] = load.poses()
+  })
+}
+
+pub fn keep_wrap(order: Order, load: Load) { @slot.change(it => it.record(order, load.poses())) }
