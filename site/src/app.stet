@@ -1,6 +1,7 @@
 import widgets/shortcuts
 import ./commands
 import ./game
+import ./loading_dock { LoadingDock }
 import ./packing_list { PackingList }
 import ./shipping_label { ShippingLabel }
 import ./stage { Stage }
@@ -9,12 +10,16 @@ import ./toolbar { Toolbar }
 
 view Page() {
   var keys = shortcuts.Listener()
+  var shows_dock = false
 
   <main
     class="dark"
     on.keydown={if @keys.press(event, commands.available) is some(id) { commands.run(id) }}
   >
-    <header><h1><small>"The last of "</small>"the wrap"</h1></header>
+    <header>
+      <h1><small>"The last of "</small>"the wrap"</h1>
+      <button on.click={@shows_dock = true}>"Orders"</button>
+    </header>
     <div class="floor">
       <Tape order={game.order} spare={game.report.spare}/>
       <div class="bay">
@@ -25,6 +30,7 @@ view Page() {
       </div>
       <Toolbar/>
     </div>
-    <PackingList/>
+    <PackingList on.clock_out={@shows_dock = true}/>
+    if @shows_dock { <LoadingDock on.close={@shows_dock = false}/> }
   </main>
 }

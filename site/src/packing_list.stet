@@ -7,7 +7,7 @@ import ./saves
 import ./shipping_label { StarRow }
 import ./wording
 
-pub view PackingList() {
+pub view PackingList(on.clock_out) {
   <section class="clipboard light" aria-label="Packing list">
     <p class="particulars">
       <span>"Order {game.order_index + 1} of {order_book.all.size}"</span>
@@ -29,7 +29,7 @@ pub view PackingList() {
           :wrapped => "{wording.outcome(game.report.spare, game.order.foreman_spare())}"
         }
       </p>
-      <Actions/>
+      <Actions on.clock_out={on.clock_out()}/>
     </footer>
   </section>
 }
@@ -42,7 +42,7 @@ view Best(spare: Int) {
   </p>
 }
 
-view Actions() {
+view Actions(on.clock_out) {
   live next = game.order_index + 1
 
   <div class="actions">
@@ -50,6 +50,8 @@ view Actions() {
       <button on.click={game.repack()}>"Repack"</button>
       if @next < order_book.all.size {
         <button class="primary" on.click={game.open(@next)}>"Next order"</button>
+      } else {
+        <button class="primary" on.click={on.clock_out()}>"Clock out"</button>
       }
     } else {
       <button class="primary" disabled={not game.can_wrap} on.click={game.wrap()}>"Wrap it"</button>

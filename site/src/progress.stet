@@ -27,6 +27,20 @@ pub fn Progress.best_load(self, order: Order) -> Load? {
 
 pub fn Progress.best_score(self, order: Order) -> Int? { score(order, try @bests.get(order.id)) }
 
+pub data Totals { shipped: Int = 0, stars: Int = 0, spare: Int = 0 }
+
+pub fn Progress.totals(self, book: [Order]) -> Totals {
+  var totals = Totals {}
+  for order in book {
+    spare = @best_score(order) else continue
+    totals.shipped += 1
+    totals.stars += order.stars_for(spare)
+    totals.spare += spare
+  }
+
+  totals
+}
+
 // Keeps a wrapped layout if it's the best so far.
 pub fn Progress.record(edit self, order: Order, poses: [Pose]) {
   claim (@best_score(order) else -1)

@@ -1,0 +1,24 @@
+.dock { width: min(68rem, 100vw - 1.5rem); max-width: none }
+
+header { display: flex; align-items: start; justify-content: space-between; gap: 1rem }
+h2 { color: var(--hazard); font-size: 2rem }
+
+.bays { display: grid; grid-template-columns: repeat(auto-fill, minmax(9rem, 1fr)); gap: 0.6rem }
+
+.bay {
+  display: grid;
+  justify-items: center;
+  gap: 0.1rem;
+  padding: 0.5rem 0.5rem 0.7rem;
+  border: 2px dashed #ffffff22;
+  border-radius: 0.5rem;
+  background: var(--concrete);
+}
+.bay:hover { background: #323940 }
+.bay[aria-current="true"] { border: 2px solid var(--hazard) }
+.bay strong { font: 700 1.05rem var(--font-heading) }
+
+svg { width: 100%; height: auto; aspect-ratio: 1; overflow: visible }
+svg :global(text) { display: none }
+.waiting { opacity: 0.5 }
+.film { fill: #b5efff30; stroke: var(--film); stroke-width: 24; stroke-linejoin: round }

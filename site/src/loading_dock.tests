@@ -1,0 +1,60 @@
+import test_tabs { css, open_tab, wait }
+import ./playing { open_order, open_saved, piece, place_of, wrap_and_wait }
+import ./progress { Progress }
+import ./pieces { Pose }
+
+with test_tabs
+
+test "nothing has shipped at first" {
+  tab = open_tab("/")
+  tab.click("Orders")
+  expect tab.texts(css(".totals")) == ["0 of 12 shipped · 0 of 36 stars · 0.0 in of film saved"]
+  expect tab.count(css(".bays button"), showing: "Waiting") == 12
+}
+
+test "the dock adds up the best wraps" {
+  var saved = Progress {}
+
+  // These drums need 115.8 inches of 120, and the foreman's second load needs 120.0 of 131.
+  saved.bests["three-drums"] = [Pose(-200, -100, 0), Pose(180, -100, 0), Pose(0, 254, 0)]
+  saved.bests["elbow-room"] = order_book.all[1].foreman
+  tab = open_saved(saved)
+  tab.click("Orders")
+  expect tab.texts(css(".totals")) == ["2 of 12 shipped · 4 of 36 stars · 15.2 in of film saved"]
+  expect tab.count(css(".bays .earned")) == 4 and tab.count(css(".bays .film")) == 2
+}
+
+test "each order keeps its own layout, and Undo doesn't reach from one into another" {
+  tab = open_tab("/")
+  tab.press_in(piece("Pickles"), "left")
+  tab.click("Orders")
+  tab.click(css(".bays button", showing: "Closing Time"))
+  expect tab.count(css(".piece")) == 9 and tab.is_disabled("Undo")
+  tab.reload()
+  tab.focus(piece("Fern"))
+  tab.click("Orders")
+  tab.click(css(".bays button", showing: "Three Drums"))
+  expect place_of(tab, "Pickles") == "translate(150 410) rotate(0)"
+}
+
+test "leaving in the middle of a spin doesn't wrap the next order" {
+  tab = open_order(0, order_book.all[0].foreman)
+  tab.click("Wrap it")
+  wait(1s)
+  tab.click("Orders")
+  tab.click(css(".bays button", showing: "The Cactus"))
+  wait(5s)
+  expect tab.count(css(".score")) == 0 and tab.is_disabled("Wrap it")
+}
+
+test "every order can be wrapped in turn, and then the shift is over" {
+  set_time_limit(120s)
+  tab = open_saved(Progress { drafts: Map.of(order_book.all, order => (order.id, order.foreman)) })
+  for i, order in order_book.all {
+    expect tab.texts(css(".clipboard .name")) == order.items.map(item => item.name)
+    wrap_and_wait(tab)
+    tab.click(if i < 11 { "Next order" } else { "Clock out" })
+  }
+
+  expect tab.is_visible("That's a wrap!") and tab.has_text(css(".totals"), "36 of 36 stars")
+}
