@@ -3,7 +3,7 @@ import widgets/shortcuts { Command }
 import ./game
 import ./geometry { Point, ticks_per_inch }
 
-pub type Action = slide(Point) | turn(Int) | undo | redo | release | start_over
+pub type Action = slide(Point) | turn(Int) | undo | redo | release | start_over | hint
 
 const stride = ticks_per_inch
 
@@ -22,6 +22,7 @@ pub const all: List<Command<Action>> = [
   Command { id: :release, label: "Cancel a drag", keys: "escape" },
   Command { id: :undo, label: "Undo", keys: "mod+z" },
   Command { id: :redo, label: "Redo", keys: "mod+shift+z" },
+  Command { id: :hint, label: "Hint", keys: "h" },
 ]
 
 // A key that has nothing to do is left to the browser, so that the arrows can still scroll.
@@ -36,6 +37,7 @@ pub fn can_run(chosen: Action) -> Bool {
     :redo => game.history.can_redo()
     :release => game.grip is not none
     :start_over => game.load.poses() != game.order.delivered
+    :hint => game.hint_count < game.order.items.size
   }
 }
 
@@ -47,5 +49,6 @@ pub fn run(chosen: Action) {
     :redo => game.step_forward()
     :release => game.put_back()
     :start_over => game.start_over()
+    :hint => game.show_hint()
   }
 }

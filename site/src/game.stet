@@ -18,6 +18,7 @@ pub var load = saves.saved.draft(order_book.all[saves.last_order_index])
 pub var phase = Phase.packing
 pub var selected: Int? = none
 pub var grip: Grip? = none
+pub var hint_count = 0
 pub var history = History<Load>.new()
 
 pub live order = order_book.all[@order_index]
@@ -36,6 +37,7 @@ pub fn open(index: Int) {
   @load = saves.saved.draft(@order)
   @phase = :packing
   @selected = none
+  @hint_count = 0
   @history.clear()
   saves.keep_draft(@order, @load)
 }
@@ -112,6 +114,8 @@ fn finish_step(before: Load) {
   @history.record(before)
   saves.keep_draft(@order, @load)
 }
+
+pub fn show_hint() { @hint_count = min(@hint_count + 1, @order.items.size) }
 
 pub fn wrap() {
   let_go()

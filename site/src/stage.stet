@@ -1,5 +1,6 @@
 // The pallet and its load, seen from above.
 import page
+import ./chalk { ChalkMarks }
 import ./drawing
 import ./film_art
 import ./game
@@ -74,6 +75,7 @@ view Machine() {
 
 // What's drawn over the load while it's being packed.
 view Guides() {
+  <ChalkMarks order={game.order} count={game.hint_count}/>
   if game.selected is some(index) {
     <polygon class="selection" points={drawing.polygon(game.load.pieces[index].outline)}/>
   }

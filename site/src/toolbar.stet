@@ -9,6 +9,7 @@ pub view Toolbar() {
     <Tool label="Undo" chosen={:undo}><Icon name={icons.undo_2}/></Tool>
     <Tool label="Redo" chosen={:redo}><Icon name={icons.redo_2}/></Tool>
     <Tool label="Start over" chosen={:start_over}><Icon name={icons.forklift}/></Tool>
+    <Tool label="Hint" chosen={:hint}><Icon name={icons.lightbulb}/></Tool>
   </div>
 }
 
