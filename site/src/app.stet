@@ -1,6 +1,9 @@
+import icons { Icon }
 import widgets/shortcuts
+import widgets/tooltips { Tooltips }
 import ./commands
 import ./game
+import ./help { Help }
 import ./loading_dock { LoadingDock }
 import ./packing_list { PackingList }
 import ./shipping_label { ShippingLabel }
@@ -11,6 +14,7 @@ import ./toolbar { Toolbar }
 view Page() {
   var keys = shortcuts.Listener()
   var shows_dock = false
+  var shows_help = false
 
   <main
     class="dark"
@@ -19,6 +23,14 @@ view Page() {
     <header>
       <h1><small>"The last of "</small>"the wrap"</h1>
       <button on.click={@shows_dock = true}>"Orders"</button>
+      <button
+        class="icon"
+        aria-label="How to play"
+        data-tip="How to play"
+        on.click={@shows_help = true}
+      >
+        <Icon name={icons.circle_question_mark}/>
+      </button>
     </header>
     <div class="floor">
       <Tape order={game.order} spare={game.report.spare}/>
@@ -32,5 +44,7 @@ view Page() {
     </div>
     <PackingList on.clock_out={@shows_dock = true}/>
     if @shows_dock { <LoadingDock on.close={@shows_dock = false}/> }
+    if @shows_help { <Help on.close={@shows_help = false}/> }
+    <Tooltips/>
   </main>
 }

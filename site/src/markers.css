@@ -1,4 +1,5 @@
-.markers { pointer-events: none; stroke-linecap: round; stroke-linejoin: round }
+.markers { pointer-events: none }
+.corner, .gap, .tag { stroke-linecap: round; stroke-linejoin: round }
 
 .corner polygon { fill: #aab4bd; stroke: #1c2126; stroke-width: 4; transition: fill 0.15s }
 .corner circle { fill: #1c2126 }
@@ -11,8 +12,8 @@
 .loose path { stroke: #fff }
 
 @media (prefers-reduced-motion: no-preference) {
-  .bare polygon { animation: whirl 6s linear infinite }
-  .loose path { animation: teeter 0.35s ease-in-out infinite alternate }
+  .markers .bare polygon { animation: whirl 6s linear infinite }
+  .markers .loose path { animation: teeter 0.35s ease-in-out infinite alternate }
 }
 
 @keyframes whirl { to { rotate: 1turn } }

@@ -17,14 +17,7 @@ pub view Markers(load: Load, report: Inspection) {
       <Tether gap={tether(piece, load, report.path)} is_loose={report.is_loose(piece)}/>
     }
     for i, corner in load.sharp_corners() key i {
-      <g
-        class="corner"
-        class.bare={report.bare_corners.has(corner)}
-        transform={drawing.moved_to(corner)}
-      >
-        <polygon points={spikes}/>
-        <circle r="6"/>
-      </g>
+      <g transform={drawing.moved_to(corner)}><Spike is_bare={report.bare_corners.has(corner)}/></g>
     }
   </g>
 }
@@ -33,7 +26,18 @@ view Tether(gap: Edge, is_loose: Bool) {
   if is_loose {
     <line class="gap" x1={gap.from.x} y1={gap.from.y} x2={gap.to.x} y2={gap.to.y}/>
   }
-  <g class="tag" class.loose={is_loose} transform={drawing.moved_to(gap.from)}>
+  <g transform={drawing.moved_to(gap.from)}><Tag is_loose={is_loose}/></g>
+}
+
+pub view Spike(is_bare: Bool) {
+  <g class="corner" class.bare={is_bare}>
+    <polygon points={spikes}/>
+    <circle r="6"/>
+  </g>
+}
+
+pub view Tag(is_loose: Bool) {
+  <g class="tag" class.loose={is_loose}>
     <circle r="22"/>
     <path d={if is_loose { "M 0 -11 V 2 M 0 11 h 0" } else { "M -10 0 L -3 8 L 10 -8" }}/>
   </g>

@@ -51,6 +51,8 @@ li svg :global(text) { display: none }
 .stamp.fault { color: #bd2a1b; rotate: -3deg }
 .stamp.steady { border-color: transparent; color: #6b6150 }
 
+aside { padding: 0.5rem; border-radius: 0.4rem; background: #0000000c }
+
 .best { display: flex; align-items: baseline; gap: 0.5rem; font-size: 0.9rem; font-weight: 700 }
 .best button { margin-left: auto; color: #27437d }
 
@@ -74,7 +76,9 @@ footer { display: grid; gap: 0.4rem }
   text-wrap: balance;
 }
 
+@media (max-height: 42rem) and (min-width: 56rem) { aside { display: none } }
+
 @media (max-width: 56rem) {
   .clipboard { margin: 1.25rem 0.75rem }
-  ul, .best { order: 1; margin-top: 0.5rem }
+  ul, aside, .best { order: 1; margin-top: 0.5rem }
 }

@@ -1,11 +1,15 @@
 // The clipboard, with the order and how each of its items stands.
 import ./game
+import ./help { Rules }
 import ./item_art { ItemArt }
 import ./order_book
 import ./pieces { Piece }
 import ./saves
 import ./shipping_label { StarRow }
 import ./wording
+
+// The first few lists are short, which leaves room to teach the rules.
+const teaching_orders = 3
 
 pub view PackingList(on.clock_out) {
   <section class="clipboard light" aria-label="Packing list">
@@ -20,6 +24,7 @@ pub view PackingList(on.clock_out) {
         <Entry piece={piece} index={index}/>
       }
     </ul>
+    if game.order_index < teaching_orders { <aside><Rules/></aside> }
     if saves.saved.best_score(game.order) is some(spare) { <Best spare={spare}/> }
     <footer>
       <p class="verdict" role="status">

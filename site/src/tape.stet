@@ -34,7 +34,7 @@ view Goal(label: Str, mark: Int, spare: Int, best: Int) {
   <span
     class="goal"
     class.reached={spare >= mark}
-    title="{wording.inches(mark)} to spare"
+    data-tip="{wording.inches(mark)} to spare"
     style.left="{position(mark, best)}%"
   >
     {label}

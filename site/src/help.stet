@@ -1,0 +1,42 @@
+// How to play.
+import widgets/dialog { Dialog }
+import widgets/shortcuts
+import ./commands
+import ./markers { Spike, Tag }
+
+pub view Help(on.close) {
+  <Dialog class="help" aria-label="How to play" on.close={on.close()}>
+    <header>
+      <h2>"How to play"</h2>
+      <button on.click={on.close()}>"Close"</button>
+    </header>
+    <p>
+      "The warehouse is down to its last few yards of film. Huddle each load until the film goes "
+      "round it, and whatever's left on the roll is your score."
+    </p>
+    <Rules/>
+    <p>
+      "Drag an item to slide it, and keep pulling to lift it over the others. Turn a crate or a "
+      "plank by its yellow knob, or with the mouse wheel. On a keyboard, Tab picks an item."
+    </p>
+    <shortcuts.Sheet class="keys" commands={commands.all}/>
+  </Dialog>
+}
+
+// The three rules, each beside the mark that shows it's being broken.
+pub view Rules() {
+  <div class="rules">
+    <Rule text="The film has to reach all the way round.">
+      <path class="short" d="M 0 -14 Q 26 -14 38 18"/>
+      <path class="film" d="M -38 18 Q -26 -14 0 -14"/>
+    </Rule>
+    <Rule text="Wobbly items have to touch the film.">
+      <g transform="scale(1.4)"><Tag is_loose={true}/></g>
+    </Rule>
+    <Rule text="Sharp corners stay two inches inside it."><Spike is_bare={true}/></Rule>
+  </div>
+}
+
+view Rule(text: Str, children: view()) {
+  <p><svg viewBox="-44 -44 88 88" aria-hidden="true">children()</svg>{text}</p>
+}
