@@ -7,6 +7,7 @@ import ./help { Help }
 import ./loading_dock { LoadingDock }
 import ./packing_list { PackingList }
 import ./shipping_label { ShippingLabel }
+import ./sounds { SoundSwitch }
 import ./stage { Stage }
 import ./tape { Tape }
 import ./toolbar { Toolbar }
@@ -23,6 +24,7 @@ view Page() {
     <header>
       <h1><small>"The last of "</small>"the wrap"</h1>
       <button on.click={@shows_dock = true}>"Orders"</button>
+      <SoundSwitch/>
       <button
         class="icon"
         aria-label="How to play"
