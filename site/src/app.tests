@@ -1,5 +1,6 @@
 import test_tabs { css, open_tab }
-import ./playing { drag, huddle_drums, listed, reading, verdict }
+import ./order_book
+import ./playing { drag, huddle_drums, listed, open_order, reading, verdict }
 
 with test_tabs
 
@@ -40,4 +41,16 @@ test "a small drum between two larger ones is loose, and a line shows the way to
   expect tab.attribute(css(".gap"), "y1") == "190" and tab.attribute(css(".gap"), "y2") == "200"
   drag(tab, (0, 30), (0, 40))
   expect listed(tab)[2] == "Pickles Held" and tab.count(css(".gap")) == 0
+}
+
+test "the longest order fits a small phone" {
+  tab = open_order(11, order_book.all[11].delivered)
+  tab.resize(340, 640)
+  expect not tab.overflows_horizontally(css("html"))
+  expect not tab.overflows_horizontally(css(".tools"))
+}
+
+test "the page survives a player who presses things at random" {
+  set_time_limit(120s)
+  open_order(2, order_book.all[2].foreman).run_random_steps(40)
 }

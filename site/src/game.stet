@@ -63,6 +63,14 @@ pub fn let_go() {
   if @grip.take() is some(grip) { finish_step(grip.before) }
 }
 
+// A button that's released in another window may never be reported.
+task let_go_on_leaving {
+  loop {
+    await Window.wait_for(["blur", "visibilitychange"])
+    let_go()
+  }
+}
+
 // Ends a gesture as if it had never begun.
 pub fn put_back() {
   if @grip.take() is some(grip) { @load = grip.before }

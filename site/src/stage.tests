@@ -1,5 +1,6 @@
-import test_tabs { css, open_tab }
-import ./playing { drag, place_of, point_at, stage }
+import test_tabs { BrowserTab, css, open_tab }
+import ./pieces { Pose }
+import ./playing { carry, drag, listed, open_order, piece, place_of, point_at, stage, verdict }
 
 with test_tabs
 
@@ -39,4 +40,64 @@ test "pressing the bare pallet clears the selection" {
   expect tab.count(css(".selection")) == 1
   drag(tab, (0, 0), (0, 0))
   expect tab.count(css(".selection")) == 0
+}
+
+// The third order, with the crate of nails at the top. Its two sharp corners face upward.
+fn open_nails() -> BrowserTab {
+  open_order(2, [
+    Pose(0, -300, 0), Pose(-400, 200, 0), Pose(400, 200, 0),
+    Pose(0, 500, 0),
+  ])
+}
+
+test "turning the nails inward by the knob buries them, in one step" {
+  tab = open_nails()
+  expect listed(tab) == ["Nails 2 bare corners", "Primer Held", "Gloss Held", "Skirting Steady"]
+  expect verdict(tab) == "Not yet: the film won't reach, 2 corners are bare."
+  tab.click(piece("Nails"))
+  carry(tab, (281, -300), (0, 0))
+  expect listed(tab)[0] == "Nails 1 bare corner"
+  expect tab.attribute(css("#stage g:has(> .bare)"), "transform") == "translate(160 -460)"
+  point_at(tab, (-300, -300))
+  tab.pointer_up()
+  expect listed(tab)[0] == "Nails Buried" and tab.count(css("#stage .bare")) == 0
+  tab.click("Undo")
+  expect place_of(tab, "Nails") == "translate(0 -300) rotate(0)"
+}
+
+test "the keys and the buttons turn a crate, and a drum has no knob" {
+  tab = open_nails()
+  tab.focus(piece("Nails"))
+  for (key, degrees) in [("q", 345), ("r", 75), ("e", 90)] {
+    tab.press(key)
+    expect place_of(tab, "Nails") == "translate(0 -300) rotate({degrees})"
+  }
+
+  for (button, degrees) in [("Turn right", 105), ("Turn left", 90)] {
+    tab.click(button)
+    expect place_of(tab, "Nails") == "translate(0 -300) rotate({degrees})"
+  }
+
+  expect tab.count(css(".knob")) == 1
+  tab.focus(piece("Gloss"))
+  expect tab.count(css(".knob")) == 0 and tab.is_disabled("Turn left")
+}
+
+test "the wheel turns a crate in the middle of a drag, and small scrolls add up" {
+  tab = open_nails()
+  carry(tab, (0, -300), (0, 0))
+  for _ in 0..3 { tab.scroll_by(piece("Nails"), 0, 20) }
+  tab.pointer_up()
+  expect place_of(tab, "Nails") == "translate(0 0) rotate(15)"
+  tab.click("Undo")
+  expect place_of(tab, "Nails") == "translate(0 -300) rotate(0)" and tab.is_disabled("Undo")
+}
+
+test "leaving the page in the middle of a drag sets the drum down" {
+  tab = open_tab("/")
+  carry(tab, (170, 410), (300, 300))
+  tab.hide()
+  tab.show()
+  point_at(tab, (0, 400))
+  expect place_of(tab, "Pickles") == "translate(300 300) rotate(0)"
 }
