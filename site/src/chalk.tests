@@ -1,4 +1,6 @@
 import test_tabs { css, open_tab }
+import ./order_book
+import ./playing { drag, place_of }
 
 with test_tabs
 
@@ -19,4 +21,17 @@ test "each hint chalks one more item, and the next order starts clean" {
   tab.press("h")
   outline = "-450,120 -450,-60 -190,-60 -190,-440 -10,-440 -10,120"
   expect tab.attribute(css(".chalk polygon"), "points") == outline
+}
+
+test "a drum snaps to its chalk mark, until that's rubbed out" {
+  tab = open_tab("/")
+  mark = order_book.all[0].foreman[0].at
+  tab.click("Hint")
+  drag(tab, (400, -330), (500, -500))  // The molasses is delivered partly on that mark.
+  drag(tab, (-360, -230), (mark.x - 10, mark.y))
+  expect place_of(tab, "Olive oil") == "translate({mark.x} {mark.y}) rotate(0)"
+  tab.click("Rub out")
+  expect tab.count(css(".chalk")) == 0
+  drag(tab, (mark.x, mark.y), (mark.x - 10, mark.y))
+  expect place_of(tab, "Olive oil") == "translate({mark.x - 10} {mark.y}) rotate(0)"
 }

@@ -3,7 +3,7 @@ import widgets/shortcuts { Command }
 import ./game
 import ./geometry { Point, ticks_per_inch }
 
-pub type Action = slide(Point) | turn(Int) | undo | redo | release | start_over | hint
+pub type Action = slide(Point) | turn(Int) | undo | redo | release | start_over | hint | rub_out
 
 const stride = ticks_per_inch
 
@@ -38,6 +38,7 @@ pub fn can_run(chosen: Action) -> Bool {
     :release => game.grip is not none
     :start_over => game.load.poses() != game.order.delivered
     :hint => game.hint_count < game.order.items.size
+    :rub_out => game.hint_count > 0
   }
 }
 
@@ -50,5 +51,6 @@ pub fn run(chosen: Action) {
     :release => game.put_back()
     :start_over => game.start_over()
     :hint => game.show_hint()
+    :rub_out => game.rub_out_hints()
   }
 }

@@ -56,7 +56,9 @@ pub fn take_hold(pointer_id: Int, index: Int, hold: Hold) {
 pub fn is_held_by(pointer_id: Int) -> Bool { @grip?.pointer_id == pointer_id }
 
 pub fn follow(pointer: Point) {
-  if @grip is some(grip) { @load.move(grip.index, grip.pose_for(@load, pointer)) }
+  if @grip is some(grip) {
+    @load.move(grip.index, grip.pose_for(@load, pointer, @order.foreman[..@hint_count]))
+  }
 }
 
 pub fn let_go() {
@@ -124,6 +126,7 @@ fn finish_step(before: Load) {
 }
 
 pub fn show_hint() { @hint_count = min(@hint_count + 1, @order.items.size) }
+pub fn rub_out_hints() { @hint_count = 0 }
 
 pub fn wrap() {
   let_go()

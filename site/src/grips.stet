@@ -8,14 +8,21 @@ import ./sliding
 // The knob stands this many ticks beyond the piece's furthest corner.
 const knob_clearance = 55
 
+// The foreman's layouts fit too tightly to copy by eye, so a piece snaps to a mark that's this
+// near.
+const chalk_pull = 24
+
 pub type Hold = body(offset: Point) | knob(arm: Int)
 
 // `before` is the load as it was when the hand came down.
 pub data Grip { pointer_id: Int, index: Int, hold: Hold, before: Load }
 
-pub fn Grip.pose_for(self, load: Load, pointer: Point) -> Pose {
+pub fn Grip.pose_for(self, load: Load, pointer: Point, chalk_marks: [Pose]) -> Pose {
   match @hold {
-    :body(offset) => sliding.drag(load, @index, onto_pallet(pointer.plus(offset)))
+    :body(offset) => {
+      target = snapped(onto_pallet(pointer.plus(offset)), chalk_marks.get(@index)?.at)
+      sliding.drag(load, @index, target)
+    }
     :knob(arm) => {
       // Always turning about the first spot brings a piece back after it's been shoved aside.
       pivot = @before.pieces[@index].pose.at
@@ -31,6 +38,11 @@ pub fn knob_arm(piece: Piece) -> Int {
   arm = piece.item.shape.radius() + knob_clearance
   knob = piece.pose.at.plus(compass.toward(piece.pose.bearing(), arm))
   if knob == onto_pallet(knob) { arm } else { -arm }
+}
+
+fn snapped(target: Point, mark: Point?) -> Point {
+  spot = mark else return target
+  if spot.squared_distance(target) <= chalk_pull.pow(2) { spot } else { target }
 }
 
 fn onto_pallet(point: Point) -> Point {

@@ -1,4 +1,6 @@
 import ./items { Item }
+import ./order_book
+import ./pieces { Notch }
 
 // Its corners are 260 ticks from its middle.
 const crate = Item { name: "Crate", shape: :crate(24, 10) }
@@ -12,5 +14,26 @@ test "a knob at either end points at the pointer, to the nearest notch" {
   before = Load.of([crate], [Pose(100, 0, 0)]) else panic("it fits")
   (arm, notch) = each((315, 18), (-315, 6))
   grip = Grip { pointer_id: 1, index: 0, hold: :knob(arm), before }
-  expect grip.pose_for(before, Point(120, -300)) == Pose(100, 0, notch)
+  expect grip.pose_for(before, Point(120, -300), []) == Pose(100, 0, notch)
+}
+
+// Adds the next item to those that are placed, somewhere near the pallet's edge.
+fn bring_on(list: [Item], placed: [Pose], notch: Notch) -> Load {
+  spots = [650, 450].flat_map(radius => List.filled_by(48, i => compass.toward(i, radius)))
+  loads = spots.filter_map(at => Load.of(list[..placed.size + 1], placed + [Pose { at, notch }]))
+  loads[0]
+}
+
+test "a hand that's a few pixels off the chalk marks can still earn three stars" {
+  order = order_book.all[each(0..order_book.all.size)]
+  var load = Load.of([], []) else panic("nothing always fits")
+  for index, mark in order.foreman {
+    load = bring_on(order.items, load.poses(), mark.notch)
+    grip = Grip { pointer_id: 1, index, hold: :body(Point(0, 0)), before: load }
+    pointer = mark.at.plus(compass.toward(index * 17, 12))
+    load.move(index, grip.pose_for(load, pointer, order.foreman))
+  }
+
+  report = order.inspect(load)
+  expect report.has_passed() and order.stars_for(report.spare) == 3
 }

@@ -12,6 +12,13 @@ button { touch-action: manipulation; white-space: nowrap }
 
 @media (max-width: 72rem) {
   .tools { gap: 0 }
-  button { flex: 1; flex-direction: column; gap: 0.15rem; height: auto; padding: 0.35rem 0; font-size: 0.7rem }
+  button {
+    flex: auto;
+    flex-direction: column;
+    gap: 0.15rem;
+    height: auto;
+    padding: 0.35rem 0;
+    font-size: 0.7rem;
+  }
   button :global(svg) { width: 1.25rem; height: 1.25rem }
 }

@@ -10,6 +10,7 @@ pub view Toolbar() {
     <Tool label="Redo" chosen={:redo}><Icon name={icons.redo_2}/></Tool>
     <Tool label="Start over" chosen={:start_over}><Icon name={icons.forklift}/></Tool>
     <Tool label="Hint" chosen={:hint}><Icon name={icons.lightbulb}/></Tool>
+    <Tool label="Rub out" chosen={:rub_out}><Icon name={icons.eraser}/></Tool>
   </div>
 }
 
