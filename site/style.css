@@ -17,6 +17,11 @@
 
 body { background: var(--concrete) }
 
-h1, h2 { font-family: var(--font-heading); font-weight: 700; letter-spacing: 0.02em; text-transform: uppercase }
+h1, h2 {
+  font-family: var(--font-heading);
+  font-weight: 700;
+  letter-spacing: 0.02em;
+  text-transform: uppercase;
+}
 
 button.primary:enabled { border-color: #b88c10; background: var(--hazard); color: var(--ink) }

@@ -13,7 +13,13 @@ header {
   padding: 1rem 1.25rem 0.5rem;
 }
 
-h1 { margin: 0 auto 0 0; color: var(--hazard); font-size: 2.1rem; line-height: 0.95; white-space: nowrap }
+h1 {
+  margin: 0 auto 0 0;
+  color: var(--hazard);
+  font-size: 2.1rem;
+  line-height: 0.95;
+  white-space: nowrap;
+}
 h1 small { display: block; color: var(--film); font-size: 0.5em; letter-spacing: 0.24em }
 
 .floor {
@@ -27,8 +33,12 @@ h1 small { display: block; color: var(--film); font-size: 0.5em; letter-spacing:
 .bay { grid-area: bay; position: relative }
 
 @media (max-width: 56rem) {
-  main { grid-template: "sign" auto "floor" auto "desk" 1fr / minmax(0, 1fr); height: auto; min-height: 100dvh }
+  main {
+    grid-template: "sign" auto "floor" auto "desk" 1fr / minmax(0, 1fr);
+    height: auto;
+    min-height: 100dvh;
+  }
   header { padding: 0.5rem 0.75rem }
   h1 { font-size: 1.6rem }
-  .bay { height: min(100vw, 85svh, 38rem) }
+  .bay { height: min(100vw, 75svh, 38rem) }
 }

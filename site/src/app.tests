@@ -50,6 +50,13 @@ test "the longest order fits a small phone" {
   expect not tab.overflows_horizontally(css(".tools"))
 }
 
+test "on a phone, a load that's ready can be wrapped without scrolling" {
+  tab = open_order(11, order_book.all[11].foreman)
+  tab.resize(360, 640)
+  button = tab.bounding_box("Wrap it")
+  expect button.y + button.height <= 640.0 and not button.overlaps(tab.bounding_box(css(".tools")))
+}
+
 test "the page survives a player who presses things at random" {
   set_time_limit(120s)
   open_order(2, order_book.all[2].foreman).run_random_steps(40)

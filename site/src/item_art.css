@@ -5,7 +5,8 @@
 .paint-4 { --paint: #7c9632 }
 .paint-5 { --paint: #bd4f7c }
 
-.art { --wood: #e3b877 }
+/* A hint of its paint tells one crate from the next. */
+.art { --wood: color-mix(in srgb, #e9bb76 87%, var(--paint)) }
 .art.wobbly { --wood: color-mix(in srgb, var(--paint) 50%, white) }
 .art:not(.wobbly) .plank { --wood: #efd6a4 }
 

@@ -1,9 +1,13 @@
 .dock { width: min(68rem, 100vw - 1.5rem); max-width: none }
 
-header { display: flex; align-items: start; justify-content: space-between; gap: 1rem }
-h2 { color: var(--hazard); font-size: 2rem }
+header { display: grid; grid-template-columns: 1fr auto; align-items: start; gap: 0.5rem }
+h2 { color: var(--hazard); font-size: min(2rem, 7vw) }
 
-.bays { display: grid; grid-template-columns: repeat(auto-fill, minmax(9rem, 1fr)); gap: 0.6rem }
+.bays {
+  display: grid;
+  grid-template-columns: repeat(auto-fill, minmax(min(9rem, 45%), 1fr));
+  gap: 0.6rem;
+}
 
 .bay {
   display: grid;

@@ -20,7 +20,9 @@
   inset: -1rem 33% auto;
   height: 1.7rem;
   border-radius: 0.7rem 0.7rem 0.2rem 0.2rem;
-  background: radial-gradient(circle at 50% 35%, #22272b 0.25rem, #0000 0.3rem), linear-gradient(#e6eaee, #8b949c);
+  background:
+    radial-gradient(circle at 50% 35%, #22272b 0.25rem, #0000 0.3rem),
+    linear-gradient(#e6eaee, #8b949c);
   box-shadow: 0 0.15rem 0.25rem #0007;
 }
 
@@ -32,7 +34,13 @@ h2 { font-size: 1.9rem; line-height: 1 }
 .note { color: #27437d; font: italic 1rem/1.3 Georgia, serif }
 
 ul { flex: 1; padding: 0; overflow-y: auto; border-top: 2px solid }
-li { display: flex; align-items: center; gap: 0.6rem; padding: 0.3rem 0.4rem; border-bottom: 1px solid #d9cfb7 }
+li {
+  display: flex;
+  align-items: center;
+  gap: 0.6rem;
+  padding: 0.3rem 0.4rem;
+  border-bottom: 1px solid #d9cfb7;
+}
 li.selected { background: #f5c02e55 }
 li svg { flex: none; width: 1.9rem; height: 1.9rem }
 li svg :global(text) { display: none }
@@ -76,9 +84,24 @@ footer { display: grid; gap: 0.4rem }
   text-wrap: balance;
 }
 
-@media (max-height: 42rem) and (min-width: 56rem) { aside { display: none } }
+@media (max-height: 48rem) {
+  li { padding-block: 0.1rem }
+  li svg { width: 1.5rem; height: 1.5rem }
+}
+
+@media (max-height: 38rem) and (min-width: 56rem) { aside { display: none } }
 
 @media (max-width: 56rem) {
-  .clipboard { margin: 1.25rem 0.75rem }
+  .clipboard { margin: 1.25rem 0.75rem 5rem }
   ul, aside, .best { order: 1; margin-top: 0.5rem }
+
+  /* The clipboard is below the fold here, so a button that can be pressed comes up to the thumb. */
+  .actions:has(:enabled) {
+    position: fixed;
+    inset: auto 0 0;
+    z-index: 2;
+    padding: 0.5rem 0.75rem;
+    background: var(--paper);
+    box-shadow: 0 0 1rem #000a;
+  }
 }

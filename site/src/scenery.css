@@ -2,7 +2,13 @@
 .plate { fill: #30373e; stroke: #191c20; stroke-width: 40 }
 .stripes { fill: none; stroke: #c79c27; stroke-width: 40; stroke-dasharray: 1 }
 .groove { fill: #0000000f; stroke: #ffffff0d; stroke-width: 5 }
-.bolts { fill: none; stroke: #4a535c; stroke-width: 24; stroke-dasharray: 0 1; stroke-linecap: round }
+.bolts {
+  fill: none;
+  stroke: #4a535c;
+  stroke-width: 24;
+  stroke-dasharray: 0 1;
+  stroke-linecap: round;
+}
 
 .shade { fill: #15130f; stroke: #0004; stroke-width: 36; stroke-linejoin: round }
 .runner { fill: #382d22 }

@@ -21,7 +21,9 @@
 .barcode {
   height: 1.4em;
   margin-top: 0.3em;
-  background: repeating-linear-gradient(90deg, #000 0 2px, #0000 0 7px), repeating-linear-gradient(90deg, #000 0 3px, #0000 0 11px);
+  background:
+    repeating-linear-gradient(90deg, #000 0 2px, #0000 0 7px),
+    repeating-linear-gradient(90deg, #000 0 3px, #0000 0 11px);
 }
 
 .stars span { display: inline-block; color: #8885 }

@@ -11,25 +11,48 @@
 }
 
 /* The camera draws back to show the whole machine at work. */
-.camera.far { scale: 0.66; pointer-events: none }
+.camera.far { scale: 0.66 }
+.camera.sealed { pointer-events: none }
 
-.shadows { opacity: 0.35; stroke: black; stroke-width: 14; stroke-linejoin: round; translate: 9px 14px }
+.shadows {
+  opacity: 0.35;
+  stroke: black;
+  stroke-width: 14;
+  stroke-linejoin: round;
+  translate: 9px 14px;
+}
 .shadows, .selection, .dial { pointer-events: none }
 
 .piece, .knob { cursor: grab; outline: none }
 .piece:active, .knob:active { cursor: grabbing }
 
 .selection { fill: #ffffff14; stroke: var(--hazard); stroke-width: 7; stroke-linejoin: round }
-.dial { fill: none; stroke: #f5c02eaa; stroke-width: 10; stroke-dasharray: 0 1; stroke-linecap: round }
+.dial {
+  fill: none;
+  stroke: #f5c02eaa;
+  stroke-width: 10;
+  stroke-dasharray: 0 1;
+  stroke-linecap: round;
+}
 
 /* The clear stroke makes the knob large enough for a finger. */
 .knob circle { fill: var(--hazard); stroke: transparent; stroke-width: 24 }
 @media (pointer: coarse) { .knob circle { stroke-width: 90 } }
-.knob path { fill: none; stroke: var(--ink); stroke-width: 7; stroke-linecap: round; stroke-linejoin: round }
+.knob path {
+  fill: none;
+  stroke: var(--ink);
+  stroke-width: 7;
+  stroke-linecap: round;
+  stroke-linejoin: round;
+}
 
 @media (prefers-reduced-motion: no-preference) {
-  .camera { transition: scale 0.6s ease-in-out }
+  .camera { transition: scale 0.25s ease-in-out }
+  .camera.far { transition-duration: 0.6s }
   .wobbling { animation: wobble 0.35s ease-in-out infinite alternate }
 }
 
-@keyframes wobble { from { rotate: -1.5deg; translate: -3px 1px } to { rotate: 1.5deg; translate: 3px -1px } }
+@keyframes wobble {
+  from { rotate: -1.5deg; translate: -3px 1px }
+  to { rotate: 1.5deg; translate: 3px -1px }
+}

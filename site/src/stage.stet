@@ -56,7 +56,7 @@ view Machine() {
 
   live share_needed = 1.0 - F64(game.report.spare) / F64(game.order.roll())
 
-  <g class="camera" class.far={game.phase != :packing}>
+  <g class="camera" class.far={game.phase is :spinning(_)} class.sealed={game.phase != :packing}>
     <g transform="rotate({-@degrees})">
       <g on.pointerdown={game.select(none)}>
         <scenery.Turntable/>

@@ -32,11 +32,20 @@
   height: 1.8rem;
   margin-bottom: 0.25rem;
   border-right: 0.3rem solid #aab4bd;
-  background: linear-gradient(#fff3, #0000 40%, #0002), linear-gradient(90deg, #b23a2e var(--zero), var(--hazard) 0);
+  background:
+    linear-gradient(#fff3, #0000 40%, #0002),
+    linear-gradient(90deg, #b23a2e var(--zero), var(--hazard) 0);
 }
 .tape span { position: absolute }
 
-.inch { height: 35%; padding: 0.55rem 0 0 0.15rem; border-left: 1px solid; color: var(--ink); font-size: 0.9rem; line-height: 1.2 }
+.inch {
+  height: 35%;
+  padding: 0.55rem 0 0 0.15rem;
+  border-left: 1px solid;
+  color: var(--ink);
+  font-size: 0.9rem;
+  line-height: 1.2;
+}
 .inch:nth-child(5n + 1) { height: 100% }
 
 .goal {

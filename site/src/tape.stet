@@ -16,7 +16,7 @@ pub view Tape(order: Order, spare: Int) {
       if spare < 0 { " short" } else { " to spare" }
     </p>
     <div class="tape" style.--zero="{zero_at}%">
-      for inch in 0..=@best / 10 + 1 {
+      for inch in 0..order.roll_inches if position(inch * 10, @best) < 97.0 {
         <span class="inch" aria-hidden="true" style.left="{position(inch * 10, @best)}%">
           if inch % 5 == 0 { "{inch}" }
         </span>
