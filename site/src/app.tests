@@ -61,3 +61,10 @@ test "the page survives a player who presses things at random" {
   set_time_limit(120s)
   open_order(2, order_book.all[2].foreman).run_random_steps(40)
 }
+
+test "the needle stands at the spare length on the tape's own scale" {
+  tab = open_order(11, order_book.all[11].foreman)
+  expect reading(tab) == "22.0 in to spare"
+  needle = tab.bounding_box(css(".needle"))
+  expect tab.bounding_boxes(css(".inch"))[22].x.is_near(needle.x + needle.width / 2.0, 1.0)
+}

@@ -1,5 +1,7 @@
 import test_tabs { css, open_tab, wait }
-import ./playing { drag, huddle_drums, piece, place_of, reading, verdict, wrap_and_wait }
+import ./playing {
+  drag, huddle_drums, open_order, piece, place_of, reading, verdict, wrap_and_wait,
+}
 
 with test_tabs
 
@@ -42,4 +44,18 @@ test "someone who prefers less motion gets the score without the spin" {
   huddle_drums(tab)
   tab.click("Wrap it")
   expect tab.texts(css(".score")) == ["7.9 in left on the roll"]
+}
+
+test "the film runs out to the roll as the pallet turns, and ends where the band was" {
+  tab = open_order(0, [Pose(-200, -100, 0), Pose(180, -100, 0), Pose(0, 254, 0)])
+  band = tab.attribute(css(".band"), "points")
+  tab.set_frame_rate(4)
+  tab.click("Wrap it")
+  wait(1s)
+  expect tab.count(css("g[transform^='rotate(-'] polyline.strand")) == 1
+  wait(4s)
+  expect band is not none and tab.attribute(css("polygon.strand"), "points") == band
+
+  // This loose huddle leaves 4.2 inches, which is under half of the foreman's 9.2.
+  expect tab.name_of(css(".shipping-label .stars")) == "1 of 3 stars"
 }
