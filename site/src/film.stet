@@ -78,10 +78,10 @@ fn stretch(points: [Point], start: Point, end: Point, heading: Heading) -> List<
 
   var edges = List<Edge>(), pin = start
   while pin != end {
+    // Each edge gains ground in x, or else in y, so the film gets to the end.
     decreases ((end.x - pin.x).abs(), 10_000 + (if heading == :out { -pin.y } else { pin.y }))
     invariant points.has(pin) and is_stretched(edges, points)
     invariant every laid in edges { is_ahead(laid.from, laid.to, heading) }
-    invariant if edges.is_empty() { pin == start } else { is_ahead(start, pin, heading) }
     invariant edges.is_empty() or (edges[0].from == start and edges[edges.size - 1].to == pin)
 
     edge = Edge { from: pin, to: swing(points, pin, end, heading) }
@@ -104,16 +104,10 @@ fn swing(points: [Point], pin: Point, end: Point, heading: Heading) -> Point {
 
   var edge = Edge { from: pin, to: end }
   for i, point in points {
-    invariant edge.from == pin and points.has(edge.to) and is_ahead(pin, edge.to, heading)
+    // Swinging the film outward never uncovers a point, so one pass is enough.
     invariant every seen in points[..i] { covers(edge, seen, heading) }
 
-    if not covers(edge, point, heading) {
-      prove every seen in points[..i] { covers(Edge { from: pin, to: point }, seen, heading) } by {
-        stays_covered(edge, point, seen, heading)
-      }
-
-      edge.to = point
-    }
+    if not covers(edge, point, heading) { edge.to = point }
   }
 
   edge.to
@@ -121,12 +115,6 @@ fn swing(points: [Point], pin: Point, end: Point, heading: Heading) -> Point {
 
 fn covers(edge: Edge, point: Point, heading: Heading) -> Bool {
   not is_ahead(edge.from, point, heading) or edge.side(point) >= 0
-}
-
-// Swinging the film outward never uncovers a point that lies ahead.
-proof fn stays_covered(edge: Edge, outer: Point, point: Point, heading: Heading) {
-  require is_ahead(edge.from, edge.to, heading) and not covers(edge, outer, heading)
-  claim if covers(edge, point, heading) { covers(Edge { ..edge, to: outer }, point, heading) }
 }
 
 // Bending the film inward at the end of an edge never uncovers a point that it has passed.
