@@ -51,4 +51,6 @@ pub fn Edge.foot_of(self, point: Point) -> Point {
   point.plus(Point.nearest(F64(along.y) * share, F64(-along.x) * share))
 }
 
+expect Edge { from: Point(0, 0), to: Point(40, 30) }.foot_of(Point(14, 23)) == Point(20, 15)
+
 pub fn Edge.length(self) -> F64 { F64(@from.squared_distance(@to)).sqrt() }
