@@ -19,10 +19,20 @@ pub type Inspection {
 pub fn inspect(load: Load, roll: Int) -> Inspection {
   claim film.is_taut_around(result.path, load.corners())
   claim result.spare == roll - film.length(result.path)
+  claim result.loose_pieces == load.pieces.filter(piece => can_topple(piece, result.path))
+  claim result.bare_corners == load.pieces
+    .flat_map(piece => piece.sharp_corners)
+    .filter(corner => not is_deep_inside(corner, result.path))
   claim result.has_passed()
     == (result.spare >= 0
       and holds_all_wobblers(load, result.path)
       and buries_all_corners(load, result.path))
+
+  // The page marks each item and each corner from these answers.
+  claim every piece in load.pieces { result.is_loose(piece) == can_topple(piece, result.path) }
+  claim every corner in load.sharp_corners() {
+    result.bare_corners.has(corner) == not is_deep_inside(corner, result.path)
+  }
 
   // Whatever the rules above say, nothing sticks out of the film, and nothing that ships cuts it.
   claim every piece in load.pieces {
@@ -51,12 +61,14 @@ pub fn Inspection.has_passed(self) -> Bool {
 pub fn Inspection.is_loose(self, piece: Piece) -> Bool { @loose_pieces.has(piece) }
 
 fn find_loose(load: Load, path: [Edge]) -> List<Piece> {
+  claim result == load.pieces.filter(piece => can_topple(piece, path))
   claim result.is_empty() == holds_all_wobblers(load, path)
 
   load.pieces.filter(piece => piece.item.is_wobbly and not is_held(piece, path))
 }
 
 fn find_bare(load: Load, path: [Edge]) -> List<Point> {
+  claim result == load.sharp_corners().filter(corner => not is_deep_inside(corner, path))
   claim result.is_empty() == buries_all_corners(load, path)
 
   load.sharp_corners().filter(corner => not is_buried(corner, path))
@@ -82,11 +94,11 @@ fn is_buried(corner: Point, path: [Edge]) -> Bool {
 // What follows states the rules for the prover, apart from the code that applies them.
 
 spec fn holds_all_wobblers(load: Load, path: [Edge]) -> Bool {
-  every piece in load.pieces {
-    if piece.item.is_wobbly {
-      any corner in piece.outline { is_on_path(corner, path) }
-    }
-  }
+  every piece in load.pieces { not can_topple(piece, path) }
+}
+
+spec fn can_topple(piece: Piece, path: [Edge]) -> Bool {
+  piece.item.is_wobbly and every corner in piece.outline { not is_on_path(corner, path) }
 }
 
 spec fn buries_all_corners(load: Load, path: [Edge]) -> Bool {
