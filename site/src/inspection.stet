@@ -93,7 +93,7 @@ fn is_buried(corner: Point, path: [Edge]) -> Bool {
 
 // What follows states the rules for the prover, apart from the code that applies them.
 
-spec fn holds_all_wobblers(load: Load, path: [Edge]) -> Bool {
+pub spec fn holds_all_wobblers(load: Load, path: [Edge]) -> Bool {
   every piece in load.pieces { not can_topple(piece, path) }
 }
 
@@ -101,7 +101,7 @@ spec fn can_topple(piece: Piece, path: [Edge]) -> Bool {
   piece.item.is_wobbly and every corner in piece.outline { not is_on_path(corner, path) }
 }
 
-spec fn buries_all_corners(load: Load, path: [Edge]) -> Bool {
+pub spec fn buries_all_corners(load: Load, path: [Edge]) -> Bool {
   every piece in load.pieces {
     every corner in piece.sharp_corners { is_deep_inside(corner, path) }
   }

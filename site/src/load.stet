@@ -10,6 +10,12 @@ pub type Load { pub readonly pieces: List<Piece> }
   }
   claim every piece in @pieces { piece.is_on_pallet() }
 
+// The load has each item of the list once, and nothing else.
+pub spec fn is_complete(load: Load, packing_list: [Item]) -> Bool {
+  load.pieces.size == packing_list.size
+    and every i, piece in load.pieces { piece.item == packing_list[i] }
+}
+
 // Sets out a packing list. It's none unless there's one pose for each item, and they all fit.
 pub fn Load.of(packing_list: [Item], poses: [Pose]) -> Load? {
   claim if result is some(load) {

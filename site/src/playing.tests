@@ -36,6 +36,28 @@ pub fn huddle_drums(tab: BrowserTab) {
   drag(tab, (170, 410), (0, 209))
 }
 
+// A layout that fits on the pallet, and breaks just one of the rules for wrapping.
+pub data NearMiss { order_index: Int, poses: List<Pose>, fault: Text }
+
+pub fn near_misses() -> List<NearMiss> {
+  // The wobbly candles change places with the polish, which stands between the pews.
+  var swapped = copy order_book.all[4].foreman
+  swapped.swap(2, 3)
+
+  // The square crate of nails is turned half round, so that it points outward.
+  var turned = copy order_book.all[2].foreman
+  turned[0] = turned[0].turned(12)
+
+  // These drums need a tenth of an inch more than there is.
+  spread: List<Pose> = [Pose(-200, -100, 0), Pose(180, -100, 0), Pose(0, 304, 0)]
+
+  [
+    NearMiss { order_index: 4, poses: swapped, fault: "1 item is loose" },
+    NearMiss { order_index: 2, poses: turned, fault: "2 corners are bare" },
+    NearMiss { order_index: 0, poses: spread, fault: "the film won't reach" },
+  ]
+}
+
 pub fn wrap_and_wait(tab: BrowserTab) {
   tab.set_frame_rate(4)
   tab.click("Wrap it")

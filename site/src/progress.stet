@@ -1,7 +1,9 @@
 // What's kept between visits. It holds layouts and no scores, so each one is checked again as it's
 // read, and one that was damaged or edited by hand counts for nothing.
 import json { Json }
-import ./load { Load }
+import ./film
+import ./inspection
+import ./load { Load, is_complete }
 import ./orders { Order }
 import ./pieces { Pose }
 
@@ -16,16 +18,27 @@ pub Progress is Json
 
 // The load as the player left it.
 pub fn Progress.draft(self, order: Order) -> Load {
+  claim is_complete(result, order.items)
+
   poses = @drafts.get(order.id) else return order.as_delivered()
   Load.of(order.items, poses) else order.as_delivered()
 }
 
 pub fn Progress.best_load(self, order: Order) -> Load? {
+  claim (result is none) == (best_earned(self, order) is none)
+  claim if result is some(load) {
+    is_complete(load, order.items) and @bests.get(order.id) == load.poses()
+  }
+
   if @best_score(order) is none { return none }
   Load.of(order.items, try @bests.get(order.id))
 }
 
-pub fn Progress.best_score(self, order: Order) -> Int? { score(order, try @bests.get(order.id)) }
+pub fn Progress.best_score(self, order: Order) -> Int? {
+  claim result == best_earned(self, order)
+
+  score(order, try @bests.get(order.id))
+}
 
 pub data Totals { shipped: Int = 0, stars: Int = 0, spare: Int = 0 }
 
@@ -43,9 +56,11 @@ pub fn Progress.totals(self, book: [Order]) -> Totals {
 
 // Keeps a wrapped layout if it's the best so far.
 pub fn Progress.record(edit self, order: Order, poses: [Pose]) {
-  claim (@best_score(order) else -1)
-    == max(old @best_score(order) else -1, score(order, poses) else -1)
-  claim every id, best in old @bests { id == order.id or @bests.get(id) == best }
+  claim (best_earned(self, order) else -1)
+    == max(best_earned(old self, order) else -1, earned(order, poses) else -1)
+  claim if earned(order, poses) is none { identical(self, old self) }
+  claim every id: Text { id == order.id or @bests.get(id) == (old @bests).get(id) }
+  claim identical(self, Progress { ..old self, bests: @bests })
 
   spare = score(order, poses) else return
   if spare > (@best_score(order) else -1) { @bests[order.id] = poses }
@@ -53,6 +68,37 @@ pub fn Progress.record(edit self, order: Order, poses: [Pose]) {
 
 // The film that a layout leaves, or none if it breaks a rule.
 fn score(order: Order, poses: [Pose]) -> Int? {
+  claim result == earned(order, poses)
+
+  // Whatever was saved, nobody gets credit for a load that would fall over or tear its film.
+  claim if result is some(spare) {
+    Load.of(order.items, poses) is some(load) and can_ship(order, load, spare)
+  }
+
   report = order.inspect(try Load.of(order.items, poses))
   if report.has_passed() { report.spare } else { none }
+}
+
+// What follows states the rules for the prover, apart from the code that applies them.
+
+spec fn earned(order: Order, poses: [Pose]) -> Int? {
+  load = Load.of(order.items, poses) else return none
+  report = inspection.inspect(load, order.roll())
+  if report.has_passed() { report.spare } else { none }
+}
+
+spec fn best_earned(progress: Progress, order: Order) -> Int? {
+  poses = progress.bests.get(order.id) else return none
+  earned(order, poses)
+}
+
+spec fn can_ship(order: Order, load: Load, spare: Int) -> Bool {
+  path = order.inspect(load).path
+
+  is_complete(load, order.items)
+    and film.is_taut_around(path, load.corners())
+    and 0 <= spare
+    and spare + film.length(path) == order.roll_inches * 10
+    and inspection.holds_all_wobblers(load, path)
+    and inspection.buries_all_corners(load, path)
 }

@@ -1,6 +1,8 @@
-import test_tabs { open_blank_tab, open_tab }
+import test_tabs { css, open_blank_tab, open_tab }
 import ./order_book
-import ./playing { drag, huddle_drums, open_order, place_of, reading, wrap_and_wait }
+import ./playing {
+  drag, huddle_drums, near_misses, open_order, open_saved, place_of, reading, wrap_and_wait,
+}
 
 test "a layout that breaks a rule is never a best" {
   order = order_book.all[0]
@@ -9,6 +11,41 @@ test "a layout that breaks a rule is never a best" {
   expect saved.bests.is_empty()
   saved.bests[order.id] = each(order.delivered, List.filled(3, Pose(0, 0, 0)))
   expect saved.best_score(order) is none and saved.best_load(order) is none
+}
+
+test "a layout that breaks just one rule isn't recorded, and doesn't replace a best" {
+  miss = near_misses()[each(0..3)]
+  order = order_book.all[miss.order_index]
+  var saved = Progress {}
+  saved.record(order, miss.poses)
+  expect saved.bests.is_empty()
+  saved.record(order, order.foreman)
+  saved.record(order, miss.poses)
+  expect saved.best_load(order) == order.foreman_load()
+}
+
+test "a saved best that breaks just one rule counts for nothing, until a wrap replaces it"
+    with test_tabs {
+  miss = near_misses()[each(0..3)]
+  order = order_book.all[miss.order_index]
+  var saved = Progress { current: order.id }
+  saved.drafts[order.id] = order.foreman
+  saved.bests[order.id] = miss.poses
+  tab = open_saved(saved)
+  expect tab.count(css(".best")) == 0
+  tab.click("Orders")
+  expect tab.texts(css(".totals")) == ["0 of 12 shipped · 0 of 36 stars · 0.0 in of film saved"]
+  expect tab.count(css(".bays .film")) == 0
+  tab.click("Close")
+  tab.click("Wrap it")
+  expect tab.name_of(css(".best .stars")) == "3 of 3 stars"
+}
+
+test "a wrap that uses the whole roll is still a best" {
+  order = order_book.all[0]
+  var saved = Progress {}
+  saved.record(order, [Pose(-200, -100, 0), Pose(180, -100, 0), Pose(0, 303, 0)])
+  expect saved.totals(order_book.all) == Totals { shipped: 1, stars: 1, spare: 0 }
 }
 
 test "a reload keeps the layout, and a score whose spin it cut short" with test_tabs {
