@@ -25,6 +25,14 @@ pub live order = order_book.all[@order_index]
 pub live report = @order.inspect(@load)
 pub live can_wrap = @phase == :packing and @report.has_passed()
 
+// Only a load that has passed is ever spun or shipped, and nobody has a hand on it then.
+tested claim if @phase != :packing {
+  @order.inspect(@load).has_passed() and @grip is none and @selected is none
+}
+
+// No change of order, undo or saved game leaves the wrong items on the pallet.
+tested claim @load.pieces.map(piece => piece.item) == @order.items
+
 // The selected piece, unless it's a drum, which is the same whichever way it faces.
 pub live turnable = match @selected {
   some(index) if @load.pieces[index].item.shape is not :drum(_) => some(index)

@@ -1,6 +1,6 @@
 import test_tabs { css, open_tab, wait }
 import ./playing {
-  drag, huddle_drums, open_order, piece, place_of, reading, verdict, wrap_and_wait,
+  drag, huddle_drums, near_misses, open_order, piece, place_of, reading, verdict, wrap_and_wait,
 }
 
 with test_tabs
@@ -17,6 +17,13 @@ test "a load can't be wrapped until it passes, and then what's left is the score
   tab.click("Next order")
   expect tab.is_visible("Elbow Room") and tab.count(css(".score")) == 0
   expect tab.is_disabled("Undo") and tab.is_disabled("Wrap it")
+}
+
+test "any one fault is enough to stop a wrap" {
+  miss = near_misses()[each(0..3)]
+  tab = open_order(miss.order_index, miss.poses)
+  expect verdict(tab) == "Not yet: {miss.fault}."
+  expect tab.is_disabled("Wrap it")
 }
 
 test "nothing moves a load that's spinning or wrapped, until it's repacked" {

@@ -17,4 +17,9 @@ pub fn keep_draft(order: Order, load: Load) {
   })
 }
 
-pub fn keep_wrap(order: Order, load: Load) { @slot.change(it => it.record(order, load.poses())) }
+// Every caller has to prove that the load has passed, so no handler can ship one that hasn't.
+pub fn keep_wrap(order: Order, load: Load) {
+  proved require order.inspect(load).has_passed()
+
+  @slot.change(it => it.record(order, load.poses()))
+}
