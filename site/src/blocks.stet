@@ -10,9 +10,14 @@ pub type Block {
   bottom: Coordinate,
 }
   claim every corner in @corners { @left <= corner.x <= @right and @top <= corner.y <= @bottom }
+  claim any corner in @corners { corner.x == @left }
+  claim any corner in @corners { corner.y == @top }
+  claim any corner in @corners { corner.x == @right }
+  claim any corner in @corners { corner.y == @bottom }
 
 pub fn Block.new(take corners: List<Point>) -> Block {
   require not corners.is_empty()
+  claim result.corners == corners
 
   var low = corners[0], high = corners[0]
   for corner in corners {
@@ -25,9 +30,7 @@ pub fn Block.new(take corners: List<Point>) -> Block {
 
 // Whether the block is in the square that reaches this far from the origin.
 pub fn Block.is_within(self, reach: Coordinate) -> Bool {
-  claim if result {
-    every corner in @corners { corner.x.abs() <= reach and corner.y.abs() <= reach }
-  }
+  claim result == every corner in @corners { corner.x.abs() <= reach and corner.y.abs() <= reach }
 
   -reach <= @left and @right <= reach and -reach <= @top and @bottom <= reach
 }

@@ -8,7 +8,7 @@ pub type Load { pub readonly pieces: List<Piece> }
   claim every i, a in @pieces {
     every j, b in @pieces { i == j or pieces.do_not_overlap(a, b) }
   }
-  claim every piece in @pieces { piece.is_on_pallet() }
+  claim every piece in @pieces { not pieces.overhangs(piece) }
 
 // The load has each item of the list once, and nothing else.
 pub spec fn is_complete(load: Load, packing_list: [Item]) -> Bool {

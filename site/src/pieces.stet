@@ -30,6 +30,23 @@ pub type Piece {
   pub readonly sharp_corners: List<Point>,
   pub readonly blocks: List<Block>,
 }
+  // The outline is the item's shape, turned and then moved to where it stands.
+  claim @outline.size == @item.shape.outline().size
+  claim every i, corner in @outline { corner == placed(@item.shape.outline()[i], @item, @pose) }
+  // The sharp corners are those corners of the outline that the item names.
+  claim @sharp_corners.size == @item.sharp_corners.size
+  claim every i, place in @item.sharp_corners { @outline.get(place) == @sharp_corners[i] }
+  // The blocks have the outline's corners, and no others.
+  claim every corner in @outline {
+    any block in @blocks { block.corners.has(corner) }
+  }
+  claim every block in @blocks {
+    every corner in block.corners { @outline.has(corner) }
+  }
+
+spec fn placed(corner: Point, item: Item, pose: Pose) -> Point {
+  compass.rotate(corner, if item.shape is :drum(_) { 0 } else { 2 * pose.notch }).plus(pose.at)
+}
 
 pub fn Piece.new(item: Item, pose: Pose) -> Piece {
   claim result.item == item and result.pose == pose
@@ -47,7 +64,16 @@ fn convex_parts(outline: [Point]) -> List<Block> {
   [Block([top_left, top_right, nook, heel]), Block([nook, toe_top, toe, heel])]
 }
 
-pub fn Piece.is_on_pallet(self) -> Bool { @blocks.all(block => block.is_within(pallet_reach)) }
+pub fn Piece.is_on_pallet(self) -> Bool {
+  claim result == not overhangs(self)
+
+  @blocks.all(block => block.is_within(pallet_reach))
+}
+
+// The pallet's edges are three feet from its middle.
+pub spec fn overhangs(piece: Piece) -> Bool {
+  any corner in piece.outline { corner.x.abs() > 720 or corner.y.abs() > 720 }
+}
 
 pub spec fn do_not_overlap(a: Piece, b: Piece) -> Bool {
   every ours in a.blocks {

@@ -1,5 +1,6 @@
 import ./geometry { Edge }
 import ./items { Shape }
+import ./order_book
 
 const shapes: List<Shape> = [:drum(10), :plank(30, 4), :crate(8, 8), :ell(20, 16, 6)]
 
@@ -13,6 +14,45 @@ fn piece(shape: Shape, x: Int, y: Int, notch: Notch = 0) -> Piece {
 test "an L turns clockwise about its middle" {
   corners = piece(:ell(20, 16, 6), 10, 0, notch: 6).outline.map(corner => (corner.x, corner.y))
   expect corners == [(170, -200), (170, -80), (-30, -80), (-30, 200), (-150, 200), (-150, -200)]
+}
+
+test "a shape's first size runs across, and its corners are numbered from the top left" {
+  item = Item {
+    name: "Thing",
+    shape: each(Shape.crate(14, 11), :plank(14, 11)),
+    sharp_corners: [1],
+  }
+
+  thing = Piece(item, Pose(0, 0, 0))
+  expect thing.outline == [Point(-140, -110), Point(140, -110), Point(140, 110), Point(-140, 110)]
+  expect thing.sharp_corners == [Point(140, -110)]
+}
+
+test "at every notch, each corner of every item is on the tick that's nearest its true place" {
+  notch = each(0..notches)
+  (cos, sin) = (F64(notch * 15).to_radians().cos(), F64(notch * 15).to_radians().sin())
+  for item in order_book.all.flat_map(order => order.items) {
+    if item.shape is :drum(_) { continue }
+    outline = Piece(item, Pose(30, -70, notch)).outline
+    for i, corner in item.shape.outline() {
+      (x, y) = (F64(corner.x), F64(corner.y))
+      expect F64(outline[i].x).is_near(x * cos - y * sin + 30.0, 0.501)
+      expect F64(outline[i].y).is_near(x * sin + y * cos - 70.0, 0.501)
+    }
+  }
+}
+
+// A block with a dent would keep other items out of a place where they fit.
+test "at every notch, every item's blocks are convex" {
+  notch = each(0..notches)
+  for item in order_book.all.flat_map(order => order.items) {
+    for block in Piece(item, Pose(0, 0, notch)).blocks {
+      for i, from in block.corners {
+        side = Edge { from, to: block.corners[(i + 1) % block.corners.size] }
+        expect side.from != side.to and side.encloses(block.corners)
+      }
+    }
+  }
 }
 
 test "pieces may touch, but not overlap by a tick" {
