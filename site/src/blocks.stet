@@ -1,5 +1,6 @@
 // Convex blocks, and whether two of them overlap.
 import ./geometry { Coordinate, Edge, Point }
+import ./outlines { Spot, surrounds }
 
 // The box round the corners settles most questions without looking at them.
 pub type Block {
@@ -38,6 +39,23 @@ pub fn Block.is_within(self, reach: Coordinate) -> Bool {
 // Blocks don't overlap if a straight fence could run between them. Both may touch it.
 pub spec fn can_be_fenced_off(a: Block, b: Block) -> Bool {
   any fence: Edge { divides(fence, a, b) or divides(fence, b, a) }
+}
+
+pub proof fn fenced_blocks_share_no_spot(a: Block, b: Block, spot: Spot) {
+  require can_be_fenced_off(a, b)
+  claim not (surrounds(a.corners, spot) and surrounds(b.corners, spot))
+
+  prove every fence: Edge {
+    if divides(fence, a, b) or divides(fence, b, a) {
+      not (surrounds(a.corners, spot) and surrounds(b.corners, spot))
+    }
+  } by {
+    if divides(fence, a, b) {
+      outlines.fence_parts(fence, a.corners, b.corners, spot)
+    } else {
+      outlines.fence_parts(fence, b.corners, a.corners, spot)
+    }
+  }
 }
 
 pub fn are_apart(a: Block, b: Block) -> Bool {

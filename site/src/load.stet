@@ -8,6 +8,9 @@ pub type Load { pub readonly pieces: List<Piece> }
   claim every i, a in @pieces {
     every j, b in @pieces { i == j or pieces.do_not_overlap(a, b) }
   }
+  claim every i, a in @pieces {
+    every j, b in @pieces { i == j or not pieces.share_a_spot(a, b) }
+  }
   claim every piece in @pieces { not pieces.overhangs(piece) }
 
 // The load has each item of the list once, and nothing else.

@@ -4,6 +4,7 @@ import ./blocks { Block }
 import ./compass
 import ./geometry { Point, ticks_per_inch }
 import ./items { Item }
+import ./outlines { Spot, laps, surrounds }
 
 // The pallet is six feet square, with the origin at its middle.
 pub const pallet_reach = 36 * ticks_per_inch
@@ -43,6 +44,10 @@ pub type Piece {
   claim every block in @blocks {
     every corner in block.corners { @outline.has(corner) }
   }
+  // Between them, they cover just what the outline does.
+  claim every spot: Spot {
+    laps(@outline, spot) == @blocks.sum(block => laps(block.corners, spot))
+  }
 
 spec fn placed(corner: Point, item: Item, pose: Pose) -> Point {
   compass.rotate(corner, if item.shape is :drum(_) { 0 } else { 2 * pose.notch }).plus(pose.at)
@@ -60,6 +65,12 @@ pub fn Piece.new(item: Item, pose: Pose) -> Piece {
 
 // Only an L has six corners, and it's cut in two at its elbow. The other shapes are convex already.
 fn convex_parts(outline: [Point]) -> List<Block> {
+  claim every spot: Spot {
+    laps(outline, spot) == result.sum(block => laps(block.corners, spot))
+  } by {
+    if outline.size == 6 { outlines.halves_add_up(outline, spot) }
+  }
+
   [top_left, top_right, nook, toe_top, toe, heel] = outline else return [Block(outline)]
   [Block([top_left, top_right, nook, heel]), Block([nook, toe_top, toe, heel])]
 }
@@ -81,8 +92,37 @@ pub spec fn do_not_overlap(a: Piece, b: Piece) -> Bool {
   }
 }
 
+// This is an overlap as the player would see it, with no mention of blocks or fences.
+pub spec fn share_a_spot(a: Piece, b: Piece) -> Bool {
+  any spot: Spot { surrounds(a.outline, spot) and surrounds(b.outline, spot) }
+}
+
+proof fn fenced_pieces_share_no_spot(a: Piece, b: Piece, spot: Spot) {
+  require do_not_overlap(a, b)
+  claim not (surrounds(a.outline, spot) and surrounds(b.outline, spot))
+
+  prove every ours in a.blocks {
+    every theirs in b.blocks {
+      not (surrounds(ours.corners, spot) and surrounds(theirs.corners, spot))
+    }
+  } by {
+    blocks.fenced_blocks_share_no_spot(ours, theirs, spot)
+  }
+}
+
 pub fn Piece.is_clear_of(self, other: Piece) -> Bool {
   claim if result { do_not_overlap(self, other) and do_not_overlap(other, self) }
+  claim if result {
+    not share_a_spot(self, other) and not share_a_spot(other, self)
+  }
+
+  prove every spot: Spot {
+    if do_not_overlap(self, other) {
+      not (surrounds(@outline, spot) and surrounds(other.outline, spot))
+    }
+  } by {
+    fenced_pieces_share_no_spot(self, other, spot)
+  }
 
   @blocks.all(ours => other.blocks.all(theirs => blocks.are_apart(ours, theirs)))
 }

@@ -96,7 +96,7 @@ fn crossing(a: Edge, b: Edge) -> Int {
 }
 
 // A ray from a point that's inside an outline crosses it an odd number of times.
-fn surrounds(outer: Piece, point: Point) -> Bool {
+fn has_inside(outer: Piece, point: Point) -> Bool {
   crossed = sides(outer).filter(side => (side.from.y > point.y) != (side.to.y > point.y))
   crossed.count(side => (side.side(point) > 0) == (side.to.y > side.from.y)) % 2 == 1
 }
@@ -111,7 +111,7 @@ test "pieces overlap just when their outlines cross or nest" (
   a = piece(shapes[first], 0, 0, notch: turns.0)
   b = piece(shapes[second], x * 9, y * 9, notch: turns.1)
   closest = sides(a).flat_map(ours => sides(b).map(theirs => crossing(ours, theirs))).min()
-  is_nested = surrounds(a, b.outline[0]) or surrounds(b, a.outline[0])
+  is_nested = has_inside(a, b.outline[0]) or has_inside(b, a.outline[0])
   if closest == -1 { expect not a.is_clear_of(b) }
   if closest == 1 { expect a.is_clear_of(b) != is_nested }
 }
