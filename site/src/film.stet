@@ -27,8 +27,20 @@ spec fn is_stretched(edges: [Edge], points: [Point]) -> Bool {
   }
 }
 
+// A straight run of film may be several edges, and no point that's in line with one is passed by.
+pub spec fn meets_all_in_line(edges: [Edge], points: [Point]) -> Bool {
+  every edge in edges {
+    every point in points {
+      if edge.side(point) == 0 {
+        any other in edges { other.passes_through(point) }
+      }
+    }
+  }
+}
+
 pub fn around(points: [Point]) -> List<Edge> {
   claim is_taut_around(result, points)
+  claim meets_all_in_line(result, points)
   claim terminates
 
   if points.is_empty() { return [] }
@@ -75,6 +87,7 @@ fn stretch(points: [Point], start: Point, end: Point, heading: Heading) -> List<
   claim every edge in result { is_ahead(edge.from, edge.to, heading) }
   claim result.is_empty() == (start == end)
   claim result.is_empty() or (result[0].from == start and result[result.size - 1].to == end)
+  claim meets_all_in_line(result, points)
 
   var edges = List<Edge>(), pin = start
   while pin != end {
@@ -83,6 +96,11 @@ fn stretch(points: [Point], start: Point, end: Point, heading: Heading) -> List<
     invariant points.has(pin) and is_stretched(edges, points)
     invariant every laid in edges { is_ahead(laid.from, laid.to, heading) }
     invariant edges.is_empty() or (edges[0].from == start and edges[edges.size - 1].to == pin)
+    invariant every point in points {
+      edges.is_empty()
+        or is_ahead(pin, point, heading)
+        or any laid in edges { goes_past(laid, point, heading) }
+    }
 
     edge = Edge { from: pin, to: swing(points, pin, end, heading) }
     prove every point in points { edge.side(point) >= 0 } by {
@@ -93,6 +111,7 @@ fn stretch(points: [Point], start: Point, end: Point, heading: Heading) -> List<
     pin = edge.to
   }
 
+  proof meets_what_it_passes(edges, points, heading)
   edges
 }
 
@@ -122,4 +141,52 @@ proof fn stays_behind(edge: Edge, next: Point, point: Point, heading: Heading) {
   require is_ahead(edge.from, edge.to, heading) and is_ahead(edge.to, next, heading)
   require edge.side(next) >= 0 and edge.side(point) >= 0
   claim is_ahead(edge.to, point, heading) or Edge { from: edge.to, to: next }.side(point) >= 0
+}
+
+spec fn goes_past(edge: Edge, point: Point, heading: Heading) -> Bool {
+  not is_ahead(point, edge.from, heading) and not is_ahead(edge.to, point, heading)
+}
+
+proof fn meets_what_it_passes(edges: [Edge], points: [Point], heading: Heading) {
+  require is_stretched(edges, points)
+  require every edge in edges { is_ahead(edge.from, edge.to, heading) }
+  require every point in points {
+    edges.is_empty() or any edge in edges { goes_past(edge, point, heading) }
+  }
+
+  claim meets_all_in_line(edges, points)
+
+  prove every edge in edges {
+    every point in points {
+      every other in edges {
+        if edge.side(point) == 0 and goes_past(other, point, heading) {
+          other.passes_through(point)
+        }
+      }
+    }
+  } by {
+    is_pinched(edge, other, point, heading)
+  }
+}
+
+// `other` can't go outside `edge`, or inside the point, so it goes through the point.
+proof fn is_pinched(edge: Edge, other: Edge, point: Point, heading: Heading) {
+  require is_ahead(edge.from, edge.to, heading) and is_ahead(other.from, other.to, heading)
+  require edge.side(point) == 0 and edge.side(other.from) >= 0 and edge.side(other.to) >= 0
+  require goes_past(other, point, heading) and other.side(point) >= 0
+  claim other.passes_through(point)
+
+  // These three steps all lead ahead, and yet come to nothing, so none of them can have any length.
+  (a, b, c) = (edge.side(other.from), edge.side(other.to), other.side(point))
+  prove a * (other.to.x - point.x) + b * (point.x - other.from.x) + c * (edge.to.x - edge.from.x)
+    == 0
+  prove a * (other.to.y - point.y) + b * (point.y - other.from.y) + c * (edge.to.y - edge.from.y)
+    == 0
+  prove c == 0 by { cases heading }
+  lies_between(other, point, heading)
+}
+
+proof fn lies_between(edge: Edge, point: Point, heading: Heading) {
+  require edge.side(point) == 0 and goes_past(edge, point, heading)
+  claim edge.passes_through(point)
 }

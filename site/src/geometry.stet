@@ -35,6 +35,23 @@ pub fn Edge.side(self, point: Point) -> Int {
   (@to.x - @from.x) * (point.y - @from.y) - (@to.y - @from.y) * (point.x - @from.x)
 }
 
+// Most claims rest on `side`, so this pins it down without its formula. Walk some way along the
+// edge and then some way to the right, each in `parts` of its length. Only the second walk counts.
+pub proof fn side_is_distance_times_length(
+  edge: Edge,
+  point: Point,
+  along: Int,
+  right: Int,
+  parts: Int,
+) {
+  spec dx = edge.to.x - edge.from.x
+  spec dy = edge.to.y - edge.from.y
+  claim if (point.x - edge.from.x) * parts == along * dx - right * dy
+      and (point.y - edge.from.y) * parts == along * dy + right * dx {
+    edge.side(point) * parts == right * (dx * dx + dy * dy)
+  }
+}
+
 // Whether none of the points is outside the edge.
 pub fn Edge.encloses(self, points: [Point]) -> Bool { points.all(point => @side(point) >= 0) }
 

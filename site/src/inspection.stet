@@ -43,9 +43,21 @@ pub fn inspect(load: Load, roll: Int) -> Inspection {
     every corner in load.sharp_corners() { not is_on_path(corner, result.path) }
   }
 
+  // Nor is an item called loose while its side lies along the film. All of it is clear of every
+  // edge.
+  claim every piece in result.loose_pieces {
+    every corner in piece.outline { is_clear_of(corner, result.path) }
+  }
+
   corners = load.corners()
   path = film.around(corners)
   prove every corner in corners { is_inside(corner, path) }
+  prove every piece in load.pieces {
+    every corner in piece.outline { is_on_path(corner, path) or is_clear_of(corner, path) }
+  } by {
+    is_on_path_or_clear(corner, corners, path)
+  }
+
   Inspection {
     path,
     spare: roll - film.length(path),
@@ -121,9 +133,22 @@ spec fn is_inside(point: Point, path: [Edge]) -> Bool {
   every edge in path { edge.side(point) >= 0 }
 }
 
+spec fn is_clear_of(point: Point, path: [Edge]) -> Bool {
+  every edge in path { edge.side(point) > 0 }
+}
+
 spec fn is_deep_inside(point: Point, path: [Edge]) -> Bool {
   every edge in path {
     (side, dx, dy) = (edge.side(point), edge.to.x - edge.from.x, edge.to.y - edge.from.y)
     side > 0 and side * side >= 40 * 40 * (dx * dx + dy * dy)
+  }
+}
+
+proof fn is_on_path_or_clear(corner: Point, corners: [Point], path: [Edge]) {
+  require corners.has(corner) and is_inside(corner, path) and film.meets_all_in_line(path, corners)
+  claim is_on_path(corner, path) or is_clear_of(corner, path)
+
+  prove every edge in path {
+    if edge.passes_through(corner) { is_on_path(corner, path) }
   }
 }
