@@ -27,3 +27,22 @@ test "no tour of the points is shorter than the film" (places: List<(Near, Near)
     List.filled_by(points.size, i => Edge { from: points[i], to: points[(i + 1) % points.size] })
   expect length(around(points)) <= length(tour)
 }
+
+type Across = Int where -720 <= it <= 720
+
+// Whole numbers give each edge's length to within a millionth of a tick, with no floats.
+test "the measured film is the true length, rounded up to a tenth of an inch" (
+  places: List<(Across, Across)>,
+) {
+  path = around(places.map(((x, y)) => Point(x, y)))
+  var least = 0, most = 0
+  for edge in path {
+    (dx, dy) = (edge.to.x - edge.from.x, edge.to.y - edge.from.y)
+    square = (dx * dx + dy * dy) * 1_000_000_000_000
+    root = square.isqrt()
+    least += root
+    most += if root * root == square { root } else { root + 1 }
+  }
+
+  expect least.ceil_div(2_000_000) <= length(path) <= most.ceil_div(2_000_000)
+}
