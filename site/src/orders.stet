@@ -40,4 +40,13 @@ pub fn Order.star_marks(self) -> List<Int> {
   [0, best.ceil_div(2), (best * 3).ceil_div(4)]
 }
 
-pub fn Order.stars_for(self, spare: Int) -> Stars { @star_marks().count(mark => spare >= mark) }
+pub fn Order.stars_for(self, spare: Int) -> Stars {
+  spec best = @foreman_spare()
+  claim if best >= 0 {
+    (result >= 1) == (spare >= 0)
+      and (result >= 2) == (2 * spare >= best)
+      and (result == 3) == (4 * spare >= 3 * best)
+  }
+
+  @star_marks().count(mark => spare >= mark)
+}

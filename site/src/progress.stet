@@ -43,6 +43,10 @@ pub fn Progress.best_score(self, order: Order) -> Int? {
 pub data Totals { shipped: Int = 0, stars: Int = 0, spare: Int = 0 }
 
 pub fn Progress.totals(self, book: [Order]) -> Totals {
+  claim result.shipped == book.count(order => @best_score(order) is not none)
+  claim result.spare == book.sum(order => @best_score(order) else 0)
+  claim result.stars == book.sum(order => stars_earned(self, order))
+
   var totals = Totals {}
   for order in book {
     spare = @best_score(order) else continue
@@ -90,6 +94,11 @@ spec fn earned(order: Order, poses: [Pose]) -> Int? {
 spec fn best_earned(progress: Progress, order: Order) -> Int? {
   poses = progress.bests.get(order.id) else return none
   earned(order, poses)
+}
+
+spec fn stars_earned(progress: Progress, order: Order) -> Int {
+  spare = progress.best_score(order) else return 0
+  order.stars_for(spare)
 }
 
 spec fn can_ship(order: Order, load: Load, spare: Int) -> Bool {
