@@ -1,7 +1,9 @@
 import test_tabs { css, open_tab, wait }
 import ./playing {
-  drag, huddle_drums, near_misses, open_order, piece, place_of, reading, verdict, wrap_and_wait,
+  carry, drag, huddle_drums, near_misses, open_order, open_saved, piece, place_of, point_at,
+  reading, verdict, wrap_and_wait,
 }
+import ./progress { Progress }
 
 with test_tabs
 
@@ -65,4 +67,66 @@ test "the film runs out to the roll as the pallet turns, and ends where the band
 
   // This loose huddle leaves 4.2 inches, which is under half of the foreman's 9.2.
   expect tab.name_of(css(".shipping-label .stars")) == "1 of 3 stars"
+}
+
+test "a wrapped crate can't be picked and turned" {
+  tab = open_order(2, order_book.all[2].foreman)
+  wrap_and_wait(tab)
+  tab.focus(piece("Nails"))
+  tab.scroll_by(playing.stage(), 0, 100)
+  tab.click("Repack")
+  expect place_of(tab, "Nails") == "translate(132 -119) rotate(225)"
+  expect tab.count(css(".selection")) == 0
+}
+
+test "putting the best back unwraps the load that it replaces" {
+  var saved = Progress {}
+  saved.drafts["three-drums"] = [Pose(-200, -100, 0), Pose(180, -100, 0), Pose(0, 254, 0)]
+  saved.bests["three-drums"] = order_book.all[0].foreman
+  tab = open_saved(saved)
+  tab.set_frame_rate(4)
+  tab.click("Wrap it")
+  wait(each(1s, 5s))
+  tab.click("Put it back")
+  wait(5s)
+  expect reading(tab) == "9.2 in to spare" and tab.count(css(".score")) == 0
+  expect tab.is_enabled("Wrap it")
+}
+
+// In the next tests, one hand is on the mouse while the other works the keyboard.
+
+test "wrapping in the middle of a drag sets the drum down first" {
+  tab = open_order(0, [Pose(-200, -100, 0), Pose(180, -100, 0), Pose(0, 500, 0)])
+  carry(tab, (0, 500), (0, 209))
+  tab.press_in("Wrap it", "enter")
+  point_at(tab, (0, 400))
+  tab.pointer_up()
+  expect reading(tab) == "7.9 in to spare" and verdict(tab) == "Stand clear of the turntable."
+  tab.reload()
+  expect reading(tab) == "7.9 in to spare" and tab.is_visible("Your best: 7.9 in")
+}
+
+test "starting over, or redoing, in the middle of a drag ends it" {
+  (button, place) = each(("Start over", "170 410"), ("Redo", "300 300"))
+  tab = open_tab("/")
+  tab.press_in(piece("Pickles"), "left")
+  tab.click("Undo")
+  carry(tab, (170, 410), (300, 300))
+  tab.press_in(button, "enter")
+  point_at(tab, (0, 400))
+  expect place_of(tab, "Pickles") == "translate({place}) rotate(0)"
+}
+
+test "changing orders in the middle of a drag leaves that drag with its own order" {
+  tab = open_tab("/")
+  carry(tab, (170, 410), (300, 300))
+  tab.press_in("Orders", "enter")
+  tab.press_in(css(".bays button", showing: "Elbow Room"), "enter")
+  point_at(tab, (0, 400))
+  tab.press("escape")
+  tab.pointer_up()
+  expect place_of(tab, "Glue") == "translate(350 -500) rotate(0)" and tab.is_disabled("Undo")
+  tab.click("Orders")
+  tab.click(css(".bays button", showing: "Three Drums"))
+  expect place_of(tab, "Pickles") == "translate(300 300) rotate(0)"
 }

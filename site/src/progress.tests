@@ -78,6 +78,15 @@ test "an undo is saved too" with test_tabs {
   expect place_of(tab, "Pickles") == "translate(170 410) rotate(0)"
 }
 
+test "a redo is saved too" with test_tabs {
+  tab = open_tab("/")
+  drag(tab, (170, 410), (300, 300))
+  tab.click("Undo")
+  tab.click("Redo")
+  tab.reload()
+  expect place_of(tab, "Pickles") == "translate(300 300) rotate(0)"
+}
+
 test "a saved layout with an overlap or a missing item is set aside" with test_tabs {
   tab = open_order(0, List.filled(each(1, 3), Pose(0, 0, 0)))
   expect reading(tab) == "55.3 in short"

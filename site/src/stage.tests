@@ -11,6 +11,14 @@ test "a drum follows the pointer from where it was gripped, until it's let go" {
   expect place_of(tab, "Olive oil") == "translate(-300 70) rotate(0)"
 }
 
+test "a drum stays under the pointer in a tall window, and in a wide one" {
+  tab = open_tab("/")
+  (width, height) = each((1000, 1400), (1600, 700))
+  tab.resize(width, height)
+  drag(tab, (-300, -200), (-240, 100))
+  expect place_of(tab, "Olive oil") == "translate(-300 70) rotate(0)"
+}
+
 test "a drum stops against another, and at the pallet's edge" {
   tab = open_tab("/")
   drag(tab, (-360, -230), (-200, -330))
