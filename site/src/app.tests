@@ -1,6 +1,7 @@
 import test_tabs { css, open_tab }
 import ./order_book
-import ./playing { drag, huddle_drums, listed, open_order, reading, verdict }
+import ./pieces { Pose }
+import ./playing { drag, huddle_drums, listed, open_order, piece, reading, verdict }
 
 with test_tabs
 
@@ -24,6 +25,23 @@ test "the tape follows the film, from far short to three stars" {
   expect reading(tab) == "7.9 in to spare"
   expect verdict(tab) == "Ready to wrap, or squeeze it for more."
   expect tab.texts(css(".goal.reached")) == ["★", "★★", "★★★"]
+}
+
+test "a load that needs the whole roll isn't short, and earns a star" {
+  tab = open_order(0, [Pose(-200, -100, 0), Pose(180, -100, 0), Pose(0, 303, 0)])
+  expect reading(tab) == "0.0 in to spare" and tab.texts(css(".goal.reached")) == ["★"]
+  expect tab.is_enabled("Wrap it")
+  tab.press_in(piece("Pickles"), "shift+down")
+  expect reading(tab) == "0.1 in short" and tab.count(css(".goal.reached")) == 0
+  expect tab.is_disabled("Wrap it")
+}
+
+test "the band, and the dashes where it falls short, follow the path that's judged" {
+  order = order_book.all[1]
+  tab = open_order(1, order.delivered)
+  bends = order.inspect(order.as_delivered()).path.map(edge => "{edge.from.x},{edge.from.y}")
+  expect tab.attribute(css(".band"), "points") == bends.join(" ")
+  expect tab.attribute(css(".shortfall"), "points") == bends.join(" ")
 }
 
 test "the band is solid for just the length of the roll" {
@@ -67,4 +85,12 @@ test "the needle stands at the spare length on the tape's own scale" {
   expect reading(tab) == "22.0 in to spare"
   needle = tab.bounding_box(css(".needle"))
   expect tab.bounding_boxes(css(".inch"))[22].x.is_near(needle.x + needle.width / 2.0, 1.0)
+}
+
+test "each goal stands at its own length on the tape's scale" {
+  tab = open_order(11, order_book.all[11].foreman)
+  inches = tab.bounding_boxes(css(".inch"))
+  inch = (inches[20].x - inches[0].x) / 20.0
+  goals = tab.bounding_boxes(css(".goal")).map(goal => goal.x + goal.width / 2.0 - inches[0].x)
+  expect goals.map(x => (x / inch).round_to(1)) == [0.0, 11.0, 16.5, 22.0]
 }

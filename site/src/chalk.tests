@@ -21,6 +21,7 @@ test "each hint chalks one more item, and the next order starts clean" {
   tab.press("h")
   outline = "-450,120 -450,-60 -190,-60 -190,-440 -10,-440 -10,120"
   expect tab.attribute(css(".chalk polygon"), "points") == outline
+  expect tab.count(css(".chalk circle[cx='-10'][cy='120']")) == 1
 }
 
 test "a drum snaps to its chalk mark, until that's rubbed out" {

@@ -3,7 +3,8 @@
 import test_tabs { BrowserTab, css }
 import ./order_book
 import ./pieces { Piece, Pose }
-import ./playing { open_order }
+import ./playing { open_order, open_saved }
+import ./progress { Progress }
 
 with test_tabs
 
@@ -76,9 +77,17 @@ test "every item is drawn with its own outline, on the pallet and on the packing
   }
 }
 
-test "the dock's picture of an order is its load as it was left" {
+test "the dock's picture of an order is its best wrap, or else its load as it was left" {
   order = order_book.all[7]
-  tab = open_order(7, order.foreman)
+  var saved = Progress {}
+  if each(true, false) {
+    saved.bests[order.id] = order.foreman
+    saved.drafts[order.id] = order.delivered
+  } else {
+    saved.drafts[order.id] = order.foreman
+  }
+
+  tab = open_saved(saved)
   tab.click("Orders")
   for i, piece in order.foreman_load().pieces {
     expect_drawn_as(tab, ".bays button:nth-child(8) svg > g:nth-child({i + 1})", piece)

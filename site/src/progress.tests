@@ -70,6 +70,14 @@ test "a worse wrap leaves the best, which can be put back on the pallet" with te
   expect reading(tab) == "9.2 in to spare"
 }
 
+test "the best keeps its own stars, whatever is on the pallet" with test_tabs {
+  var saved = Progress {}
+  saved.drafts["three-drums"] = order_book.all[0].foreman
+  saved.bests["three-drums"] = [Pose(-200, -100, 0), Pose(180, -100, 0), Pose(0, 254, 0)]
+  tab = open_saved(saved)
+  expect tab.is_visible("Your best: 4.2 in") and tab.name_of(css(".best .stars")) == "1 of 3 stars"
+}
+
 test "an undo is saved too" with test_tabs {
   tab = open_tab("/")
   drag(tab, (170, 410), (300, 300))

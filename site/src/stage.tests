@@ -58,6 +58,12 @@ fn open_nails() -> BrowserTab {
   ])
 }
 
+test "the selection is drawn round the item that's picked" {
+  tab = open_nails()
+  tab.focus(piece("Skirting"))
+  expect tab.attribute(css(".selection"), "points") == "-260,450 260,450 260,550 -260,550"
+}
+
 test "turning the nails inward by the knob buries them, in one step" {
   tab = open_nails()
   expect listed(tab) == ["Nails 2 bare corners", "Primer Held", "Gloss Held", "Skirting Steady"]
