@@ -12,6 +12,16 @@ test "orders, and the items on each, can be told apart" {
   }
 }
 
+// Players' saves know an order by its id, so a new order may join these, but none may be renamed.
+test "every order that a save can name is still in the book" {
+  for id in [
+    "three-drums", "elbow-room", "mind-the-nails", "the-runts", "spooning", "the-cactus",
+    "lumber-yard", "band-on-tour", "three-elbows", "museum-loan", "the-hedgehog", "closing-time",
+  ] {
+    expect all.any(order => order.id == id)
+  }
+}
+
 test "three drums need the triangle between their middles, and about one drum's girth" {
   // True circles would need 110.91 inches of the 120, and 48 flat sides need a shade less.
   expect all[0].foreman_spare() == 92

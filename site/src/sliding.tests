@@ -29,6 +29,11 @@ test "a drag lifts a drum over a plank, and a push doesn't" {
   expect push(drum_and_plank(), 0, Point(0, 300)).at == Point(0, -140)
 }
 
+test "a push doesn't take the thinnest item through another" {
+  load = load_of([(:plank(24, 4), Pose(0, -80, 0)), (:plank(70, 4), Pose(0, 0, 0))])
+  expect push(load, 0, Point(0, 600)).at == Point(0, -80)
+}
+
 test "a drum stops in the pallet's corner" {
   expect drag(drum_and_plank(), 0, Point(720, -720)).at == Point(620, -620)
 }
