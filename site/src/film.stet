@@ -182,7 +182,6 @@ proof fn is_pinched(edge: Edge, other: Edge, point: Point, heading: Heading) {
     == 0
   prove a * (other.to.y - point.y) + b * (point.y - other.from.y) + c * (edge.to.y - edge.from.y)
     == 0
-  prove c == 0 by { cases heading }
   lies_between(other, point, heading)
 }
 

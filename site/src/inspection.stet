@@ -147,8 +147,4 @@ spec fn is_deep_inside(point: Point, path: [Edge]) -> Bool {
 proof fn is_on_path_or_clear(corner: Point, corners: [Point], path: [Edge]) {
   require corners.has(corner) and is_inside(corner, path) and film.meets_all_in_line(path, corners)
   claim is_on_path(corner, path) or is_clear_of(corner, path)
-
-  prove every edge in path {
-    if edge.passes_through(corner) { is_on_path(corner, path) }
-  }
 }
