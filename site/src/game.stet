@@ -33,6 +33,10 @@ tested claim if @phase != :packing {
 // No change of order, undo or saved game leaves the wrong items on the pallet.
 tested claim @load.pieces.map(piece => piece.item) == @order.items
 
+// Apart from a drag that's under way, the pallet shows just what's saved. So a reload loses nothing,
+// and a move never saves over work that the player can't see.
+tested claim (@grip?.before else @load) == saves.saved.draft(@order)
+
 // The selected piece, unless it's a drum, which is the same whichever way it faces.
 pub live turnable = match @selected {
   some(index) if @load.pieces[index].item.shape is not :drum(_) => some(index)
