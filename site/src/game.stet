@@ -33,8 +33,8 @@ tested claim if @phase != :packing {
 // No change of order, undo or saved game leaves the wrong items on the pallet.
 tested claim @load.pieces.map(piece => piece.item) == @order.items
 
-// Apart from a drag that's under way, the pallet shows just what's saved. So a reload loses nothing,
-// and a move never saves over work that the player can't see.
+// Apart from a drag that's under way, the pallet shows just what's saved. So a reload loses
+// nothing, and a move never saves over work that the player can't see.
 tested claim (@grip?.before else @load) == saves.saved.draft(@order)
 
 // The selected piece, unless it's a drum, which is the same whichever way it faces.
@@ -52,6 +52,16 @@ pub fn open(index: Int) {
   @hint_count = 0
   @history.clear()
   saves.keep_draft(@order, @load)
+}
+
+// Takes up the layout that another tab has saved. Undo would erase that work, so it's forgotten.
+pub fn catch_up() {
+  newest = saves.saved.draft(@order)
+  if newest == (@grip?.before else @load) { return }
+  @load = newest
+  @grip = none
+  @phase = :packing
+  @history.clear()
 }
 
 pub fn select(index: Int?) {

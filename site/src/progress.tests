@@ -115,9 +115,9 @@ test "a save that can't be read starts the first order" with test_tabs {
 test "a worse wrap in a second tab doesn't replace the first tab's best" with test_tabs {
   first = open_order(0, order_book.all[0].foreman)
   second = open_tab("/")
+  first.click("Wrap it")
   second.click("Start over")
   huddle_drums(second)
-  first.click("Wrap it")
   second.click("Wrap it")
   first.reload()
   expect first.is_visible("Your best: 9.2 in")

@@ -1,11 +1,12 @@
 // The player's progress, in the browser's storage.
 import storage
+import ./game
 import ./load { Load }
 import ./order_book
 import ./orders { Order }
 import ./progress { Progress }
 
-live slot = storage.slot("progress", Progress {})
+live slot = storage.slot("progress", Progress {}, on.outside_change: game.catch_up())
 
 pub live saved = @slot.value
 pub live last_order_index = order_book.all.find_where(order => order.id == @saved.current) else 0

@@ -1,5 +1,6 @@
+import random
 import test_tabs { BrowserTab, css, open_tab }
-import ./playing { piece, place_of }
+import ./playing { carry, open_order, piece, place_of, point_at, verdict }
 
 with test_tabs
 
@@ -11,6 +12,34 @@ test "a move or an undo in a tab that was left open doesn't erase the work done 
   left_open.press(each("left", "ctrl+z"))
   other.reload()
   expect place_of(other, "Pickles") == "translate(150 410) rotate(0)"
+}
+
+test "another tab's move ends a drag, but its work on another order doesn't" {
+  (dragging, other) = (open_tab("/"), open_tab("/"))
+  (step, place) = each((Step.slide_last, "150 410"), (Step.change_order, "0 400"))
+  carry(dragging, (170, 410), (300, 300))
+  take_step(other, step)
+  point_at(dragging, (0, 400))
+  dragging.pointer_up()
+  expect place_of(dragging, "Pickles") == "translate({place}) rotate(0)"
+}
+
+test "a layout from another tab is never spun in place of the one that was wrapped" {
+  wrapping = open_order(0, order_book.all[0].foreman)
+  other = open_tab("/")
+  wrapping.click("Wrap it")
+  other.click("Start over")
+  expect verdict(wrapping) == "Not yet: the film won't reach."
+  expect wrapping.is_visible("Your best: 9.2 in")
+}
+
+test "a move that couldn't be saved is kept, and is saved once there's room" {
+  tab = open_tab("/")
+  tab.set_storage_full(true)
+  for step in [Step.slide_last, :change_order, :change_order] { take_step(tab, step) }
+  tab.set_storage_full(false)
+  for step in [Step.slide_first, :reload] { take_step(tab, step) }
+  expect place_of(tab, "Pickles") == "translate(150 410) rotate(0)"
 }
 
 type Step = slide_first | slide_last | undo | redo | start_over | change_order | reload
@@ -35,14 +64,13 @@ fn take_step(tab: BrowserTab, step: Step) {
   }
 }
 
-test "two tabs each show an order as it was last left, in whichever tab" (
-  turns: [(Bool, Step); 8],
-) {
+test "two tabs each show an order as it was last left, in whichever tab" {
   set_time_limit(120s)
+  var dice = random.new(each(1..=3))
   tabs = [open_tab("/"), open_tab("/")]
   var latest = Map<Text, List<Text?>>()
-  for (is_first, step) in turns {
-    tab = tabs[if is_first { 0 } else { 1 }]
+  for _ in 0..50 {
+    (tab, step) = (tabs[dice.below(tabs.size)], Step.all[dice.below(Step.all.size)])
     take_step(tab, step)
     if step is not (:change_order | :reload) { latest[title(tab)] = layout(tab) }
     for shown in tabs {
