@@ -1,6 +1,7 @@
 import test_tabs { css, open_tab }
 import ./order_book
-import ./playing { drag, place_of }
+import ./pieces { Pose }
+import ./playing { drag, open_order, piece, place_of }
 
 with test_tabs
 
@@ -35,4 +36,11 @@ test "a drum snaps to its chalk mark, until that's rubbed out" {
   expect tab.count(css(".chalk")) == 0
   drag(tab, (mark.x, mark.y), (mark.x - 10, mark.y))
   expect place_of(tab, "Olive oil") == "translate({mark.x - 10} {mark.y}) rotate(0)"
+}
+
+test "an arrow key snaps a drum to its chalk mark too" {
+  tab = open_order(0, [Pose(150, -95, 0), Pose(-400, -400, 0), Pose(-400, 400, 0)])
+  tab.press("h")
+  tab.press_in(piece("Olive oil"), "right")
+  expect place_of(tab, "Olive oil") == "translate(177 -88) rotate(0)"
 }
