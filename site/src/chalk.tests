@@ -1,7 +1,10 @@
-import test_tabs { css, open_tab }
+import random
+import test_tabs { BrowserTab, css, open_tab }
+import ./geometry { Point }
 import ./order_book
 import ./pieces { Pose }
 import ./playing { drag, open_order, piece, place_of }
+import ./sliding
 
 with test_tabs
 
@@ -43,4 +46,41 @@ test "an arrow key snaps a drum to its chalk mark too" {
   tab.press("h")
   tab.press_in(piece("Olive oil"), "right")
   expect place_of(tab, "Olive oil") == "translate(177 -88) rotate(0)"
+}
+
+fn position_of(tab: BrowserTab, name: Str) -> Point {
+  place = place_of(tab, name) else panic("it's on the pallet")
+  numbers =
+    place.replace("(", " ").replace(")", " ").words().list().filter_map(word => word.to_int())
+  Point(numbers[0], numbers[1])
+}
+
+fn arrow_toward(gap: Point) -> Str {
+  if gap.x.abs() < gap.y.abs() {
+    return if gap.y > 0 { "down" } else { "up" }
+  }
+
+  if gap.x > 0 { "right" } else { "left" }
+}
+
+test "in every order, the arrows alone bring a stray item exactly to its mark" {
+  set_time_limit(120s)
+  number = each(0..order_book.all.size)
+  order = order_book.all[number]
+  var dice = random.new(number), load = order.foreman_load(), index = 0
+  while load.poses() == order.foreman {
+    index = dice.below(order.items.size)
+    astray = order.foreman[index].at.plus(Point(dice.below(161) - 80, dice.below(161) - 80))
+    load.move(index, sliding.push(load, index, astray))
+  }
+
+  (name, mark) = (order.items[index].name, order.foreman[index].at)
+  tab = open_order(number, load.poses())
+  for _ in 0..=index { tab.press("h") }
+  for _ in 0..10 {
+    gap = mark.minus(position_of(tab, name))
+    if gap != Point(0, 0) { tab.press_in(piece(name), arrow_toward(gap)) }
+  }
+
+  expect position_of(tab, name) == mark
 }
