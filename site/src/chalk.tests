@@ -48,6 +48,21 @@ test "an arrow key snaps a drum to its chalk mark too" {
   expect place_of(tab, "Olive oil") == "translate(177 -88) rotate(0)"
 }
 
+test "an arrow takes a drum off its mark, and a nudge doesn't snap it back" {
+  tab = open_order(0, order_book.all[0].foreman)
+  tab.press("h")
+  tab.press_in(piece("Olive oil"), "right")
+  tab.press("shift+left")
+  expect place_of(tab, "Olive oil") == "translate(196 -88) rotate(0)"
+}
+
+test "an arrow passes a mark that another drum is standing on" {
+  tab = open_order(0, [Pose(150, -95, 0), Pose(177, 290, 0), Pose(-400, 400, 0)])
+  tab.press("h")
+  tab.press_in(piece("Olive oil"), "right")
+  expect place_of(tab, "Olive oil") == "translate(170 -95) rotate(0)"
+}
+
 fn position_of(tab: BrowserTab, name: Str) -> Point {
   place = place_of(tab, name) else panic("it's on the pallet")
   numbers =

@@ -3,7 +3,16 @@ import widgets/shortcuts { Command }
 import ./game
 import ./geometry { Point, ticks_per_inch }
 
-pub type Action = slide(Point) | turn(Int) | undo | redo | release | start_over | hint | rub_out
+pub type Action =
+  | slide(Point)
+  | nudge(Point)
+  | turn(Int)
+  | undo
+  | redo
+  | release
+  | start_over
+  | hint
+  | rub_out
 
 const stride = ticks_per_inch
 
@@ -12,10 +21,10 @@ pub const all: List<Command<Action>> = [
   Command { id: :slide(Point(stride, 0)), label: "Slide right", keys: "right" },
   Command { id: :slide(Point(0, -stride)), label: "Slide up", keys: "up" },
   Command { id: :slide(Point(0, stride)), label: "Slide down", keys: "down" },
-  Command { id: :slide(Point(-1, 0)), label: "Nudge left", keys: "shift+left" },
-  Command { id: :slide(Point(1, 0)), label: "Nudge right", keys: "shift+right" },
-  Command { id: :slide(Point(0, -1)), label: "Nudge up", keys: "shift+up" },
-  Command { id: :slide(Point(0, 1)), label: "Nudge down", keys: "shift+down" },
+  Command { id: :nudge(Point(-1, 0)), label: "Nudge left", keys: "shift+left" },
+  Command { id: :nudge(Point(1, 0)), label: "Nudge right", keys: "shift+right" },
+  Command { id: :nudge(Point(0, -1)), label: "Nudge up", keys: "shift+up" },
+  Command { id: :nudge(Point(0, 1)), label: "Nudge down", keys: "shift+down" },
   Command { id: :turn(-1), label: "Turn left", keys: "q" },
   Command { id: :turn(1), label: "Turn right", keys: "e" },
   Command { id: :turn(6), label: "Quarter turn", keys: "r" },
@@ -31,7 +40,7 @@ pub live available = all.filter(command => can_run(command.id))
 pub fn can_run(chosen: Action) -> Bool {
   if game.phase != :packing { return false }
   match chosen {
-    :slide(_) => game.selected is not none
+    :slide(_) | :nudge(_) => game.selected is not none
     :turn(_) => game.turnable is not none
     :undo => game.history.can_undo()
     :redo => game.history.can_redo()
@@ -45,6 +54,7 @@ pub fn can_run(chosen: Action) -> Bool {
 pub fn run(chosen: Action) {
   match chosen {
     :slide(step) => game.slide(step)
+    :nudge(step) => game.nudge(step)
     :turn(notches) => game.turn(notches)
     :undo => game.step_back()
     :redo => game.step_forward()

@@ -23,6 +23,7 @@ pub var history = History<Load>.new()
 
 pub live order = order_book.all[@order_index]
 pub live report = @order.inspect(@load)
+live chalk_marks = @order.foreman[..@hint_count]
 pub live can_wrap = @phase == :packing and @report.has_passed()
 
 // Only a load that has passed is ever spun or shipped, and nobody has a hand on it then.
@@ -79,7 +80,7 @@ pub fn is_held_by(pointer_id: Int) -> Bool { @grip?.pointer_id == pointer_id }
 
 pub fn follow(pointer: Point) {
   if @grip is some(grip) {
-    @load.move(grip.index, grip.pose_for(@load, pointer, @order.foreman[..@hint_count]))
+    @load.move(grip.index, grip.pose_for(@load, pointer, @chalk_marks))
   }
 }
 
@@ -101,6 +102,12 @@ pub fn put_back() {
 }
 
 pub fn slide(step: Point) {
+  index = @selected else return
+  move(index, grips.stride(@load, index, step, @chalk_marks))
+}
+
+// A nudge is for fine work, so it never snaps to the chalk.
+pub fn nudge(step: Point) {
   index = @selected else return
   move(index, sliding.push(@load, index, @load.pieces[index].pose.at.plus(step)))
 }

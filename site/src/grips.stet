@@ -1,4 +1,4 @@
-// How a hand on a piece turns the pointer's position into a pose.
+// How the pointer's position, or an arrow key, becomes a pose for a piece.
 import ./compass
 import ./geometry { Point }
 import ./load { Load }
@@ -31,6 +31,16 @@ pub fn Grip.pose_for(self, load: Load, pointer: Point, chalk_marks: [Pose]) -> P
       sliding.turn(load, @index, Pose { at: pivot, notch: notch.floor_mod(notches) })
     }
   }
+}
+
+// Where an arrow key takes a piece. Only a step toward a mark snaps, so that a piece can leave one.
+pub fn stride(load: Load, index: Int, step: Point, chalk_marks: [Pose]) -> Pose {
+  from = load.pieces[index].pose
+  target = from.at.plus(step)
+  pose = Pose { ..from, at: snapped(target, chalk_marks.get(index)?.at) }
+  shift = pose.at.minus(from.at)
+  is_forward = shift.x * step.x + shift.y * step.y > 0
+  if is_forward and load.can_move(index, pose) { pose } else { sliding.push(load, index, target) }
 }
 
 // How far along a piece its knob is. That's at the other end if it would be off the pallet.
