@@ -1,4 +1,4 @@
-import test_tabs { css, open_tab }
+import test_tabs { css, open_tab, role, wait }
 import ./order_book
 import ./pieces { Pose }
 import ./playing { drag, huddle_drums, listed, open_order, piece, reading, verdict }
@@ -93,4 +93,17 @@ test "each goal stands at its own length on the tape's scale" {
   inch = (inches[20].x - inches[0].x) / 20.0
   goals = tab.bounding_boxes(css(".goal")).map(goal => goal.x + goal.width / 2.0 - inches[0].x)
   expect goals.map(x => (x / inch).round_to(1)) == [0.0, 11.0, 16.5, 22.0]
+}
+
+test "Tab brings up every tooltip that the pointer can" {
+  set_time_limit(120s)
+  tab = open_tab("/")
+  var shown = Set<Text>()
+  for _ in 0..20 {
+    tab.press("tab")
+    wait(1s)
+    for tip in tab.texts(role(:tooltip)) { shown.add(tip) }
+  }
+
+  expect shown.size == tab.count(css("[data-tip]"))
 }
