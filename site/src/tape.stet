@@ -34,6 +34,7 @@ view Goal(label: Str, mark: Int, spare: Int, best: Int) {
   <span
     class="goal"
     class.reached={spare >= mark}
+    tabindex="0"
     data-tip="{wording.inches(mark)} to spare"
     style.left="{position(mark, best)}%"
   >
