@@ -1,4 +1,4 @@
-import test_tabs { open_tab }
+import test_tabs { css, open_tab }
 import ./playing { carry, drag, piece, place_of, point_at }
 
 with test_tabs
@@ -44,4 +44,12 @@ test "starting over can be undone" {
   expect place_of(tab, "Pickles") == delivered
   tab.press("ctrl+z")
   expect place_of(tab, "Pickles") == "translate(150 410) rotate(0)"
+}
+
+test "Escape clears the selection" {
+  tab = open_tab("/")
+  tab.focus(piece("Pickles"))
+  expect tab.count(css(".selection")) == 1
+  tab.press("escape")
+  expect tab.count(css(".selection")) == 0
 }
