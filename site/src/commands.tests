@@ -1,5 +1,6 @@
 import test_tabs { css, open_tab }
-import ./playing { carry, drag, piece, place_of, point_at }
+import ./order_book
+import ./playing { carry, drag, open_order, piece, place_of, point_at }
 
 with test_tabs
 
@@ -52,4 +53,15 @@ test "Escape clears the selection" {
   expect tab.count(css(".selection")) == 1
   tab.press("escape")
   expect tab.count(css(".selection")) == 0
+}
+
+test "wherever Tab has got to, after Escape no key moves an item" {
+  set_time_limit(120s)
+  tab = open_order(1, order_book.all[1].delivered)
+  for _ in 0..14 {
+    tab.press("tab")
+    tab.press("escape")
+    for command in all { tab.press(command.keys.replace("mod", "ctrl")) }
+    expect tab.is_disabled("Undo") and tab.is_disabled("Start over")
+  }
 }
