@@ -28,7 +28,7 @@ pub const all: List<Command<Action>> = [
   Command { id: :turn(-1), label: "Turn left", keys: "q" },
   Command { id: :turn(1), label: "Turn right", keys: "e" },
   Command { id: :turn(6), label: "Quarter turn", keys: "r" },
-  Command { id: :release, label: "Cancel a drag", keys: "escape" },
+  Command { id: :release, label: "Cancel a drag, or deselect", keys: "escape" },
   Command { id: :undo, label: "Undo", keys: "mod+z" },
   Command { id: :redo, label: "Redo", keys: "mod+shift+z" },
   Command { id: :hint, label: "Hint", keys: "h" },
@@ -44,7 +44,7 @@ pub fn can_run(chosen: Action) -> Bool {
     :turn(_) => game.turnable is not none
     :undo => game.history.can_undo()
     :redo => game.history.can_redo()
-    :release => game.grip is not none
+    :release => game.selected is not none
     :start_over => game.load.poses() != game.order.delivered
     :hint => game.hint_count < game.order.items.size
     :rub_out => game.hint_count > 0
@@ -58,7 +58,7 @@ pub fn run(chosen: Action) {
     :turn(notches) => game.turn(notches)
     :undo => game.step_back()
     :redo => game.step_forward()
-    :release => game.put_back()
+    :release => if game.grip is none { game.select(none) } else { game.put_back() }
     :start_over => game.start_over()
     :hint => game.show_hint()
     :rub_out => game.rub_out_hints()

@@ -23,9 +23,11 @@
 }
 .shadows, .selection, .dial { pointer-events: none }
 
-.piece, .knob { cursor: grab; outline: none }
+.piece, .knob { cursor: grab }
 .piece:active, .knob:active { cursor: grabbing }
 
+/* The selection stands in for the focus ring. */
+.picked { outline: none }
 .selection { fill: #ffffff14; stroke: var(--hazard); stroke-width: 7; stroke-linejoin: round }
 .dial {
   fill: none;

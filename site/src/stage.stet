@@ -94,6 +94,7 @@ view Cargo() {
     // The empty handler makes the piece keep hearing the pointer after it leaves the stage.
     <g
       class="piece"
+      class.picked={game.selected == index}
       role="application"
       aria-roledescription="movable item"
       tabindex={if game.phase == :packing { 0 } else { -1 }}
