@@ -115,3 +115,12 @@ test "leaving the page in the middle of a drag sets the drum down" {
   point_at(tab, (0, 400))
   expect place_of(tab, "Pickles") == "translate(300 300) rotate(0)"
 }
+
+// When a context menu swallows the button's release, this event is all that Chromium sends.
+test "a drum is set down when the browser takes the pointer away" {
+  tab = open_tab("/")
+  carry(tab, (170, 410), (300, 300))
+  tab.fire_event(stage(), "lostpointercapture")
+  point_at(tab, (0, 400))
+  expect place_of(tab, "Pickles") == "translate(300 300) rotate(0)"
+}
