@@ -124,3 +124,28 @@ test "a drum is set down when the browser takes the pointer away" {
   point_at(tab, (0, 400))
   expect place_of(tab, "Pickles") == "translate(300 300) rotate(0)"
 }
+
+type Ending = released | escaped | hidden | canceled | taken_away
+
+test "however a gesture ends, the pointer moves and turns nothing afterward" {
+  set_time_limit(120s)
+  tab = open_nails()
+  tab.focus(piece("Nails"))
+  (body_x, knob_x) = (0, 281)
+  carry(tab, (each(body_x, knob_x), -300), (0, 0))
+  expect place_of(tab, "Nails") != "translate(0 -300) rotate(0)"
+  match Ending.all[each(0..Ending.all.size)] {
+    :released => tab.pointer_up()
+    :escaped => tab.press("escape")
+    :hidden => {
+      tab.hide()
+      tab.show()
+    }
+    :canceled => tab.fire_event(stage(), "pointercancel")
+    :taken_away => tab.fire_event(stage(), "lostpointercapture")
+  }
+
+  place = place_of(tab, "Nails")
+  point_at(tab, (-400, -500))
+  expect place_of(tab, "Nails") == place
+}
