@@ -41,6 +41,7 @@ pub view Stage() {
     on.pointermove={if game.is_held_by(event.id) { game.follow(point_under(event)) }}
     on.pointerup={if game.is_held_by(event.id) { game.let_go() }}
     on.pointercancel={if game.is_held_by(event.id) { game.put_back() }}
+    on.lostpointercapture={if game.is_held_by(event.id) { game.let_go() }}
     on.wheel={turn_by_wheel(event)}
   >
     <Machine/>

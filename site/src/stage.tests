@@ -29,6 +29,14 @@ test "a drum stops against another, and at the pallet's edge" {
   expect place_of(tab, "Pickles") == "translate(560 410) rotate(0)"
 }
 
+test "a finger keeps hold of a drum through a long drag" {
+  tab = open_tab("/")
+  tab.finger_down(stage(), 170, 410)
+  for x in [150, 100, 0, -200] { tab.finger_move(stage(), F64(x), 410) }
+  tab.finger_up()
+  expect place_of(tab, "Pickles") == "translate(-200 410) rotate(0)"
+}
+
 test "a second finger does nothing, and an interrupted touch puts the drum back" {
   tab = open_tab("/")
   tab.finger_down(stage(), -360, -230)
