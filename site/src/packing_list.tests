@@ -18,3 +18,17 @@ test "the packing list is there on a large phone that's held sideways" {
   tab.resize(932, 340)
   expect tab.bounding_box(css(".clipboard ul")).height > 30.0
 }
+
+test "every size of window has room for three items of the list, and shows the button" {
+  set_time_limit(120s)
+  tab = open_shipped(each(2, 11))
+  for width in [340, 896, 897, 1600] {
+    for height in [300, 400, 480, 540, 609, 769] {
+      tab.resize(width, height)
+      row = tab.bounding_boxes(css(".clipboard li"))[0]
+      expect tab.bounding_box(css(".clipboard ul")).height >= 3.0 * row.height
+      button = tab.bounding_box("Wrap it")
+      expect button.y + button.height <= F64(height)
+    }
+  }
+}
