@@ -91,6 +91,15 @@ footer { display: grid; gap: 0.4rem }
 
 @media (max-height: 38rem) and (min-width: 56rem) { aside { display: none } }
 
+/* With no room left for the list to scroll in, the whole sheet scrolls under its button. */
+@media (max-height: 33rem) and (width > 56rem) {
+  .clipboard { margin-block: 0 0.5rem; padding-block: 0.5rem 0; overflow-y: auto }
+  .clipboard::before { content: none }
+  ul { flex: none }
+  footer { display: contents }
+  .actions { position: sticky; bottom: 0; padding-block: 0.4rem; background: var(--paper) }
+}
+
 @media (max-width: 56rem) {
   .clipboard { margin: 1.25rem 0.75rem 5rem }
   ul, aside, .best { order: 1; margin-top: 0.5rem }
