@@ -7,10 +7,12 @@ import ./help { Help }
 import ./loading_dock { LoadingDock }
 import ./packing_list { PackingList }
 import ./shipping_label { ShippingLabel }
-import ./sounds { SoundSwitch }
+import ./sounds { SoundSwitch, Speaker, WebAudio }
 import ./stage { Stage }
 import ./tape { Tape }
 import ./toolbar { Toolbar }
+
+with Speaker = WebAudio {}
 
 view Page() {
   var keys = shortcuts.Listener()

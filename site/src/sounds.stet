@@ -50,7 +50,21 @@ task chime_when_wrapped {
 }
 
 fn play(pitch: F64, seconds: F64) {
-  if not @is_on.value { return }
+  if @is_on.value { Speaker.sound(pitch, seconds) }
+}
+
+// This is a port so that a test can listen.
+pub port Speaker {
+  sound(pitch: F64, seconds: F64)
+}
+
+pub data WebAudio {}
+
+pub WebAudio is Speaker {
+  fn sound(self, pitch: F64, seconds: F64) { ring(pitch, seconds) }
+}
+
+fn ring(pitch: F64, seconds: F64) {
   if @audio is none and window.supports("AudioContext") { @audio = AudioContext() }
   context = @audio else return
   now = context.current_time
