@@ -115,3 +115,35 @@ test "pieces overlap just when their outlines cross or nest" (
   if closest == -1 { expect not a.is_clear_of(b) }
   if closest == 1 { expect a.is_clear_of(b) != is_nested }
 }
+
+// If any straight line parts two blocks, then so does one that runs through two of their corners.
+fn can_be_parted(a: Block, b: Block) -> Bool {
+  corners = a.corners + b.corners
+  for from in corners {
+    for to in corners {
+      (there, back) = (Edge { from, to }, Edge { from: to, to: from })
+      if from != to and there.encloses(a.corners) and back.encloses(b.corners) { return true }
+    }
+  }
+
+  false
+}
+
+// The test above says nothing of pieces that only touch, which is how a tight load stands.
+test "a piece that closes in on another is stopped only once they'd overlap" (
+  first: Pick,
+  second: Pick,
+  turns: (Notch, Notch),
+  bearing: Near,
+) {
+  set_time_limit(120s)
+  a = piece(shapes[first], 0, 0, notch: turns.0)
+  for distance in reverse 0..620 {
+    at = compass.toward(bearing, distance)
+    b = piece(shapes[second], at.x, at.y, notch: turns.1)
+    if not a.is_clear_of(b) {
+      expect a.blocks.any(ours => b.blocks.any(theirs => not can_be_parted(ours, theirs)))
+      return
+    }
+  }
+}
