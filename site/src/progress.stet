@@ -1,5 +1,5 @@
 // What's kept between visits. It holds layouts and no scores, so each one is checked again as it's
-// read, and one that was damaged or edited by hand counts for nothing.
+// read, and one that breaks a rule counts for nothing.
 import json { Json }
 import ./film
 import ./inspection
@@ -19,6 +19,9 @@ pub Progress is Json
 // The load as the player left it.
 pub fn Progress.draft(self, order: Order) -> Load {
   claim is_complete(result, order.items)
+  claim if @drafts.get(order.id) is some(kept) and Load.of(order.items, kept) is not none {
+    result.poses() == kept
+  }
 
   poses = @drafts.get(order.id) else return order.as_delivered()
   Load.of(order.items, poses) else order.as_delivered()
