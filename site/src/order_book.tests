@@ -1,3 +1,5 @@
+import ./items { Shape }
+
 test "every order arrives unfinished, and can be finished for three stars" {
   order = all[each(0..all.size)]
   expect order.inspect(order.as_delivered()).spare < 0
@@ -19,6 +21,38 @@ test "every order that a save can name is still in the book" {
     "lumber-yard", "band-on-tour", "three-elbows", "museum-loan", "the-hedgehog", "closing-time",
   ] {
     expect all.any(order => order.id == id)
+  }
+}
+
+// A save holds only layouts, so a best keeps its score and stars only while its order stays the
+// same. A new order is added to this file, and what's there is never edited.
+const published: [u8] = embed "golden/published_orders.txt"
+
+test "every order is just as it was published" {
+  entries = published.utf8_lossy().trim().split_text("\n\n").list()
+  expect entries.size == all.size
+  for i, order in all { expect terms(order) == entries[i] }
+}
+
+fn terms(order: Order) -> Text {
+  var text = "{order.id}: roll of {order.roll_inches} inches, "
+  text.add("stars at {spaced(order.star_marks())} tenths")
+  for item in order.items {
+    footing = if item.is_wobbly { "wobbly" } else { "steady" }
+    text.add("\n{item.name}: {size(item.shape)}, {footing}, spikes [{spaced(item.sharp_corners)}]")
+  }
+
+  text
+}
+
+fn spaced(numbers: [Int]) -> Text { numbers.map(number => "{number}").join(" ") }
+
+fn size(shape: Shape) -> Text {
+  match shape {
+    :drum(diameter) => "drum {diameter}"
+    :plank(length, width) => "plank {length} by {width}"
+    :crate(width, depth) => "crate {width} by {depth}"
+    :ell(width, depth, arm) => "ell {width} by {depth} by {arm}"
   }
 }
 
