@@ -1,6 +1,6 @@
 import test_tabs { css, open_tab }
 import ./order_book
-import ./playing { carry, drag, open_order, piece, place_of, point_at }
+import ./playing { carry, drag, open_order, piece, place_of, point_at, reading }
 
 with test_tabs
 
@@ -64,4 +64,19 @@ test "wherever Tab has got to, after Escape no key moves an item" {
     for command in all { tab.press(command.keys.replace("mod", "ctrl")) }
     expect tab.is_disabled("Undo") and tab.is_disabled("Start over")
   }
+}
+
+test "a small turn doesn't throw the tacks out of the huddle" {
+  tab = open_order(10, order_book.all[10].foreman)
+  tab.press_in(piece("Tacks"), "e")
+  expect place_of(tab, "Tacks") == "translate(173 -118) rotate(180)"
+  expect reading(tab) == "19.3 in to spare" and tab.is_disabled("Undo")
+}
+
+test "the guitar still backs away to turn, in one step" {
+  tab = open_order(7, order_book.all[7].foreman)
+  tab.press_in(piece("Guitar"), "e")
+  expect place_of(tab, "Guitar") == "translate(-36 420) rotate(195)"
+  tab.click("Undo")
+  expect place_of(tab, "Guitar") == "translate(-36 350) rotate(180)" and tab.is_disabled("Undo")
 }
