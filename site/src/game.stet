@@ -114,7 +114,7 @@ pub fn nudge(step: Point) {
 
 pub fn turn(notches: Int) {
   index = @turnable else return
-  move(index, sliding.turn(@load, index, @load.pieces[index].pose.turned(notches)))
+  move(index, sliding.turn(@load, index, @load.pieces[index].pose, notches))
 }
 
 // A move that's made during a drag is part of that drag's step.

@@ -18,6 +18,11 @@ pub type Hold = body(offset: Point) | knob(arm: Int)
 pub data Grip { pointer_id: Int, index: Int, hold: Hold, before: Load }
 
 pub fn Grip.pose_for(self, load: Load, pointer: Point, chalk_marks: [Pose]) -> Pose {
+  // However the knob has been moved since it was taken, its shifts don't add up.
+  claim if @hold is :knob(_) and result != load.pieces[@index].pose {
+    sliding.stays_close(@before.pieces[@index].pose, result)
+  }
+
   match @hold {
     :body(offset) => {
       target = snapped(onto_pallet(pointer.plus(offset)), chalk_marks.get(@index)?.at)
@@ -25,10 +30,10 @@ pub fn Grip.pose_for(self, load: Load, pointer: Point, chalk_marks: [Pose]) -> P
     }
     :knob(arm) => {
       // Always turning about the first spot brings a piece back after it's been shoved aside.
-      pivot = @before.pieces[@index].pose.at
-      aim = if arm > 0 { pointer.minus(pivot) } else { pivot.minus(pointer) }
+      from = @before.pieces[@index].pose
+      aim = if arm > 0 { pointer.minus(from.at) } else { from.at.minus(pointer) }
       notch = (aim.degrees() * F64(notches) / 360.0).round().to_int_clamped()
-      sliding.turn(load, @index, Pose { at: pivot, notch: notch.floor_mod(notches) })
+      sliding.turn(load, @index, from, notch - from.notch)
     }
   }
 }

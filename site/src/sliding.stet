@@ -29,9 +29,20 @@ pub fn drag(load: Load, index: Int, target: Point) -> Pose {
 }
 
 // Turns a piece, and backs it away from whatever it would hit. With no room, it stays as it is.
-pub fn turn(load: Load, index: Int, wanted: Pose) -> Pose {
+pub fn turn(load: Load, index: Int, from: Pose, notches: Int) -> Pose {
+  claim result == load.pieces[index].pose or stays_close(from, result)
+
+  wanted = from.turned(notches)
   if load.can_move(index, wanted) { return wanted }
   room_near(load, index, wanted, turning_room) else load.pieces[index].pose
+}
+
+// A turn shifts a piece by at most 5 inches for each 15 degrees, counted the shorter way round, and
+// never by more than 16 inches.
+pub spec fn stays_close(from: Pose, to: Pose) -> Bool {
+  one_way = (to.degrees() - from.degrees()).abs()
+  inches = min(5 * min(one_way, 360 - one_way) / 15, 16)
+  to.at.squared_distance(from.at) <= (inches * 20) * (inches * 20)
 }
 
 // Searches outward in rings for a place that fits.

@@ -40,12 +40,12 @@ test "a drum stops in the pallet's corner" {
 
 test "a plank backs away from its neighbor to turn" {
   load = load_of([(:plank(20, 4), Pose(0, -80, 0)), (:plank(60, 4), Pose(0, 0, 0))])
-  expect turn(load, 0, Pose(0, -80, 6)) == Pose(0, -240, 6)
+  expect turn(load, 0, Pose(0, -80, 0), 6) == Pose(0, -240, 6)
 }
 
 test "a plank with no room to turn stays as it is" {
   load = load_of([(:plank(60, 4), Pose(0, -80, 0)), (:plank(70, 4), Pose(0, 0, 0))])
-  expect turn(load, 0, Pose(0, -80, 6)) == Pose(0, -80, 0)
+  expect turn(load, 0, Pose(0, -80, 0), 6) == Pose(0, -80, 0)
 }
 
 test "every proposal fits, and a drag never loses ground" (
@@ -59,5 +59,5 @@ test "every proposal fits, and a drag never loses ground" (
   dragged = drag(load, index, target)
   expect load.can_move(index, dragged) and dragged.notch == from.notch
   expect dragged.at.squared_distance(target) <= from.at.squared_distance(target)
-  expect load.can_move(index, turn(load, index, Pose { ..from, notch }))
+  expect load.can_move(index, turn(load, index, from, notch))
 }
