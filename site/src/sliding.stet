@@ -8,8 +8,12 @@ import ./pieces { Pose }
 // A piece that's held this near to a gap drops into it.
 const gap_pull = 3 * ticks_per_inch
 
-// A piece may be shoved this far to make room for a turn.
+// To make room for a turn, a piece may be shoved this far for each notch, and this far in all.
+const room_per_notch = 5 * ticks_per_inch
 const turning_room = 16 * ticks_per_inch
+
+// A search for room tries rings that are this many ticks apart.
+const ring_gap = 6
 
 // Even the longest is shorter than any item is thick, so a step never passes through one.
 const step_lengths = [48, 12, 4, 1]
@@ -34,7 +38,12 @@ pub fn turn(load: Load, index: Int, from: Pose, notches: Int) -> Pose {
 
   wanted = from.turned(notches)
   if load.can_move(index, wanted) { return wanted }
-  room_near(load, index, wanted, turning_room) else load.pieces[index].pose
+  clockwise = notches.floor_mod(pieces.notches)
+  reach = min(room_per_notch * min(clockwise, pieces.notches - clockwise), turning_room)
+
+  // The search looks beyond that reach, since a narrow gap may only be found from its far end.
+  pose = room_near(load, index, wanted, turning_room + ring_gap) else return load.pieces[index].pose
+  if pose.at.squared_distance(from.at) <= reach * reach { pose } else { load.pieces[index].pose }
 }
 
 // A turn shifts a piece by at most 5 inches for each 15 degrees, counted the shorter way round, and
@@ -47,7 +56,9 @@ pub spec fn stays_close(from: Pose, to: Pose) -> Bool {
 
 // Searches outward in rings for a place that fits.
 fn room_near(load: Load, index: Int, wanted: Pose, reach: Int) -> Pose? {
-  for radius in 6..=reach by 6 {
+  claim if result is some(pose) { pose.notch == wanted.notch }
+
+  for radius in ring_gap..=reach by ring_gap {
     for spot in ring(wanted.at, radius) {
       pose = Pose { ..wanted, at: spot }
       if load.can_move(index, pose) { return creep(load, index, pose, wanted.at) }
@@ -58,6 +69,8 @@ fn room_near(load: Load, index: Int, wanted: Pose, reach: Int) -> Pose? {
 }
 
 fn creep(load: Load, index: Int, from: Pose, target: Point) -> Pose {
+  claim result.notch == from.notch
+
   var pose = from
   for length in step_lengths {
     while best_step(load, index, pose, target, length) is some(spot) { pose.at = spot }

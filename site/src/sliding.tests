@@ -48,6 +48,32 @@ test "a plank with no room to turn stays as it is" {
   expect turn(load, 0, Pose(0, -80, 0), 6) == Pose(0, -80, 0)
 }
 
+// Lying against the long plank, each of the others has to back away by just this much to turn.
+test "a turn may use all the room that it's allowed, and no more" {
+  (length, notches, shift) = each(
+    (39, 1, some(100)),
+    (40, 1, none),
+    (39, -1, some(100)),
+    (40, 23, none),
+    (41, 2, some(200)),
+    (42, 2, none),
+    (44, 3, some(299)),
+    (45, 3, none),
+    (36, 6, some(320)),
+    (37, 6, none),
+  )
+
+  from = Pose(0, 400, 0)
+  load = load_of([(:plank(length, 4), from), (:plank(72, 4), Pose(0, 480, 0))])
+  backed_away = shift.map(ticks => Pose(0, 400 - ticks, 0).turned(notches))
+  expect turn(load, 0, from, notches) == (backed_away else from)
+}
+
+test "the foreman's offcut finds the narrow gap that it can turn in" {
+  order = order_book.all[6]
+  expect turn(order.foreman_load(), 2, order.foreman[2], -2).notch == 22
+}
+
 test "every proposal fits, and a drag never loses ground" (
   index: Index,
   x: Spot,
