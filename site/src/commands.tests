@@ -77,6 +77,7 @@ test "the guitar still backs away to turn, in one step" {
   tab = open_order(7, order_book.all[7].foreman)
   tab.press_in(piece("Guitar"), "e")
   expect place_of(tab, "Guitar") == "translate(-36 420) rotate(195)"
+  expect not tab.is_visible("No room to turn")
   tab.click("Undo")
   expect place_of(tab, "Guitar") == "translate(-36 350) rotate(180)" and tab.is_disabled("Undo")
 }

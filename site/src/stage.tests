@@ -1,6 +1,7 @@
 import test_tabs { BrowserTab, css, open_tab }
 import ./pieces { Pose }
 import ./playing { carry, drag, listed, open_order, piece, place_of, point_at, stage, verdict }
+import ./order_book
 
 with test_tabs
 
@@ -156,4 +157,21 @@ test "however a gesture ends, the pointer moves and turns nothing afterward" {
   place = place_of(tab, "Nails")
   point_at(tab, (-400, -500))
   expect place_of(tab, "Nails") == place
+}
+
+const no_room = "No room to turn"
+
+// In the foreman's Hedgehog, the tacks are boxed in at (173, -118), with their knob to the left.
+fn open_tacks() -> BrowserTab {
+  tab = open_order(10, order_book.all[10].foreman)
+  tab.focus(piece("Tacks"))
+  tab
+}
+
+test "a refused turn says so, until another item is picked" {
+  tab = open_tacks()
+  tab.press("e")
+  expect tab.is_visible(no_room)
+  tab.click(piece("Gatepost"))
+  expect not tab.is_visible(no_room)
 }
