@@ -1,4 +1,4 @@
-import test_tabs { BrowserTab, css, open_tab }
+import test_tabs { BrowserTab, css, open_tab, role, wait }
 import ./pieces { Pose }
 import ./playing { carry, drag, listed, open_order, piece, place_of, point_at, stage, verdict }
 import ./order_book
@@ -173,5 +173,56 @@ test "a refused turn says so, until another item is picked" {
   tab.press("e")
   expect tab.is_visible(no_room)
   tab.click(piece("Gatepost"))
+  expect not tab.is_visible(no_room)
+}
+
+type Turner = key | quarter_key | button | wheel | knob
+
+test "however a turn is refused, an alert stays by the item, and nothing else changes" {
+  set_time_limit(120s)
+  tab = open_tacks()
+  (width, height) = each((1280, 800), (390, 800))
+  tab.resize(width, height)
+  match Turner.all[each(0..Turner.all.size)] {
+    :key => tab.press("q")
+    :quarter_key => tab.press_in(piece("Saw blades"), "r")
+    :button => tab.click("Turn right")
+    :wheel => tab.scroll_by(piece("Tacks"), 0, 100)
+    :knob => drag(tab, (-9, -118), (-3, -165))
+  }
+
+  wait(1m)
+  expect tab.texts(role(:alert)) == [no_room]
+  expect tab.is_disabled("Undo") and playing.reading(tab) == "19.3 in to spare"
+  (alert, item) = (tab.bounding_box(role(:alert)), tab.bounding_box(css(".picked")))
+  expect (alert.x + alert.width / 2.0).is_near(item.x + item.width / 2.0, 2.0)
+  expect 0.0 <= item.y - (alert.y + alert.height) <= 40.0
+}
+
+test "whatever the player does after a refused turn, the alert goes" {
+  set_time_limit(120s)
+  tab = open_tacks()
+  tab.press("e")
+  expect tab.is_visible(no_room)
+  match Sequel.all[each(0..Sequel.all.size)] {
+    :key => tab.press(each("left", "shift+up", "r", "h", "escape", "ctrl+z"))
+    :button => tab.click(each("Hint", "Start over", "Wrap it", "Orders", "Sound"))
+    :press_item => carry(tab, (173, -118), (173, -118))
+    :press_pallet => carry(tab, (600, 600), (600, 600))
+    // A screen reader can do these two with no key and no pointer.
+    :bare_click => tab.fire_event("Hint", "click")
+    :bare_focus => tab.focus(piece("Gatepost"))
+  }
+
+  expect not tab.is_visible(no_room)
+}
+
+type Sequel = key | button | press_item | press_pallet | bare_click | bare_focus
+
+test "the alert of a refused turn goes when the knob comes back, or another tab moves the load" {
+  tab = open_tacks()
+  carry(tab, (-9, -118), (-3, -165))
+  expect tab.is_visible(no_room)
+  if each(true, false) { point_at(tab, (-9, -118)) } else { open_tab("/").click("Start over") }
   expect not tab.is_visible(no_room)
 }
