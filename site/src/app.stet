@@ -21,7 +21,11 @@ view Page() {
 
   <main
     class="dark"
-    on.keydown={if @keys.press(event, commands.available) is some(id) { commands.run(id) }}
+    on.pointerdown={game.forget_refusal()}
+    on.keydown={
+      game.forget_refusal()
+      if @keys.press(event, commands.available) is some(id) { commands.run(id) }
+    }
   >
     <header>
       <h1><small>"The last of "</small>"the wrap"</h1>

@@ -21,6 +21,11 @@ pub var grip: Grip? = none
 pub var hint_count = 0
 pub var history = History<Load>.new()
 
+// Whether the player's last action was a turn that had no room. The count tells one such turn from
+// the next, so that each is announced.
+pub var is_turn_refused = false
+pub var refusal_count = 0
+
 pub live order = order_book.all[@order_index]
 pub live report = @order.inspect(@load)
 live chalk_marks = @order.foreman[..@hint_count]
@@ -38,6 +43,9 @@ tested claim @load.pieces.map(piece => piece.item) == @order.items
 // nothing, and a move never saves over work that the player can't see.
 tested claim (@grip?.before else @load) == saves.saved.draft(@order)
 
+// A refusal always has an item to be shown beside.
+tested claim if @is_turn_refused { @selected is not none }
+
 // The selected piece, unless it's a drum, which is the same whichever way it faces.
 pub live turnable = match @selected {
   some(index) if @load.pieces[index].item.shape is not :drum(_) => some(index)
@@ -49,7 +57,7 @@ pub fn open(index: Int) {
   @order_index = index
   @load = saves.saved.draft(@order)
   @phase = :packing
-  @selected = none
+  select(none)
   @hint_count = 0
   @history.clear()
   saves.keep_draft(@order, @load)
@@ -62,11 +70,14 @@ pub fn catch_up() {
   @load = newest
   @grip = none
   @phase = :packing
+  forget_refusal()
   @history.clear()
 }
 
 pub fn select(index: Int?) {
-  if @grip is none and @phase == :packing { @selected = index }
+  if @grip is not none or @phase != :packing or index == @selected { return }
+  @selected = index
+  forget_refusal()
 }
 
 // There's one hand on the load at a time, so a second finger is ignored.
@@ -79,8 +90,10 @@ pub fn take_hold(pointer_id: Int, index: Int, hold: Hold) {
 pub fn is_held_by(pointer_id: Int) -> Bool { @grip?.pointer_id == pointer_id }
 
 pub fn follow(pointer: Point) {
-  if @grip is some(grip) {
-    @load.move(grip.index, grip.pose_for(@load, pointer, @chalk_marks))
+  hand = @grip else return
+  match hand.pose_for(@load, pointer, @chalk_marks) {
+    some(pose) => move(hand.index, pose)
+    none => refuse_turn()
   }
 }
 
@@ -114,13 +127,24 @@ pub fn nudge(step: Point) {
 
 pub fn turn(notches: Int) {
   index = @turnable else return
-  move(index, sliding.turn(@load, index, @load.pieces[index].pose, notches))
+  match sliding.turn(@load, index, @load.pieces[index].pose, notches) {
+    some(pose) => move(index, pose)
+    none => refuse_turn()
+  }
 }
+
+fn refuse_turn() {
+  if not @is_turn_refused { @refusal_count += 1 }
+  @is_turn_refused = true
+}
+
+pub fn forget_refusal() { @is_turn_refused = false }
 
 // A move that's made during a drag is part of that drag's step.
 fn move(index: Int, pose: Pose) {
   before = copy @load
   @load.move(index, pose)
+  forget_refusal()
   if @grip is none { finish_step(before) }
 }
 
@@ -133,6 +157,7 @@ pub fn restore_best() {
 fn set_out(layout: Load) {
   let_go()
   @phase = :packing
+  forget_refusal()
   finish_step(replace(edit @load, layout))
 }
 
@@ -161,7 +186,7 @@ pub fn wrap() {
   let_go()
   if not @can_wrap { return }
   saves.keep_wrap(@order, @load)
-  @selected = none
+  select(none)
   is_calm = Window.matches_media("(prefers-reduced-motion: reduce)")
   @phase = if is_calm { :wrapped } else { :spinning(0.0) }
 

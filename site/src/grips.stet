@@ -17,10 +17,11 @@ pub type Hold = body(offset: Point) | knob(arm: Int)
 // `before` is the load as it was when the hand came down.
 pub data Grip { pointer_id: Int, index: Int, hold: Hold, before: Load }
 
-pub fn Grip.pose_for(self, load: Load, pointer: Point, chalk_marks: [Pose]) -> Pose {
+// This is none if the knob asks for a turn that there's no room for.
+pub fn Grip.pose_for(self, load: Load, pointer: Point, chalk_marks: [Pose]) -> Pose? {
   // However the knob has been moved since it was taken, its shifts don't add up.
-  claim if @hold is :knob(_) and result != load.pieces[@index].pose {
-    sliding.stays_close(@before.pieces[@index].pose, result)
+  claim if @hold is :knob(_) and result is some(pose) {
+    sliding.stays_close(@before.pieces[@index].pose, pose)
   }
 
   match @hold {

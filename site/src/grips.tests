@@ -31,7 +31,7 @@ test "a hand that's a few pixels off the chalk marks can still earn three stars"
     load = bring_on(order.items, load.poses(), mark.notch)
     grip = Grip { pointer_id: 1, index, hold: :body(Point(0, 0)), before: load }
     pointer = mark.at.plus(compass.toward(index * 17, 12))
-    load.move(index, grip.pose_for(load, pointer, order.foreman))
+    load.move(index, grip.pose_for(load, pointer, order.foreman) else panic("it's not a turn"))
   }
 
   report = order.inspect(load)

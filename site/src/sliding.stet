@@ -32,9 +32,13 @@ pub fn drag(load: Load, index: Int, target: Point) -> Pose {
   room_near(load, index, wanted, gap_pull) else pushed
 }
 
-// Turns a piece, and backs it away from whatever it would hit. With no room, it stays as it is.
-pub fn turn(load: Load, index: Int, from: Pose, notches: Int) -> Pose {
-  claim result == load.pieces[index].pose or stays_close(from, result)
+// Turns a piece, and backs it away from whatever it would hit. It's none if there's no room.
+pub fn turn(load: Load, index: Int, from: Pose, notches: Int) -> Pose? {
+  claim if result is some(pose) {
+    pose.notch == from.turned(notches).notch and stays_close(from, pose)
+  }
+
+  claim if load.can_move(index, from.turned(notches)) { result == from.turned(notches) }
 
   wanted = from.turned(notches)
   if load.can_move(index, wanted) { return wanted }
@@ -42,8 +46,8 @@ pub fn turn(load: Load, index: Int, from: Pose, notches: Int) -> Pose {
   reach = min(room_per_notch * min(clockwise, pieces.notches - clockwise), turning_room)
 
   // The search looks beyond that reach, since a narrow gap may only be found from its far end.
-  pose = room_near(load, index, wanted, turning_room + ring_gap) else return load.pieces[index].pose
-  if pose.at.squared_distance(from.at) <= reach * reach { pose } else { load.pieces[index].pose }
+  pose = try room_near(load, index, wanted, turning_room + ring_gap)
+  if pose.at.squared_distance(from.at) <= reach * reach { pose } else { none }
 }
 
 // A turn shifts a piece by at most 5 inches for each 15 degrees, counted the shorter way round, and

@@ -43,9 +43,9 @@ test "a plank backs away from its neighbor to turn" {
   expect turn(load, 0, Pose(0, -80, 0), 6) == Pose(0, -240, 6)
 }
 
-test "a plank with no room to turn stays as it is" {
+test "a plank with no room to turn is refused" {
   load = load_of([(:plank(60, 4), Pose(0, -80, 0)), (:plank(70, 4), Pose(0, 0, 0))])
-  expect turn(load, 0, Pose(0, -80, 0), 6) == Pose(0, -80, 0)
+  expect turn(load, 0, Pose(0, -80, 0), 6) is none
 }
 
 // Lying against the long plank, each of the others has to back away by just this much to turn.
@@ -66,12 +66,12 @@ test "a turn may use all the room that it's allowed, and no more" {
   from = Pose(0, 400, 0)
   load = load_of([(:plank(length, 4), from), (:plank(72, 4), Pose(0, 480, 0))])
   backed_away = shift.map(ticks => Pose(0, 400 - ticks, 0).turned(notches))
-  expect turn(load, 0, from, notches) == (backed_away else from)
+  expect turn(load, 0, from, notches) == backed_away
 }
 
 test "the foreman's offcut finds the narrow gap that it can turn in" {
   order = order_book.all[6]
-  expect turn(order.foreman_load(), 2, order.foreman[2], -2).notch == 22
+  expect turn(order.foreman_load(), 2, order.foreman[2], -2)?.notch == 22
 }
 
 test "every proposal fits, and a drag never loses ground" (
@@ -85,5 +85,5 @@ test "every proposal fits, and a drag never loses ground" (
   dragged = drag(load, index, target)
   expect load.can_move(index, dragged) and dragged.notch == from.notch
   expect dragged.at.squared_distance(target) <= from.at.squared_distance(target)
-  expect load.can_move(index, turn(load, index, from, notch))
+  expect load.can_move(index, turn(load, index, from, notch) else from)
 }

@@ -48,6 +48,16 @@
   stroke-linejoin: round;
 }
 
+/* A press goes through it, to the item or the knob that's underneath. */
+:global(#refusal) {
+  padding: 0.2rem 0.6rem;
+  border: 2px solid var(--bad);
+  background: #0f1114;
+  color: white;
+  white-space: nowrap;
+  pointer-events: none;
+}
+
 @media (prefers-reduced-motion: no-preference) {
   .camera { transition: scale 0.25s ease-in-out }
   .camera.far { transition-duration: 0.6s }

@@ -1,5 +1,6 @@
 // The pallet and its load, seen from above.
 import page
+import widgets/floating
 import ./chalk { ChalkMarks }
 import ./drawing
 import ./film_art
@@ -46,6 +47,18 @@ pub view Stage() {
   >
     <Machine/>
   </svg>
+  if game.is_turn_refused { <Refusal key={game.refusal_count}/> }
+}
+
+// It stands above the item, where a finger won't hide it.
+view Refusal() {
+  <floating.Panel
+    id="refusal"
+    anchor={:element("#stage .selection")}
+    placement={floating.Placement { side: :top, align: :center, gap: 12 }}
+  >
+    <strong role="alert">"No room to turn"</strong>
+  </floating.Panel>
 }
 
 view Machine() {

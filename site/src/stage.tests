@@ -199,6 +199,8 @@ test "however a turn is refused, an alert stays by the item, and nothing else ch
   expect 0.0 <= item.y - (alert.y + alert.height) <= 40.0
 }
 
+type Sequel = key | button | press_item | press_pallet | bare_click | bare_focus
+
 test "whatever the player does after a refused turn, the alert goes" {
   set_time_limit(120s)
   tab = open_tacks()
@@ -217,7 +219,13 @@ test "whatever the player does after a refused turn, the alert goes" {
   expect not tab.is_visible(no_room)
 }
 
-type Sequel = key | button | press_item | press_pallet | bare_click | bare_focus
+test "an item that's under the alert can still be picked" {
+  tab = open_tacks()
+  tab.resize(390, 800)
+  tab.press("e")
+  drag(tab, (155, -318), (155, -318))
+  expect tab.name_of(css(".picked")) == "Wax"
+}
 
 test "the alert of a refused turn goes when the knob comes back, or another tab moves the load" {
   tab = open_tacks()
