@@ -88,6 +88,19 @@ test "turning the nails inward by the knob buries them, in one step" {
   expect place_of(tab, "Nails") == "translate(0 -300) rotate(0)"
 }
 
+// The tacks are at (-280, -510), and the middle of their knob is at (-122, -601).
+test "a knob that's taken by its edge doesn't turn the item at the first twitch" {
+  tab = open_order(10, order_book.all[10].delivered)
+  tab.focus(piece("Tacks"))
+  carry(tab, (-105, -571), (-104, -568))
+  expect place_of(tab, "Tacks") == "translate(-280 -510) rotate(330)"
+  point_at(tab, (-98, -475))
+  expect place_of(tab, "Tacks") == "translate(-280 -510) rotate(0)"
+  point_at(tab, (-105, -571))
+  tab.pointer_up()
+  expect place_of(tab, "Tacks") == "translate(-280 -510) rotate(330)" and tab.is_disabled("Undo")
+}
+
 test "the keys and the buttons turn a crate, and a drum has no knob" {
   tab = open_nails()
   tab.focus(piece("Nails"))
