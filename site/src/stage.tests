@@ -1,7 +1,9 @@
+import random
 import test_tabs { BrowserTab, css, open_tab, role, wait }
 import ./pieces { Pose }
 import ./playing { carry, drag, listed, open_order, piece, place_of, point_at, stage, verdict }
 import ./order_book
+import ./compass
 
 with test_tabs
 
@@ -99,6 +101,32 @@ test "a knob that's taken by its edge doesn't turn the item at the first twitch"
   point_at(tab, (-105, -571))
   tab.pointer_up()
   expect place_of(tab, "Tacks") == "translate(-280 -510) rotate(330)" and tab.is_disabled("Undo")
+}
+
+test "wherever a knob is taken, its item turns as far as the pointer has gone round" {
+  set_time_limit(120s)
+
+  // Near the pallet's edge, the knob is at the crate's other end.
+  (start, knob) = each((Pose(0, -300, 6), Point(0, 281)), (Pose(480, -300, 0), Point(-281, 0)))
+  tab = open_order(2, [start, Pose(-400, 200, 0), Pose(400, 200, 0), Pose(0, 500, 0)])
+  tab.focus(piece("Nails"))
+  var dice = random.new(1)
+  for bearing in 0..compass.bearings by 6 {
+    taken = knob.plus(compass.toward(bearing, 48))
+    point_at(tab, (start.at.x + taken.x, start.at.y + taken.y))
+    tab.pointer_down()
+    for error in [-6, 6] {
+      notches = dice.below(24)
+      angle = (taken.degrees() + F64(15 * notches + error)).to_radians()
+      distance = F64(150 + dice.below(200))
+      pointer = start.at.plus(Point.nearest(distance * angle.cos(), distance * angle.sin()))
+      point_at(tab, (pointer.x, pointer.y))
+      expect place_of(tab, "Nails") == drawing.placement(start.turned(notches))
+    }
+
+    tab.press("escape")
+    tab.pointer_up()
+  }
 }
 
 test "the keys and the buttons turn a crate, and a drum has no knob" {
