@@ -12,7 +12,7 @@ const knob_clearance = 55
 // near.
 const chalk_pull = 24
 
-pub type Hold = body(offset: Point) | knob(arm: Int)
+pub type Hold = body(offset: Point) | knob(arm: Int, taken_at: Point)
 
 // `before` is the load as it was when the hand came down.
 pub data Grip { pointer_id: Int, index: Int, hold: Hold, before: Load }
@@ -20,7 +20,7 @@ pub data Grip { pointer_id: Int, index: Int, hold: Hold, before: Load }
 // This is none if the knob asks for a turn that there's no room for.
 pub fn Grip.pose_for(self, load: Load, pointer: Point, chalk_marks: [Pose]) -> Pose? {
   // However the knob has been moved since it was taken, its shifts don't add up.
-  claim if @hold is :knob(_) and result is some(pose) {
+  claim if @hold is :knob(_, _) and result is some(pose) {
     sliding.stays_close(@before.pieces[@index].pose, pose)
   }
 
@@ -29,12 +29,11 @@ pub fn Grip.pose_for(self, load: Load, pointer: Point, chalk_marks: [Pose]) -> P
       target = snapped(onto_pallet(pointer.plus(offset)), chalk_marks.get(@index)?.at)
       sliding.drag(load, @index, target)
     }
-    :knob(arm) => {
+    :knob(_, taken_at) => {
       // Always turning about the first spot brings a piece back after it's been shoved aside.
       from = @before.pieces[@index].pose
-      aim = if arm > 0 { pointer.minus(from.at) } else { from.at.minus(pointer) }
-      notch = (aim.degrees() * F64(notches) / 360.0).round().to_int_clamped()
-      sliding.turn(load, @index, from, notch - from.notch)
+      swept = pointer.minus(from.at).degrees() - taken_at.minus(from.at).degrees()
+      sliding.turn(load, @index, from, (swept * F64(notches) / 360.0).round().to_int_clamped())
     }
   }
 }

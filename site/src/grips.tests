@@ -10,11 +10,23 @@ test "the knob changes ends to stay on the pallet" {
   expect knob_arm(Piece(crate, Pose(410, 0, 0))) == -315
 }
 
-test "a knob at either end points at the pointer, to the nearest notch" {
+test "a knob that's taken by its middle, at either end, points at the pointer, to the nearest notch" {
   before = Load.of([crate], [Pose(100, 0, 0)]) else panic("it fits")
   (arm, notch) = each((315, 18), (-315, 6))
-  grip = Grip { pointer_id: 1, index: 0, hold: :knob(arm), before }
+  grip = Grip { pointer_id: 1, index: 0, hold: :knob(arm, Point(100 + arm, 0)), before }
   expect grip.pose_for(before, Point(120, -300), []) == Pose(100, 0, notch)
+}
+
+test "a knob's room is counted from where it was taken, the shorter way round" {
+  before = order_book.all[10].foreman_load()
+  tacks = before.pieces[1].pose
+
+  // The knob points left, where the pointer's angle jumps from 180 degrees to -180.
+  grip = Grip { pointer_id: 1, index: 1, hold: :knob(182, Point(-9, -118)), before }
+  var load = before
+  load.move(1, grip.pose_for(load, Point(173, -300), []) else panic("a quarter turn has room"))
+  expect grip.pose_for(load, Point(-3, each(-165, -71)), []) is none
+  expect grip.pose_for(load, Point(-9, -119), []) == tacks
 }
 
 // Adds the next item to those that are placed, somewhere near the pallet's edge.

@@ -125,14 +125,14 @@ view Cargo() {
 
 // The knob that turns a piece, on a ring with a dot for each notch.
 view Dial(piece: Piece, index: Int) {
-  live arm = if game.grip?.hold is some(:knob(held)) { held } else { grips.knob_arm(piece) }
+  live arm = if game.grip?.hold is some(:knob(held, _)) { held } else { grips.knob_arm(piece) }
 
   <g transform={drawing.placement(piece.pose)}>
     <circle class="dial" r={@arm.abs()} pathLength={pieces.notches}/>
     <g
       class="knob"
       transform="translate({@arm} 0)"
-      on.pointerdown={press(event, index, :knob(@arm))}
+      on.pointerdown={press(event, index, :knob(@arm, point_under(event)))}
       on.pointermove={}
     >
       <circle r="40"/>
