@@ -3,7 +3,7 @@
 import test_tabs { BrowserTab, css }
 import ./order_book
 import ./pieces { Piece, Pose }
-import ./playing { open_order, open_saved }
+import ./playing { open_order, open_saved, wrap_and_wait }
 import ./progress { Progress }
 
 with test_tabs
@@ -113,4 +113,32 @@ test "on the screen, each kind of item covers the part of the pallet that the ru
     expect edges.map(pixels => (pixels / tick - 720.0).round().to_int())
       == [xs.min(), ys.min(), xs.max(), ys.max()]
   }
+}
+
+// How far an element turns what's in it, in degrees.
+fn rotation(tab: BrowserTab, target: Str) -> Int {
+  if tab.count(target) == 0 { return 0 }
+  transform = tab.attribute(target, "transform") else ""
+  turns = transform.split_text("rotate(").list()
+  turns[1..].sum(rest => rest.cut(')').0.to_int() else panic("it's in whole degrees"))
+}
+
+fn from_upright(degrees: Int) -> Int { min(degrees.floor_mod(360), (-degrees).floor_mod(360)) }
+
+// How far the name on an item leans, with all that turns it, out to the turntable.
+fn lean(tab: BrowserTab, name: Str) -> Int {
+  holder = ".piece[aria-label='{name}']"
+  var layers: List<Text> = [".camera > :has(.piece)", "{holder} text"]
+  for depth in 0..4 {
+    layers.push(":is({holder}, {holder} *):has({"> * ".repeat(depth)}> text)")
+  }
+
+  from_upright(layers.sum(layer => rotation(tab, css(layer))))
+}
+
+test "the guitar's name is upright, before the wrap and after it" {
+  tab = open_order(7, order_book.all[7].foreman)
+  expect lean(tab, "Guitar") == 0 and lean(tab, "Amplifier") == 90
+  wrap_and_wait(tab)
+  expect lean(tab, "Guitar") == 0 and lean(tab, "Amplifier") == 90
 }
