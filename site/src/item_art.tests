@@ -1,6 +1,6 @@
 // What the player sees has to be the shape that the rules judge. These tests read each picture back
 // from the page, and place it as a browser would.
-import test_tabs { BrowserTab, css }
+import test_tabs { BrowserTab, css, wait }
 import ./order_book
 import ./pieces { Piece, Pose }
 import ./playing { open_order, open_saved, wrap_and_wait }
@@ -141,4 +141,43 @@ test "the guitar's name is upright, before the wrap and after it" {
   expect lean(tab, "Guitar") == 0 and lean(tab, "Amplifier") == 90
   wrap_and_wait(tab)
   expect lean(tab, "Guitar") == 0 and lean(tab, "Amplifier") == 90
+}
+
+// A name lies along its item, whichever way round is nearer to upright.
+fn least_lean(pose: Pose) -> Int {
+  min(from_upright(pose.degrees()), from_upright(pose.degrees() + 180))
+}
+
+test "no kind of item has its name upside down, at any angle" {
+  notch = each(0..pieces.notches)
+  spots = [(-330, -330), (-450, 450), (0, 560), (500, -50), (450, -450), (400, 400)]
+  poses = spots.map(((x, y)) => Pose(x, y, notch))
+  tab = open_order(7, poses)
+  for i, item in order_book.all[7].items { expect lean(tab, item.name) == least_lean(poses[i]) }
+}
+
+test "no chalk mark has its name upside down" {
+  index = each(0..order_book.all.size)
+  order = order_book.all[index]
+  tab = open_order(index, order.delivered)
+  for i, item in order.items {
+    tab.press("h")
+    name = css("#stage text:not(.piece *)", text: item.name)
+    expect tab.count(name) == 1
+    expect from_upright(rotation(tab, name)) == least_lean(order.foreman[i])
+  }
+}
+
+test "a loose item's wobble doesn't tip a sideways name toward upside down" {
+  var poses = copy order_book.all[11].delivered
+  poses[4] = Pose(-260, -140, 6)
+  tab = open_order(11, poses)
+  name = css(".wobbling text", text: "Ladder")
+  tab.set_reduced_motion(true)
+  at_rest = tab.bounding_box(name).width
+  tab.set_reduced_motion(false)
+  for _ in 0..5 {
+    wait(130ms)
+    expect tab.bounding_box(name).width.is_near(at_rest, 0.1)
+  }
 }
