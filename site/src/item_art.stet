@@ -5,22 +5,27 @@ import ./items { Item, half }
 
 const paint_count = 6
 
+// `flip` is in degrees, from the way that the item faces.
+data Name { text: Text, flip: Int }
+
 // `index` is the item's place on the packing list, which picks its paint.
-pub view ItemArt(item: Item, index: Int) {
+pub view ItemArt(item: Item, index: Int, name_flip: Int = 0) {
+  live name = Name { text: item.name, flip: name_flip }
+
   <g class="art paint-{index % paint_count}" class.wobbly={item.is_wobbly} aria-hidden="true">
     match item.shape {
-      :drum(diameter) => <Drum name={item.name} radius={half(diameter)}/>
-      :plank(length, width) => <Plank name={item.name} x={half(length)} y={half(width)}/>
-      :crate(width, depth) => <Crate name={item.name} x={half(width)} y={half(depth)}/>
+      :drum(diameter) => <Drum name={@name} radius={half(diameter)}/>
+      :plank(length, width) => <Plank name={@name} x={half(length)} y={half(width)}/>
+      :crate(width, depth) => <Crate name={@name} x={half(width)} y={half(depth)}/>
       :ell(width, depth, arm) => {
         <polygon class="timber" points={drawing.polygon(item.shape.outline())}/>
-        <EllLid name={item.name} x={half(width)} y={half(depth)} arm={arm * ticks_per_inch}/>
+        <EllLid name={@name} x={half(width)} y={half(depth)} arm={arm * ticks_per_inch}/>
       }
     }
   </g>
 }
 
-view Drum(name: Str, radius: Int) {
+view Drum(name: Name, radius: Int) {
   <circle class="rim" r={radius - 2}/>
   <circle class="lid" r={radius - 16}/>
   <circle class="rib" r={radius * 3 / 4}/>
@@ -31,7 +36,7 @@ view Drum(name: Str, radius: Int) {
 }
 
 // Here and below, `x` and `y` are half of the item's width and depth.
-view Plank(name: Str, x: Int, y: Int) {
+view Plank(name: Name, x: Int, y: Int) {
   <rect class="timber plank" x={-x} y={-y} width={2 * x} height={2 * y}/>
   <path class="grain" d="M {14 - x} {14 - y} q {x / 2} 10 {x} 0 t {x - 40} 4"/>
   <path class="grain" d="M {x - 14} {y - 14} q {-x / 2} -10 {-x} 0 t {50 - x} -3"/>
@@ -39,7 +44,7 @@ view Plank(name: Str, x: Int, y: Int) {
   <Stencil name={name} width={x * 5 / 4} height={y + 8}/>
 }
 
-view Crate(name: Str, x: Int, y: Int) {
+view Crate(name: Name, x: Int, y: Int) {
   <rect class="timber" x={-x} y={-y} width={2 * x} height={2 * y}/>
   <rect class="panel" x={22 - x} y={22 - y} width={2 * x - 44} height={2 * y - 44}/>
   <path
@@ -50,7 +55,7 @@ view Crate(name: Str, x: Int, y: Int) {
   <Stencil name={name} width={2 * x - 40} height={44}/>
 }
 
-view EllLid(name: Str, x: Int, y: Int, arm: Int) {
+view EllLid(name: Name, x: Int, y: Int, arm: Int) {
   <path
     class="panel"
     d="M {20 - x} {20 - y} h {arm - 40} V {y - arm + 20} H {x - 20} V {y - 20} H {20 - x} Z"
@@ -64,8 +69,13 @@ view EllLid(name: Str, x: Int, y: Int, arm: Int) {
 }
 
 // A name, as large as fits in the room that it has.
-view Stencil(name: Str, width: Int, height: Int, is_light: Bool = false) {
-  <text class.light-ink={is_light} dy="0.35em" font-size={min(height, width * 8 / (5 * name.size))}>
-    {name}
+view Stencil(name: Name, width: Int, height: Int, is_light: Bool = false) {
+  <text
+    class.light-ink={is_light}
+    transform="rotate({name.flip})"
+    dy="0.35em"
+    font-size={min(height, width * 8 / (5 * name.text.size))}
+  >
+    {name.text}
   </text>
 }

@@ -62,9 +62,13 @@
   .camera { transition: scale 0.25s ease-in-out }
   .camera.far { transition-duration: 0.6s }
   .wobbling { animation: wobble 0.35s ease-in-out infinite alternate }
+  .wobbling :global(text) { animation: hold-level 0.35s ease-in-out infinite alternate }
 }
 
 @keyframes wobble {
   from { rotate: -1.5deg; translate: -3px 1px }
   to { rotate: 1.5deg; translate: 3px -1px }
 }
+
+/* This cancels the wobble's rocking, which would tip a sideways name past a right angle. */
+@keyframes hold-level { from { rotate: 1.5deg } to { rotate: -1.5deg } }
