@@ -18,6 +18,11 @@ view Mark(piece: Piece) {
   <g class="chalk">
     <polygon points={drawing.polygon(piece.outline)}/>
     for i, corner in piece.sharp_corners key i { <circle cx={corner.x} cy={corner.y} r="20"/> }
-    <text transform="{drawing.placement(piece.pose)} translate(0 {name_y}) rotate({flip})" dy="0.3em">{piece.item.name}</text>
+    <text
+      transform="{drawing.placement(piece.pose)} translate(0 {name_y}) rotate({flip})"
+      dy="0.3em"
+    >
+      {piece.item.name}
+    </text>
   </g>
 }

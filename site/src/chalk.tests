@@ -99,3 +99,12 @@ test "in every order, the arrows alone bring a stray item exactly to its mark" {
 
   expect position_of(tab, name) == mark
 }
+
+fn chalked(name: Str) -> Text { css("#stage text:not(.piece *)", text: name) }
+
+test "the front desk's chalked name has a backing where it crosses the ladder" {
+  tab = open_order(11, order_book.all[11].delivered)
+  tab.resize(1280, 800)
+  tab.click("Hint")
+  expect tab.attribute(chalked("Front desk"), "stroke") is not none
+}
