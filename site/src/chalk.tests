@@ -1,3 +1,5 @@
+import colors
+import palette
 import random
 import test_tabs { BrowserTab, css, open_tab }
 import ./geometry { Point }
@@ -107,4 +109,29 @@ test "the front desk's chalked name has a backing where it crosses the ladder" {
   tab.resize(1280, 800)
   tab.click("Hint")
   expect tab.attribute(chalked("Front desk"), "stroke") is not none
+}
+
+fn paint(tab: BrowserTab, target: Str, part: Str) -> colors.Color {
+  colors.parse(tab.attribute(target, part) else "") else panic("it has no {part} of its own")
+}
+
+// A test can't read the screen's pixels, so this one reads what they're painted from.
+test "every chalked name stands out on its own backing, above the whole load" {
+  index = each(0..order_book.all.size)
+  order = order_book.all[index]
+  tab = open_order(index, order.delivered)
+  tab.focus(piece(order.items[0].name))
+  for _ in order.items { tab.press("h") }
+  for mark in [".piece", ".corner", ".tag", ".band", ".selection", ".chalk polygon"] {
+    later = "#stage :is(text, :has(text)):not(.piece, .piece *) ~"
+    expect tab.count(css(mark)) > 0
+    expect tab.count(css("{later} {mark}, {later} * {mark}")) == 0
+  }
+
+  for item in order.items {
+    name = chalked(item.name)
+    (ink, backing) = (paint(tab, name, "fill"), paint(tab, name, "stroke"))
+    expect ink.alpha() == 255 and backing.alpha() == 255 and palette.contrast(ink, backing) >= 7.0
+    expect tab.attribute(name, "paint-order") == "stroke"
+  }
 }
