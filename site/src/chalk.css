@@ -1,4 +1,10 @@
 .chalk { fill: none; stroke: #fffc; stroke-width: 6; stroke-linecap: round; pointer-events: none }
 
 polygon { stroke-dasharray: 34 12 6 12 }
-text { fill: #fffc; stroke: none; font: italic 42px Georgia, serif; text-anchor: middle }
+
+.chalk-name {
+  font: italic 42px Georgia, serif;
+  stroke-linejoin: round;
+  text-anchor: middle;
+  pointer-events: none;
+}

@@ -13,15 +13,15 @@ with test_tabs
 test "each hint chalks one more item, and the next order starts clean" {
   tab = open_tab("/")
   tab.click("Hint")
-  expect tab.texts(css(".chalk")) == ["Olive oil"]
+  expect tab.texts(css(".chalk-name")) == ["Olive oil"]
   tab.click("Hint")
   tab.click("Hint")
   tab.press("h")
-  expect tab.texts(css(".chalk")) == ["Olive oil", "Molasses", "Pickles"]
+  expect tab.texts(css(".chalk-name")) == ["Olive oil", "Molasses", "Pickles"]
   expect tab.is_disabled("Hint")
   tab.click("Orders")
   tab.click(css(".bays button", showing: "Closing Time"))
-  expect tab.count(css(".chalk")) == 0
+  expect tab.count(css(".chalk, .chalk-name")) == 0
 
   // The foreman has the desk at (-230, -160), turned three quarters of the way round.
   tab.press("h")
@@ -38,7 +38,7 @@ test "a drum snaps to its chalk mark, until that's rubbed out" {
   drag(tab, (-360, -230), (mark.x - 10, mark.y))
   expect place_of(tab, "Olive oil") == "translate({mark.x} {mark.y}) rotate(0)"
   tab.click("Rub out")
-  expect tab.count(css(".chalk")) == 0
+  expect tab.count(css(".chalk, .chalk-name")) == 0
   drag(tab, (mark.x, mark.y), (mark.x - 10, mark.y))
   expect place_of(tab, "Olive oil") == "translate({mark.x - 10} {mark.y}) rotate(0)"
 }
@@ -122,9 +122,10 @@ test "every chalked name stands out on its own backing, above the whole load" {
   tab = open_order(index, order.delivered)
   tab.focus(piece(order.items[0].name))
   for _ in order.items { tab.press("h") }
+  has_spikes = order.items.any(item => not item.sharp_corners.is_empty())
   for mark in [".piece", ".corner", ".tag", ".band", ".selection", ".chalk polygon"] {
     later = "#stage :is(text, :has(text)):not(.piece, .piece *) ~"
-    expect tab.count(css(mark)) > 0
+    expect (tab.count(css("#stage {mark}")) > 0) == (mark != ".corner" or has_spikes)
     expect tab.count(css("{later} {mark}, {later} * {mark}")) == 0
   }
 

@@ -1,7 +1,7 @@
 // The pallet and its load, seen from above.
 import page
 import widgets/floating
-import ./chalk { ChalkMarks }
+import ./chalk { ChalkMarks, ChalkNames }
 import ./drawing
 import ./film_art
 import ./game
@@ -95,6 +95,7 @@ view Guides() {
   }
   <film_art.Band path={game.report.path} roll={game.order.roll()}/>
   <Markers load={game.load} report={game.report}/>
+  <ChalkNames order={game.order} count={game.hint_count}/>
   if game.turnable is some(index) { <Dial piece={game.load.pieces[index]} index={index}/> }
 }
 
