@@ -1,6 +1,6 @@
 // Steps that the page's tests share. Positions are in ticks, as the stage's are.
 import json
-import test_tabs { BrowserTab, css, open_blank_tab, wait }
+import test_tabs { BoundingBox, BrowserTab, css, open_blank_tab, wait }
 import ./order_book
 import ./pieces { Pose }
 import ./progress { Progress }
@@ -27,6 +27,15 @@ pub fn drag(tab: BrowserTab, from: (Int, Int), to: (Int, Int)) {
 pub fn reading(tab: BrowserTab) -> Text { tab.texts(css(".reading")).join("") }
 pub fn verdict(tab: BrowserTab) -> Text { tab.texts(css(".verdict")).join("") }
 pub fn listed(tab: BrowserTab) -> List<Text> { tab.texts(css(".clipboard li")) }
+
+// A browser's boxes can be out by a small part of a pixel.
+pub fn is_inside(inner: BoundingBox, outer: BoundingBox) -> Bool {
+  slack = 0.05
+  inner.x >= outer.x - slack
+    and inner.y >= outer.y - slack
+    and inner.x + inner.width <= outer.x + outer.width + slack
+    and inner.y + inner.height <= outer.y + outer.height + slack
+}
 
 // Puts the first order's drums on a triangle with sides of 19, 18.4 and 17.9 inches. With 56.8 for
 // the arcs round them, that takes 112.1 inches of the roll's 120.
