@@ -83,7 +83,10 @@ view Machine() {
         <film_art.Wrapping path={game.report.path} degrees={@degrees}/>
       }
     </g>
-    <scenery.Mast fullness={1.0 - @share_needed * min(@degrees / 360.0, 1.0)}/>
+    // The roll is only wholly in view while the camera is drawn back.
+    if game.phase is :spinning(_) {
+      <scenery.Mast fullness={1.0 - @share_needed * min(@degrees / 360.0, 1.0)}/>
+    }
   </g>
 }
 
