@@ -1,0 +1,30 @@
+// What has to be in view together on a small screen.
+import test_tabs { BoundingBox, BrowserTab, css }
+import ./order_book
+import ./playing { is_inside, open_order, verdict, wrap_and_wait }
+
+with test_tabs
+
+// Each match of each selector is wholly in a window of this size, and none covers another.
+fn expect_in_view(tab: BrowserTab, size: (Int, Int), selectors: [Str]) {
+  screen = BoundingBox { x: 0.0, y: 0.0, width: F64(size.0), height: F64(size.1) }
+  var seen = List<BoundingBox>()
+  for selector in selectors {
+    boxes = tab.bounding_boxes(css(selector))
+    for box in boxes {
+      expect is_inside(box, screen)
+      expect not seen.any(other => other.overlaps(box))
+    }
+
+    seen.extend(boxes)
+  }
+}
+
+test "on an upright phone, the whole result shows above its buttons" {
+  tab = open_order(7, order_book.all[7].foreman)
+  tab.resize(390, 800)
+  wrap_and_wait(tab)
+  expect verdict(tab) == "Shipped with 17.5 in left. That matches the foreman!"
+  expect tab.texts(css(".actions button")) == ["Repack", "Next order"]
+  expect_in_view(tab, (390, 800), [".verdict", ".actions"])
+}
