@@ -28,3 +28,19 @@ test "on an upright phone, the whole result shows above its buttons" {
   expect tab.texts(css(".actions button")) == ["Repack", "Next order"]
   expect_in_view(tab, (390, 800), [".verdict", ".actions"])
 }
+
+test "in any window, a button that can be pressed is in view with its verdict" {
+  set_time_limit(120s)
+  size = each((320, 568), (360, 640), (375, 553), (390, 800), (768, 1024), (800, 600), (1280, 800))
+  tab = open_order(11, order_book.all[11].foreman)
+  tab.resize(size.0, size.1)
+  tab.set_reduced_motion(true)
+  expect_in_view(tab, size, [".verdict", ".actions"])
+  tab.click("Wrap it")
+  expect_in_view(tab, size, [".verdict", ".actions"])
+  expect_in_view(tab, size, [".shipping-label", ".clipboard footer"])
+
+  // The end of the list can be scrolled clear of them.
+  tab.scroll_by(css(".score"), 0, 2000)
+  expect_in_view(tab, size, [".best", ".clipboard footer"])
+}
