@@ -101,11 +101,12 @@ footer { display: grid; gap: 0.4rem }
 }
 
 @media (max-width: 56rem) {
-  .clipboard { margin: 1.25rem 0.75rem 5rem }
+  .clipboard { margin: 1.25rem 0.75rem 7.5rem }
   ul, aside, .best { order: 1; margin-top: 0.5rem }
 
-  /* The clipboard is below the fold here, so a button that can be pressed comes up to the thumb. */
-  .actions:has(:enabled) {
+  /* The clipboard is below the fold here, so a button that can be pressed comes up to the thumb,
+     with its verdict. */
+  footer:has(:enabled) {
     position: fixed;
     inset: auto 0 0;
     z-index: 2;
@@ -113,4 +114,7 @@ footer { display: grid; gap: 0.4rem }
     background: var(--paper);
     box-shadow: 0 0 1rem #000a;
   }
+
+  /* Wrap it shares a row with its verdict, so that the bar stays clear of the tools. */
+  footer:has(:enabled:only-child) { grid-template-columns: 1fr 1fr }
 }

@@ -5,6 +5,7 @@
   width: 100%;
   height: 100%;
   overflow: visible;
+  scroll-margin-bottom: 7rem; /* On a phone, the result's bar takes this much. */
   touch-action: none;
   user-select: none;
   -webkit-user-select: none;
