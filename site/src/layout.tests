@@ -1,7 +1,7 @@
 // What has to be in view together on a small screen.
 import test_tabs { BoundingBox, BrowserTab, css }
 import ./order_book
-import ./playing { is_inside, open_order, verdict, wrap_and_wait }
+import ./playing { is_inside, open_order, reading, verdict, wrap_and_wait }
 
 with test_tabs
 
@@ -43,4 +43,26 @@ test "in any window, a button that can be pressed is in view with its verdict" {
   // The end of the list can be scrolled clear of them.
   tab.scroll_by(css(".score"), 0, 2000)
   expect_in_view(tab, size, [".best", ".clipboard footer"])
+}
+
+// A sideways phone has to show all of these at once. The pallet's shade is its whole square.
+fn expect_all_in_view(tab: BrowserTab, size: (Int, Int)) {
+  expect_in_view(tab, size, [
+    "#stage .shade", ".measure", ".tools button", ".verdict", ".actions button", "header > *",
+  ])
+  expect_in_view(tab, size, ["#stage .shade", ".measure", ".tools", ".clipboard"])
+  expect tab.bounding_boxes(css(".tools button")).size == 7
+}
+
+test "a sideways phone shows the pallet, the tape, the tools and the verdict together" {
+  set_time_limit(120s)
+  (size, least_pallet) = each(((844, 390), 273.6), ((667, 375), 263.0))
+  tab = open_order(7, order_book.all[7].foreman)
+  tab.resize(size.0, size.1)
+  expect reading(tab) == "17.5 in to spare" and tab.is_enabled("Wrap it")
+  expect_all_in_view(tab, size)
+  expect tab.bounding_box(css("#stage .shade")).width >= least_pallet
+  wrap_and_wait(tab)
+  expect tab.texts(css(".actions button")) == ["Repack", "Next order"]
+  expect_all_in_view(tab, size)
 }
