@@ -66,3 +66,23 @@ test "a sideways phone shows the pallet, the tape, the tools and the verdict tog
   expect tab.texts(css(".actions button")) == ["Repack", "Next order"]
   expect_all_in_view(tab, size)
 }
+
+test "every sideways phone shows it all, with the longest list and the longest verdict" {
+  set_time_limit(120s)
+  order = order_book.all[11]
+  (poses, is_wrapped) =
+    each((order.delivered, false), (order.foreman, false), (order.foreman, true))
+  tab = open_order(11, poses)
+  if is_wrapped { wrap_and_wait(tab) }
+  for size in [(568, 320), (640, 280), (640, 360), (740, 300), (896, 414), (932, 340), (956, 440)] {
+    tab.resize(size.0, size.1)
+    tab.scroll_by(css(".clipboard"), 0, -2000)
+    expect_all_in_view(tab, size)
+    expect tab.bounding_box(css("#stage .shade")).height >= 0.7 * F64(size.1)
+    expect not tab.overflows_horizontally(css("html, .clipboard, .tools button, .actions button"))
+
+    // The list scrolls to its end, and leaves the rest where it was.
+    tab.scroll_by(css(".clipboard"), 0, 2000)
+    expect_in_view(tab, size, ["#stage .shade", "header", "li:last-child", ".clipboard footer"])
+  }
+}
