@@ -32,7 +32,17 @@ h1 small { display: block; color: var(--film); font-size: 0.5em; letter-spacing:
 
 .bay { grid-area: bay; position: relative }
 
-@media (max-width: 56rem) {
+/* On a sideways phone, the tools stand beside the pallet, which needs the height. */
+@media (max-height: 33rem) and (min-width: 35rem) {
+  main { grid-template-columns: minmax(0, 1fr) clamp(16rem, 40vw, 25rem) }
+  header { padding: 0.25rem 0.5rem }
+  header button:not(.icon) { padding-inline: 0.4rem; font-size: 0.85rem }
+  h1 { font-size: clamp(1.1rem, 3vw, 1.6rem) }
+  .floor { grid-template: "tape tape" auto "tools bay" minmax(0, 1fr) / auto minmax(0, 1fr) }
+}
+
+/* On an upright one, the clipboard goes under the floor. */
+@media (max-width: 56rem) and (height > 33rem), (width < 35rem) {
   main {
     grid-template: "sign" auto "floor" auto "desk" 1fr / minmax(0, 1fr);
     height: auto;

@@ -1,4 +1,4 @@
-// What has to be in view together on a small screen.
+// What has to be in view together on a small screen. A touch screen gets larger buttons.
 import test_tabs { BoundingBox, BrowserTab, css }
 import ./order_book
 import ./playing { is_inside, open_order, reading, verdict, wrap_and_wait }
@@ -21,7 +21,7 @@ fn expect_in_view(tab: BrowserTab, size: (Int, Int), selectors: [Str]) {
 }
 
 test "on an upright phone, the whole result shows above its buttons" {
-  tab = open_order(7, order_book.all[7].foreman)
+  tab = open_order(7, order_book.all[7].foreman, has_touch: each(true, false))
   tab.resize(390, 800)
   wrap_and_wait(tab)
   expect verdict(tab) == "Shipped with 17.5 in left. That matches the foreman!"
@@ -32,7 +32,7 @@ test "on an upright phone, the whole result shows above its buttons" {
 test "in any window, a button that can be pressed is in view with its verdict" {
   set_time_limit(120s)
   size = each((320, 568), (360, 640), (375, 553), (390, 800), (768, 1024), (800, 600), (1280, 800))
-  tab = open_order(11, order_book.all[11].foreman)
+  tab = open_order(11, order_book.all[11].foreman, has_touch: true)
   tab.resize(size.0, size.1)
   tab.set_reduced_motion(true)
   expect_in_view(tab, size, [".verdict", ".actions"])
@@ -57,7 +57,7 @@ fn expect_all_in_view(tab: BrowserTab, size: (Int, Int)) {
 test "a sideways phone shows the pallet, the tape, the tools and the verdict together" {
   set_time_limit(120s)
   (size, least_pallet) = each(((844, 390), 273.6), ((667, 375), 263.0))
-  tab = open_order(7, order_book.all[7].foreman)
+  tab = open_order(7, order_book.all[7].foreman, has_touch: each(true, false))
   tab.resize(size.0, size.1)
   expect reading(tab) == "17.5 in to spare" and tab.is_enabled("Wrap it")
   expect_all_in_view(tab, size)
@@ -72,7 +72,7 @@ test "every sideways phone shows it all, with the longest list and the longest v
   order = order_book.all[11]
   (poses, is_wrapped) =
     each((order.delivered, false), (order.foreman, false), (order.foreman, true))
-  tab = open_order(11, poses)
+  tab = open_order(11, poses, has_touch: true)
   if is_wrapped { wrap_and_wait(tab) }
   for size in [(568, 320), (640, 280), (640, 360), (740, 300), (896, 414), (932, 340), (956, 440)] {
     tab.resize(size.0, size.1)

@@ -91,16 +91,33 @@ footer { display: grid; gap: 0.4rem }
 
 @media (max-height: 38rem) and (min-width: 56rem) { aside { display: none } }
 
-/* With no room left for the list to scroll in, the whole sheet scrolls under its button. */
-@media (max-height: 33rem) and (width > 56rem) {
-  .clipboard { margin-block: 0 0.5rem; padding-block: 0.5rem 0; overflow-y: auto }
+/* With no room left for the list to scroll in, the whole sheet scrolls under its verdict. */
+@media (max-height: 33rem) and (min-width: 35rem) {
+  .clipboard {
+    margin: 0 0.5rem 0.5rem;
+    padding: 0.5rem 0.5rem 0;
+    border-width: 0.3rem;
+    overflow-y: auto;
+  }
   .clipboard::before { content: none }
+  h2 { font-size: 1.4rem }
+  .particulars, .stamp { font-size: 0.7rem }
+  .note, .name { font-size: 0.85rem }
   ul { flex: none }
-  footer { display: contents }
-  .actions { position: sticky; bottom: 0; padding-block: 0.4rem; background: var(--paper) }
+  .best button { scroll-margin-bottom: 7rem }
+
+  footer {
+    position: sticky;
+    bottom: 0;
+    margin-top: auto;
+    padding-block: 0.3rem 0.4rem;
+    border-top: 1px solid #9a8f78;
+    background: var(--paper);
+  }
+  .actions button { height: 2.75rem; padding-inline: 0.25rem; font-size: 1.1rem }
 }
 
-@media (max-width: 56rem) {
+@media (max-width: 56rem) and (height > 33rem), (width < 35rem) {
   .clipboard { margin: 1.25rem 0.75rem 7.5rem }
   ul, aside, .best { order: 1; margin-top: 0.5rem }
 

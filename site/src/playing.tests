@@ -74,14 +74,15 @@ pub fn wrap_and_wait(tab: BrowserTab) {
 }
 
 // Opens the page as if it had been left at this order, with its items in these poses.
-pub fn open_order(index: Int, poses: [Pose]) -> BrowserTab {
+pub fn open_order(index: Int, poses: [Pose], has_touch: Bool = false) -> BrowserTab {
   var saved = Progress { current: order_book.all[index].id }
   saved.drafts[saved.current] = poses
-  open_saved(saved)
+  open_saved(saved, has_touch)
 }
 
-pub fn open_saved(saved: Progress) -> BrowserTab {
+pub fn open_saved(saved: Progress, has_touch: Bool = false) -> BrowserTab {
   tab = open_blank_tab()
+  if has_touch { tab.add_touch_screen() }
   tab.store(:local, "progress", json.encode(saved))
   tab.visit("/")
   tab

@@ -70,8 +70,8 @@
   transition: left 0.1s;
 }
 
-@media (max-width: 56rem) {
-  .measure { padding: 0.25rem 0.75rem 0.5rem; font-size: 0.7rem }
+@media (max-width: 56rem), (max-height: 33rem) {
+  .measure { padding: 0.375rem 0.75rem; font-size: 0.7rem }
   .reading { width: 5.5rem }
   .reading strong { font-size: 1.35rem }
 }

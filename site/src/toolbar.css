@@ -10,7 +10,7 @@
 
 button { touch-action: manipulation; white-space: nowrap }
 
-@media (max-width: 72rem) {
+@media (max-width: 72rem), (max-height: 33rem) {
   .tools { gap: 0 }
   button {
     flex: auto;
@@ -21,4 +21,10 @@ button { touch-action: manipulation; white-space: nowrap }
     font-size: 0.7rem;
   }
   button :global(svg) { width: 1.25rem; height: 1.25rem }
+}
+
+@media (max-height: 33rem) and (min-width: 35rem) {
+  .tools { flex-direction: column; padding: 0 0.25rem; overflow-y: auto }
+  button { gap: 0; min-height: auto; padding: 0; line-height: 1 }
+  button :global(svg) { height: min(1.25rem, 5.5dvh) }
 }

@@ -1,4 +1,4 @@
-// The buttons under the pallet.
+// The buttons by the pallet.
 import icons { Icon }
 import ./commands { Action }
 
