@@ -122,7 +122,9 @@ view Cargo() {
       on.pointerdown={press(event, index, :body(piece.pose.at.minus(point_under(event))))}
       on.pointermove={}
     >
-      <g class.wobbling={game.report.is_loose(piece)}><ItemArt item={piece.item} index={index} name_flip={drawing.name_flip(piece.pose)}/></g>
+      <g class.wobbling={game.report.is_loose(piece)}>
+        <ItemArt item={piece.item} index={index} name_flip={drawing.name_flip(piece.pose)}/>
+      </g>
     </g>
   }
 }
