@@ -32,8 +32,10 @@ h1 small { display: block; color: var(--film); font-size: 0.5em; letter-spacing:
 
 .bay { grid-area: bay; position: relative }
 
-/* On a sideways phone, the tools stand beside the pallet, which needs the height. */
-@media (max-height: 33rem) and (min-width: 35rem) {
+/* On a sideways phone or in a small, wide window, the tools stand beside the pallet, which needs
+   the height. */
+@media (max-height: 33rem) and (min-width: 35rem),
+  (35rem <= width <= 56rem) and (orientation: landscape) {
   main { grid-template-columns: minmax(0, 1fr) clamp(16rem, 40vw, 25rem) }
   header { padding: 0.25rem 0.5rem }
   header button:not(.icon) { padding-inline: 0.4rem; font-size: 0.85rem }
@@ -42,7 +44,7 @@ h1 small { display: block; color: var(--film); font-size: 0.5em; letter-spacing:
 }
 
 /* On an upright one, the clipboard goes under the floor. */
-@media (max-width: 56rem) and (height > 33rem), (width < 35rem) {
+@media (max-width: 56rem) and (height > 33rem) and (orientation: portrait), (width < 35rem) {
   main {
     grid-template: "sign" auto "floor" auto "desk" 1fr / minmax(0, 1fr);
     height: auto;
@@ -51,4 +53,9 @@ h1 small { display: block; color: var(--film); font-size: 0.5em; letter-spacing:
   header { padding: 0.5rem 0.75rem }
   h1 { font-size: 1.6rem }
   .bay { height: min(100vw, 75svh, 38rem) }
+}
+
+/* In a window that's nearly square, the pallet leaves room for the bars above and below it. */
+@media (35rem <= width <= 56rem) and (orientation: portrait) {
+  .bay { max-height: calc(100svh - 16rem) }
 }

@@ -86,3 +86,13 @@ test "every sideways phone shows it all, with the longest list and the longest v
     expect_in_view(tab, size, ["#stage .shade", "header", "li:last-child", ".clipboard footer"])
   }
 }
+
+test "a small window shows the whole pallet, the tools and Wrap it together" {
+  set_time_limit(120s)
+  tab = open_order(10, order_book.all[10].foreman, has_touch: each(true, false))
+  for size in [(800, 600), (896, 529), (600, 560), (896, 880), (700, 700), (600, 720)] {
+    tab.resize(size.0, size.1)
+    expect tab.is_enabled("Wrap it") and tab.bounding_boxes(css(".tools button")).size == 7
+    expect_in_view(tab, size, ["#stage .shade", ".measure", ".tools button", ".clipboard footer"])
+  }
+}

@@ -92,7 +92,8 @@ footer { display: grid; gap: 0.4rem }
 @media (max-height: 38rem) and (min-width: 56rem) { aside { display: none } }
 
 /* With no room left for the list to scroll in, the whole sheet scrolls under its verdict. */
-@media (max-height: 33rem) and (min-width: 35rem) {
+@media (max-height: 33rem) and (min-width: 35rem),
+  (35rem <= width <= 56rem) and (orientation: landscape) {
   .clipboard {
     margin: 0 0.5rem 0.5rem;
     padding: 0.5rem 0.5rem 0;
@@ -117,7 +118,7 @@ footer { display: grid; gap: 0.4rem }
   .actions button { height: 2.75rem; padding-inline: 0.25rem; font-size: 1.1rem }
 }
 
-@media (max-width: 56rem) and (height > 33rem), (width < 35rem) {
+@media (max-width: 56rem) and (height > 33rem) and (orientation: portrait), (width < 35rem) {
   .clipboard { margin: 1.25rem 0.75rem 7.5rem }
   ul, aside, .best { order: 1; margin-top: 0.5rem }
 

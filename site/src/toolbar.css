@@ -23,7 +23,8 @@ button { touch-action: manipulation; white-space: nowrap }
   button :global(svg) { width: 1.25rem; height: 1.25rem }
 }
 
-@media (max-height: 33rem) and (min-width: 35rem) {
+@media (max-height: 33rem) and (min-width: 35rem),
+  (35rem <= width <= 56rem) and (orientation: landscape) {
   .tools { flex-direction: column; padding: 0 0.25rem; overflow-y: auto }
   button { gap: 0; min-height: auto; padding: 0; line-height: 1 }
   button :global(svg) { height: min(1.25rem, 5.5dvh) }
