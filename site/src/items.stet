@@ -8,12 +8,28 @@ pub type Shape =
   | crate(width: Int, depth: Int)
   | ell(width: Int, depth: Int, arm: Int)
 
+pub table Kind | label: Str | outward_corners: List<Int> {
+  drum | "Drum" | []
+  plank | "Plank" | [0, 1, 2, 3]
+  crate | "Crate" | [0, 1, 2, 3]
+  ell | "L" | [0, 1, 3, 4, 5]
+}
+
 pub data Item {
   name: Text,
   shape: Shape,
   is_wobbly: Bool = false,
   // These are places in the shape's outline. Its other corners are worn smooth.
   sharp_corners: List<Int> = [],
+}
+
+pub fn Shape.kind(self) -> Kind {
+  match self {
+    :drum(_) => :drum
+    :plank(_, _) => :plank
+    :crate(_, _) => :crate
+    :ell(_, _, _) => :ell
+  }
 }
 
 // The corners in ticks, clockwise from the top left, about the point that the shape turns on.
