@@ -1,4 +1,5 @@
 // The things that can be on a packing list. Sizes are in whole inches.
+import json { Json }
 import ./compass
 import ./geometry { Point, ticks_per_inch }
 
@@ -22,6 +23,8 @@ pub data Item {
   // These are places in the shape's outline. Its other corners are worn smooth.
   sharp_corners: List<Int> = [],
 }
+
+pub Item is Json
 
 pub fn Shape.kind(self) -> Kind {
   match self {

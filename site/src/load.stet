@@ -39,6 +39,9 @@ pub fn Load.of(packing_list: [Item], poses: [Pose]) -> Load? {
   load
 }
 
+pub fn Load.empty() -> Load { Load { pieces: [] } }
+
+pub fn Load.items(self) -> List<Item> { @pieces.map(piece => piece.item) }
 pub fn Load.poses(self) -> List<Pose> { @pieces.map(piece => piece.pose) }
 
 // The average of the pieces' positions.
@@ -89,7 +92,26 @@ pub fn Load.move(edit self, index: Int, pose: Pose) {
   if @has_room(piece, index) { @pieces[index] = piece }
 }
 
+// The load with `piece` in place of the one at `index`, or added if that's just past the end.
+pub fn Load.with_piece(self, piece: Piece, index: Int) -> Load {
+  require 0 <= index <= @pieces.size and @has_room(piece, index)
+
+  var changed = copy @pieces
+  if index == changed.size { changed.push(piece) } else { changed[index] = piece }
+  Load { pieces: changed }
+}
+
+pub fn Load.without(self, index: Int) -> Load {
+  require 0 <= index < @pieces.size
+  claim result.pieces.size == @pieces.size - 1
+  claim every i, piece in result.pieces { piece == @pieces[if i < index { i } else { i + 1 }] }
+
+  var rest = copy @pieces
+  _ = rest.remove(index)
+  Load { pieces: rest }
+}
+
 // Whether `piece` could be the one at `index`.
-fn Load.has_room(self, piece: Piece, index: Int) -> Bool {
+pub fn Load.has_room(self, piece: Piece, index: Int) -> Bool {
   piece.is_on_pallet() and @pieces.size.all_below(i => i == index or piece.is_clear_of(@pieces[i]))
 }

@@ -7,3 +7,4 @@ pub type Refusal =
   | wrong_size(Kind)
   | misplaced_spike
   | too_many_items
+  | no_room

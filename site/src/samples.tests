@@ -1,0 +1,23 @@
+// Loads that the tests of players' orders share. Positions are in ticks.
+import ./items { Item }
+import ./load { Load }
+import ./pieces { Pose }
+
+// Square crates that are named A, B, C and so on.
+pub fn crates(inches: Int, poses: [Pose]) -> Load {
+  packing_list = List.filled_by(poses.size, i => {
+    Item { name: "ABCDEFGHIJKL"[i..i + 1], shape: :crate(inches, inches) }
+  })
+
+  Load.of(packing_list, poses) else panic("the crates don't fit")
+}
+
+// Crates in rows of three, centered on the pallet, with their middles `pitch` inches apart.
+pub fn rows(count: Int, inches: Int, pitch: Int) -> Load {
+  crates(inches, List.filled_by(3 * count, i => {
+    Pose((i % 3 - 1) * pitch * 20, (i / 3 * 2 + 1 - count) * pitch * 10, 0)
+  }))
+}
+
+// This needs 80.0 inches of film.
+pub fn row_of_three() -> Load { rows(1, 10, 10) }
