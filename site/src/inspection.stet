@@ -7,6 +7,9 @@ import ./pieces { Piece }
 // A sharp corner is buried once it's this far from the film on every side.
 pub const burial_depth = 2 * ticks_per_inch
 
+// This many tenths of an inch go round the pallet itself, and so round any load.
+pub const ample_roll = 8 * pieces.pallet_reach / geometry.ticks_per_tenth
+
 pub type Inspection {
   pub readonly path: List<Edge>,
   // The tenths of an inch that would be left on the roll. It's negative if the film won't reach.
@@ -69,6 +72,9 @@ pub fn inspect(load: Load, roll: Int) -> Inspection {
 pub fn Inspection.has_passed(self) -> Bool {
   @spare >= 0 and @loose_pieces.is_empty() and @bare_corners.is_empty()
 }
+
+// The film that the load takes, in tenths of an inch.
+pub fn Inspection.needed(self) -> Int { film.length(@path) }
 
 pub fn Inspection.is_loose(self, piece: Piece) -> Bool { @loose_pieces.has(piece) }
 

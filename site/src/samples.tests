@@ -21,3 +21,10 @@ pub fn rows(count: Int, inches: Int, pitch: Int) -> Load {
 
 // This needs 80.0 inches of film.
 pub fn row_of_three() -> Load { rows(1, 10, 10) }
+
+// Twelve steady drums that touch, in three rows of four.
+pub fn dozen_drums(inches: Int) -> Load {
+  packing_list = List.filled_by(12, i => Item { name: "Long name {i + 10}", shape: :drum(inches) })
+  poses = List.filled_by(12, i => Pose((i % 4 * 2 - 3) * inches * 10, (i / 4 - 1) * inches * 20, 0))
+  Load.of(packing_list, poses) else panic("the drums don't fit")
+}
