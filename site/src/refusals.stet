@@ -8,3 +8,7 @@ pub type Refusal =
   | misplaced_spike
   | too_many_items
   | no_room
+  | too_few_items
+  | unsafe(loose: Int, bare: Int)
+  | film_reaches
+  | title_length
