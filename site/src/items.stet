@@ -9,6 +9,8 @@ pub type Shape =
   | crate(width: Int, depth: Int)
   | ell(width: Int, depth: Int, arm: Int)
 
+pub Shape is Json
+
 pub table Kind | label: Str | outward_corners: List<Int> {
   drum | "Drum" | []
   plank | "Plank" | [0, 1, 2, 3]

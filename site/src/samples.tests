@@ -1,6 +1,8 @@
 // Loads that the tests of players' orders share. Positions are in ticks.
 import ./items { Item }
 import ./load { Load }
+import ./orders { Order }
+import ./own_orders
 import ./pieces { Pose }
 
 // Square crates that are named A, B, C and so on.
@@ -21,6 +23,11 @@ pub fn rows(count: Int, inches: Int, pitch: Int) -> Load {
 
 // This needs 80.0 inches of film.
 pub fn row_of_three() -> Load { rows(1, 10, 10) }
+
+// The row of three as an order, which is delivered 32.0 inches short of its 88.
+pub fn row_order(title: Str) -> Order {
+  own_orders.assemble(title, row_of_three(), rows(1, 10, 20).poses())
+}
 
 // Twelve steady drums that touch, in three rows of four.
 pub fn dozen_drums(inches: Int) -> Load {
