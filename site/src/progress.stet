@@ -73,6 +73,26 @@ pub fn Progress.record(edit self, order: Order, poses: [Pose]) {
   if spare > (@best_score(order) else -1) { @bests[order.id] = poses }
 }
 
+pub fn Progress.keep_draft(edit self, id: Str, poses: [Pose]) {
+  claim @drafts.get(id) == poses and identical(@bests, old @bests)
+  claim every other: Text { other == id or @drafts.get(other) == (old @drafts).get(other) }
+
+  @current = id
+  @drafts[id] = poses
+}
+
+// Drops an order's draft and its best.
+pub fn Progress.forget(edit self, id: Str) {
+  claim not @drafts.has(id) and not @bests.has(id)
+  claim every other: Text {
+    other == id or (@drafts.get(other) == (old @drafts).get(other) and @bests.get(other) == (old @bests).get(other))
+  }
+
+  _ = @drafts.swap_remove(id)
+  _ = @bests.swap_remove(id)
+  if @current == id { @current = "" }
+}
+
 // The film that a layout leaves, or none if it breaks a rule.
 fn score(order: Order, poses: [Pose]) -> Int? {
   claim result == earned(order, poses)

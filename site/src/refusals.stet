@@ -12,3 +12,4 @@ pub type Refusal =
   | unsafe(loose: Int, bare: Int)
   | film_reaches
   | title_length
+  | shelf_full

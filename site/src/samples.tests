@@ -1,9 +1,11 @@
 // Loads that the tests of players' orders share. Positions are in ticks.
 import ./items { Item }
 import ./load { Load }
+import ./order_codes
 import ./orders { Order }
 import ./own_orders
 import ./pieces { Pose }
+import ./shelf { Shelf }
 
 // Square crates that are named A, B, C and so on.
 pub fn crates(inches: Int, poses: [Pose]) -> Load {
@@ -27,6 +29,11 @@ pub fn row_of_three() -> Load { rows(1, 10, 10) }
 // The row of three as an order, which is delivered 32.0 inches short of its 88.
 pub fn row_order(title: Str) -> Order {
   own_orders.assemble(title, row_of_three(), rows(1, 10, 20).poses())
+}
+
+// Its orders are called Row 1, Row 2 and so on.
+pub fn shelf_of(count: Int) -> Shelf {
+  Shelf { codes: List.filled_by(count, i => order_codes.write(row_order("Row {i + 1}"))) }
 }
 
 // Twelve steady drums that touch, in three rows of four.

@@ -12,10 +12,7 @@ pub live saved = @slot.value
 pub live last_order_index = order_book.all.find_where(order => order.id == @saved.current) else 0
 
 pub fn keep_draft(order: Order, load: Load) {
-  @slot.change(it => {
-    it.current = order.id
-    it.drafts[order.id] = load.poses()
-  })
+  @slot.change(it => it.keep_draft(order.id, load.poses()))
 }
 
 // Every caller has to prove that the load has passed, so no handler can ship one that hasn't.
