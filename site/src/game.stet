@@ -4,6 +4,7 @@ import ./geometry { Point }
 import ./grips { Grip, Hold }
 import ./load { Load }
 import ./order_book
+import ./orders { Order }
 import ./pieces { Pose }
 import ./saves
 import ./sliding
@@ -13,8 +14,8 @@ const spin_milliseconds = 3400.0
 
 pub type Phase = packing | spinning(degrees: F64) | wrapped
 
-pub var order_index = saves.last_order_index
-pub var load = saves.saved.draft(order_book.all[saves.last_order_index])
+pub var order = saves.last_order
+pub var load = saves.saved.draft(saves.last_order)
 pub var phase = Phase.packing
 pub var selected: Int? = none
 pub var grip: Grip? = none
@@ -26,7 +27,6 @@ pub var history = History<Load>.new()
 pub var is_turn_refused = false
 pub var refusal_count = 0
 
-pub live order = order_book.all[@order_index]
 pub live report = @order.inspect(@load)
 live chalk_marks = @order.foreman[..@hint_count]
 pub live can_wrap = @phase == :packing and @report.has_passed()
@@ -52,19 +52,26 @@ pub live turnable = match @selected {
   else => none
 }
 
-pub fn open(index: Int) {
+pub fn open(chosen: Order) {
   let_go()
-  @order_index = index
+  show(chosen)
+  saves.keep_draft(@order, @load)
+}
+
+fn show(chosen: Order) {
+  @order = chosen
+  @grip = none
   @load = saves.saved.draft(@order)
   @phase = :packing
   select(none)
   @hint_count = 0
   @history.clear()
-  saves.keep_draft(@order, @load)
 }
 
 // Takes up the layout that another tab has saved. Undo would erase that work, so it's forgotten.
 pub fn catch_up() {
+  // A deleted order is left without saving, which could bring back what's being deleted with it.
+  if saves.find(@order.id) != @order { return show(order_book.all[0]) }
   newest = saves.saved.draft(@order)
   if newest == (@grip?.before else @load) { return }
   @load = newest

@@ -1,4 +1,5 @@
 // How each item looks from above. It's drawn about the origin, in ticks.
+import unicode
 import ./drawing
 import ./geometry { ticks_per_inch }
 import ./items { Item, half }
@@ -70,11 +71,14 @@ view EllLid(name: Name, x: Int, y: Int, arm: Int) {
 
 // A name, as large as fits in the room that it has.
 view Stencil(name: Name, width: Int, height: Int, is_light: Bool = false) {
+  // A Chinese character or an emoji is as wide as two letters.
+  live letters = max(name.text.char_count(), unicode.display_width(name.text))
+
   <text
     class.light-ink={is_light}
     transform="rotate({name.flip})"
     dy="0.35em"
-    font-size={min(height, width * 8 / (5 * name.text.size))}
+    font-size={min(height, width * 8 / (5 * @letters))}
   >
     {name.text}
   </text>

@@ -20,7 +20,12 @@ h2 { color: var(--hazard); font-size: min(2rem, 7vw) }
 }
 .bay:hover { background: #323940 }
 .bay[aria-current="true"] { border: 2px solid var(--hazard) }
-.bay strong { font: 700 1.05rem var(--font-heading) }
+.bay strong { font: 700 1.05rem var(--font-heading); overflow-wrap: anywhere; text-align: center }
+
+.own { margin-top: 1.5rem; outline: none }
+.own h2 { margin-bottom: 0.6rem; font-size: min(1.5rem, 6vw) }
+.own small { margin-left: 0.4em; font: 0.875rem var(--font-sans); text-transform: none }
+.own [role="group"] { display: grid; grid-template: 1fr / minmax(0, 1fr) }
 
 svg { width: 100%; height: auto; aspect-ratio: 1; overflow: visible }
 svg :global(text) { display: none }

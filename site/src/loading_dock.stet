@@ -7,6 +7,7 @@ import ./load { Load }
 import ./order_book
 import ./orders { Order }
 import ./saves
+import ./shelf
 import ./shipping_label { StarRow }
 import ./wording
 
@@ -14,8 +15,8 @@ pub view LoadingDock(on.close) {
   live totals = saves.saved.totals(order_book.all)
   live count = order_book.all.size
 
-  fn choose(index: Int) {
-    if index != game.order_index { game.open(index) }
+  fn choose(order: Order) {
+    if order != game.order { game.open(order) }
     on.close()
   }
 
@@ -34,36 +35,46 @@ pub view LoadingDock(on.close) {
     </header>
     <div class="bays">
       for index, order in order_book.all {
-        <button class="plain bay" aria-current={index == game.order_index} on.click={choose(index)}>
-          <Bay order={order} number={index + 1}/>
-        </button>
+        <Bay order={order} number={index + 1} on.choose={choose(order)}/>
       }
     </div>
+    <section class="own" aria-label="Your orders" tabindex="-1">
+      <h2>"Your orders " <small>"{saves.own.size} of {shelf.max_orders}"</small></h2>
+      if saves.own.is_empty() {
+        <p class="muted">"Orders that you write, or open from a friend's link, are kept here."</p>
+      }
+      <div class="bays">
+        for index, order in saves.own {
+          <div role="group" aria-label={order.title}>
+            <Bay order={order} number={index + 1} on.choose={choose(order)}/>
+          </div>
+        }
+      </div>
+    </section>
   </Dialog>
 }
 
-view Bay(order: Order, number: Int) {
+view Bay(order: Order, number: Int, on.choose) {
   live best = saves.saved.best_load(order)
 
-  <Thumbnail
-    order={order}
-    load={@best else saves.saved.draft(order)}
-    is_wrapped={@best is not none}
-  />
-  <strong>"{number}. {order.title} "</strong>
-  if saves.saved.best_score(order) is some(spare) {
-    <span><StarRow stars={order.stars_for(spare)}/>" {wording.inches(spare)}"</span>
-  } else {
-    <span class="muted">"Waiting"</span>
-  }
+  <button class="plain bay" aria-current={order == game.order} on.click={on.choose()}>
+    <Thumbnail
+      order={order}
+      load={@best else saves.saved.draft(order)}
+      is_wrapped={@best is not none}
+    />
+    <strong>"{number}. {order.title} "</strong>
+    if saves.saved.best_score(order) is some(spare) {
+      <span><StarRow stars={order.stars_for(spare)}/>" {wording.inches(spare)}"</span>
+    } else {
+      <span class="muted">"Waiting"</span>
+    }
+  </button>
 }
 
-// A wrapped load is small enough to be shown close up.
 view Thumbnail(order: Order, load: Load, is_wrapped: Bool) {
-  live close_up = "{load.middle().x - 640} {load.middle().y - 640} 1280 1280"
-
   <svg
-    viewBox={if is_wrapped { @close_up } else { "-760 -760 1520 1520" }}
+    viewBox={if is_wrapped { close_up(load) } else { "-760 -760 1520 1520" }}
     class.waiting={not is_wrapped}
     aria-hidden="true"
   >
@@ -74,4 +85,15 @@ view Thumbnail(order: Order, load: Load, is_wrapped: Bool) {
       <polygon class="film" points={drawing.film_polygon(order.inspect(load).path)}/>
     }
   </svg>
+}
+
+// A wrapped load is shown close up, unless it's too long for that.
+fn close_up(load: Load) -> Text {
+  middle = load.middle()
+  var reach = 640
+  for corner in load.corners() {
+    reach = max(reach, max((corner.x - middle.x).abs(), (corner.y - middle.y).abs()))
+  }
+
+  "{middle.x - reach} {middle.y - reach} {2 * reach} {2 * reach}"
 }

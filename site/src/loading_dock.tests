@@ -1,7 +1,8 @@
 import test_tabs { css, open_tab, wait }
-import ./playing { open_order, open_saved, piece, place_of, wrap_and_wait }
+import ./playing { heading, open_order, open_saved, piece, place_of, wrap_and_wait }
 import ./progress { Progress }
 import ./pieces { Pose }
+import ./samples { row_order, shelf_of }
 
 with test_tabs
 
@@ -57,4 +58,48 @@ test "every order can be wrapped in turn, and then the shift is over" {
   }
 
   expect tab.is_visible("That's a wrap!") and tab.has_text(css(".totals"), "36 of 36 stars")
+}
+
+test "the player's orders follow the twelve, with their own bests, and aren't in the totals" {
+  var saved = Progress {}
+  saved.record(row_order("Row 2"), [Pose(-200, 0, 0), Pose(0, 0, 0), Pose(221, 0, 0)])
+  tab = open_saved(saved, own: shelf_of(2))
+  tab.click("Orders")
+  expect tab.texts(css("button.bay"))[11..]
+    == ["12. Closing Time Waiting", "1. Row 1 Waiting", "2. Row 2 ★★★ 5.9 in"]
+  expect tab.name_of(css(".own .stars")) == "2 of 3 stars"
+  expect tab.texts(css(".totals")) == ["0 of 12 shipped · 0 of 36 stars · 0.0 in of film saved"]
+}
+
+test "a player's order keeps its draft, and is still open after a reload" {
+  tab = open_saved(Progress {}, own: shelf_of(2))
+  tab.click("Orders")
+  tab.click(css("button.bay", showing: "Row 2"))
+  tab.press_in(piece("C"), "left")
+  tab.reload()
+  expect heading(tab) == "Row 2" and tab.is_visible("Your order 2 of 2")
+  expect place_of(tab, "C") == "translate(380 0) rotate(0)"
+}
+
+test "Next order goes through the player's orders, and the last has Clock out" {
+  set_time_limit(120s)
+  orders = [row_order("Row 1"), row_order("Row 2")]
+  drafts = Map.of(orders, order => (order.id, order.foreman))
+  tab = open_saved(Progress { current: orders[0].id, drafts }, own: shelf_of(2))
+  for i, order in orders {
+    expect heading(tab) == order.title
+    wrap_and_wait(tab)
+    tab.click(if i == 0 { "Next order" } else { "Clock out" })
+  }
+
+  expect tab.count(css(".own .earned")) == 6
+}
+
+test "Closing Time still ends the shift" {
+  set_time_limit(120s)
+  var saved = Progress {}
+  saved.keep_draft("closing-time", order_book.all[11].foreman)
+  tab = open_saved(saved, own: shelf_of(1))
+  wrap_and_wait(tab)
+  expect tab.texts(css(".actions button")) == ["Repack", "Clock out"]
 }

@@ -27,7 +27,10 @@
 }
 
 p, h2, ul { margin: 0 }
-h2 { font-size: 1.9rem; line-height: 1 }
+h2 { font-size: 1.9rem; line-height: 1; overflow-wrap: anywhere }
+
+/* A player's title reads just as it was typed. */
+h2.own { text-transform: none; white-space: pre-wrap }
 
 .particulars, .name { font-family: ui-monospace, "Liberation Mono", monospace }
 .particulars { display: flex; justify-content: space-between; color: #6b6150; font-size: 0.8rem }

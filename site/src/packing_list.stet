@@ -3,6 +3,7 @@ import ./game
 import ./help { Rules }
 import ./item_art { ItemArt }
 import ./order_book
+import ./orders { Order }
 import ./pieces { Piece }
 import ./saves
 import ./shipping_label { StarRow }
@@ -12,19 +13,27 @@ import ./wording
 const teaching_orders = 3
 
 pub view PackingList(on.clock_out) {
+  // The twelve are one series, and the player's own orders are another.
+  live is_own = not order_book.all.has(game.order)
+  live series = if @is_own { saves.own } else { order_book.all }
+
+  place = @series.find(game.order) else return
   <section class="clipboard light" aria-label="Packing list">
     <p class="particulars">
-      <span>"Order {game.order_index + 1} of {order_book.all.size}"</span>
+      <span>
+        if @is_own { "Your order" } else { "Order" }
+        " {place + 1} of {@series.size}"
+      </span>
       <span>"Film: {wording.yards(game.order.roll_inches)}"</span>
     </p>
-    <h2>{game.order.title}</h2>
+    <h2 class.own={@is_own}>{game.order.title}</h2>
     <p class="note">{game.order.note}</p>
     <ul>
       for index, piece in game.load.pieces key piece.item.name {
         <Entry piece={piece} index={index}/>
       }
     </ul>
-    if game.order_index < teaching_orders { <aside><Rules/></aside> }
+    if not @is_own and place < teaching_orders { <aside><Rules/></aside> }
     if saves.saved.best_score(game.order) is some(spare) { <Best spare={spare}/> }
     <footer>
       <p class="verdict" role="status">
@@ -34,7 +43,7 @@ pub view PackingList(on.clock_out) {
           :wrapped => "{wording.outcome(game.report.spare, game.order.foreman_spare())}"
         }
       </p>
-      <Actions on.clock_out={on.clock_out()}/>
+      <Actions next={@series.get(place + 1)} on.clock_out={on.clock_out()}/>
     </footer>
   </section>
 }
@@ -47,14 +56,12 @@ view Best(spare: Int) {
   </p>
 }
 
-view Actions(on.clock_out) {
-  live next = game.order_index + 1
-
+view Actions(next: Order?, on.clock_out) {
   <div class="actions">
     if game.phase == :wrapped {
       <button on.click={game.repack()}>"Repack"</button>
-      if @next < order_book.all.size {
-        <button class="primary" on.click={game.open(@next)}>"Next order"</button>
+      if next is some(order) {
+        <button class="primary" on.click={game.open(order)}>"Next order"</button>
       } else {
         <button class="primary" on.click={on.clock_out()}>"Clock out"</button>
       }

@@ -4,6 +4,7 @@ import test_tabs { BoundingBox, BrowserTab, css, open_blank_tab, wait }
 import ./order_book
 import ./pieces { Pose }
 import ./progress { Progress }
+import ./shelf { Shelf }
 
 pub fn stage() -> Text { css("#stage") }
 pub fn piece(name: Str) -> Text { css(".piece[aria-label='{name}']") }
@@ -26,6 +27,7 @@ pub fn drag(tab: BrowserTab, from: (Int, Int), to: (Int, Int)) {
 
 pub fn reading(tab: BrowserTab) -> Text { tab.texts(css(".reading")).join("") }
 pub fn verdict(tab: BrowserTab) -> Text { tab.texts(css(".verdict")).join("") }
+pub fn heading(tab: BrowserTab) -> Text { tab.texts(css(".clipboard h2")).join("") }
 pub fn listed(tab: BrowserTab) -> List<Text> { tab.texts(css(".clipboard li")) }
 
 // A browser's boxes can be out by a small part of a pixel.
@@ -80,10 +82,11 @@ pub fn open_order(index: Int, poses: [Pose], has_touch: Bool = false) -> Browser
   open_saved(saved, has_touch)
 }
 
-pub fn open_saved(saved: Progress, has_touch: Bool = false) -> BrowserTab {
+pub fn open_saved(saved: Progress, has_touch: Bool = false, own: Shelf? = none) -> BrowserTab {
   tab = open_blank_tab()
   if has_touch { tab.add_touch_screen() }
   tab.store(:local, "progress", json.encode(saved))
+  if own is some(shelf) { tab.store(:local, "orders", json.encode(shelf)) }
   tab.visit("/")
   tab
 }

@@ -1,15 +1,23 @@
-// The player's progress, in the browser's storage.
+// The player's progress and orders, in the browser's storage. Each has its own slot, so that a move
+// doesn't write fifty orders, and a tab with an earlier version of the page can't drop them.
 import storage
 import ./game
 import ./load { Load }
 import ./order_book
 import ./orders { Order }
 import ./progress { Progress }
+import ./shelf { Shelf }
 
 live slot = storage.slot("progress", Progress {}, on.outside_change: game.catch_up())
+live shelf_slot = storage.slot("orders", Shelf {}, on.outside_change: game.catch_up())
 
 pub live saved = @slot.value
-pub live last_order_index = order_book.all.find_where(order => order.id == @saved.current) else 0
+pub live own = @shelf_slot.value.orders()
+pub live last_order = find(@saved.current) else order_book.all[0]
+
+pub fn find(id: Str) -> Order? {
+  order_book.all.first_where(order => order.id == id) else @own.first_where(order => order.id == id)
+}
 
 pub fn keep_draft(order: Order, load: Load) {
   @slot.change(it => it.keep_draft(order.id, load.poses()))
