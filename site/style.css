@@ -25,3 +25,6 @@ h1, h2 {
 }
 
 button.primary:enabled { border-color: #b88c10; background: var(--hazard); color: var(--ink) }
+
+/* Toasts stay clear of the buttons at the top and the foot of the screen. */
+.toasts { --toasts-inset: 3.75rem auto auto 1rem }

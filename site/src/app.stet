@@ -1,9 +1,12 @@
 import icons { Icon }
+import router
 import widgets/shortcuts
+import widgets/toasts { ToastList }
 import widgets/tooltips { Tooltips }
 import ./commands
 import ./game
 import ./help { Help }
+import ./links { Copier, SystemClipboard }
 import ./loading_dock { LoadingDock }
 import ./packing_list { PackingList }
 import ./shipping_label { ShippingLabel }
@@ -13,11 +16,18 @@ import ./tape { Tape }
 import ./toolbar { Toolbar }
 
 with Speaker = WebAudio {}
+with Copier = SystemClipboard {}
 
 view Page() {
   var keys = shortcuts.Listener()
   var shows_dock = false
   var shows_help = false
+
+  task follow_links {
+    restart on router.fragment()
+
+    if links.follow() { (@shows_dock, @shows_help) = (false, false) }
+  }
 
   <main
     class="dark"
@@ -53,6 +63,7 @@ view Page() {
     <PackingList on.clock_out={@shows_dock = true}/>
     if @shows_dock { <LoadingDock on.close={@shows_dock = false}/> }
     if @shows_help { <Help on.close={@shows_help = false}/> }
+    <ToastList/>
     <Tooltips/>
   </main>
 }

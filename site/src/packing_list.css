@@ -35,6 +35,7 @@ h2.own { text-transform: none; white-space: pre-wrap }
 .particulars, .name { font-family: ui-monospace, "Liberation Mono", monospace }
 .particulars { display: flex; justify-content: space-between; color: #6b6150; font-size: 0.8rem }
 .note { color: #27437d; font: italic 1rem/1.3 Georgia, serif }
+.share { flex: none; align-self: start; border: 1px solid #9a8f78; background: none }
 
 ul { flex: 1; padding: 0; overflow-y: auto; border-top: 2px solid }
 li {
@@ -108,7 +109,7 @@ footer { display: grid; gap: 0.4rem }
   .particulars, .stamp { font-size: 0.7rem }
   .note, .name { font-size: 0.85rem }
   ul { flex: none }
-  .best button { scroll-margin-bottom: 7rem }
+  button { scroll-margin-bottom: 7rem }
 
   footer {
     position: sticky;

@@ -2,6 +2,7 @@
 import ./game
 import ./help { Rules }
 import ./item_art { ItemArt }
+import ./links { CopyLink }
 import ./order_book
 import ./orders { Order }
 import ./pieces { Piece }
@@ -28,6 +29,7 @@ pub view PackingList(on.clock_out) {
     </p>
     <h2 class.own={@is_own}>{game.order.title}</h2>
     <p class="note">{game.order.note}</p>
+    if @is_own { <CopyLink class="share small" order={game.order}/> }
     <ul>
       for index, piece in game.load.pieces key piece.item.name {
         <Entry piece={piece} index={index}/>

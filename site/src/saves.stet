@@ -29,3 +29,10 @@ pub fn keep_wrap(order: Order, load: Load) {
 
   @slot.change(it => it.record(order, load.poses()))
 }
+
+// Returns the order as it's kept, which has its own delivery and progress if it was there already.
+pub fn shelve(order: Order) -> Order {
+  // A tab that was slow to hear of a deletion may have saved a draft or a best after it.
+  if @shelf_slot.change(it => it.add(order)) { @slot.change(it => it.forget(order.id)) }
+  find(order.id) else panic("an order reads back from its code")
+}

@@ -1,5 +1,6 @@
 // Lengths and verdicts, in words.
 import ./inspection { Inspection }
+import ./refusals { Refusal }
 
 pub fn inches(tenths: Int) -> Text { "{(F64(tenths) / 10.0).to_fixed(1)} in" }
 
@@ -11,9 +12,12 @@ pub fn yards(whole_inches: Int) -> Text {
 // All that stands between a load and its wrap.
 pub fn verdict(report: Inspection) -> Text {
   if report.has_passed() { return "Ready to wrap, or squeeze it for more." }
-  (loose, bare) = (report.loose_pieces.size, report.bare_corners.size)
+  "Not yet: {listed_faults(report.spare < 0, report.loose_pieces.size, report.bare_corners.size)}."
+}
+
+fn listed_faults(is_short: Bool, loose: Int, bare: Int) -> Text {
   var faults = List<Text>()
-  if report.spare < 0 { faults.push("the film won't reach") }
+  if is_short { faults.push("the film won't reach") }
   if loose > 0 {
     faults.push(loose.with_noun("item is loose", "items are loose"))
   }
@@ -22,7 +26,26 @@ pub fn verdict(report: Inspection) -> Text {
     faults.push(bare.with_noun("corner is bare", "corners are bare"))
   }
 
-  "Not yet: {faults.join(", ")}."
+  faults.join(", ")
+}
+
+pub fn refusal(reason: Refusal) -> Text {
+  match reason {
+    :name_length => "A name needs 1 to 12 characters."
+    :name_taken => "Another item already has that name."
+    :wrong_size(:drum) => "A drum is 8 to 24 across, in whole inches."
+    :wrong_size(:plank) => "A plank is 12 to 40 by 4 to 8, in whole inches."
+    :wrong_size(:crate) => "A crate is 8 to 24 each way, in whole inches."
+    :wrong_size(:ell) => "An L is 16 to 32 each way with arms of 6 to 12, in whole inches."
+    :misplaced_spike => "Only an outward corner can be spiked."
+    :too_many_items => "An order has twelve items at most."
+    :no_room => "No room on the pallet"
+    :too_few_items => "An order needs at least three items."
+    :unsafe(loose, bare) => "It can't be published: {listed_faults(false, loose, bare)}."
+    :film_reaches => "No way was found to deliver it short of film. Pack it tighter."
+    :title_length => "An order needs a title of 1 to 24 characters."
+    :shelf_full => "Your list of orders is full, at fifty. Delete one to make room."
+  }
 }
 
 pub fn outcome(spare: Int, foreman_spare: Int) -> Text {

@@ -1,0 +1,119 @@
+import json
+import test_tabs { BrowserTab, css, open_tab }
+import ./order_book
+import ./own_orders
+import ./pieces { Pose }
+import ./playing { heading, near_misses, open_saved, piece, place_of, reading }
+import ./progress { Progress }
+import ./samples { row_of_three, row_order, rows, shelf_of }
+
+with test_tabs
+
+fn link_to(order: Order) -> Text { "/#order={order_codes.write(order)}" }
+
+fn own_titles(tab: BrowserTab) -> List<Text> {
+  tab.click("Orders")
+  titles = tab.texts(css(".own .bay strong"))
+  tab.click("Close")
+  titles
+}
+
+fn save_of(tab: BrowserTab) -> List<Text?> {
+  tab.stored_keys(:local).sorted().map(key => tab.stored(:local, key))
+}
+
+test "a link opens the order in a new browser, as it was delivered and with no progress" {
+  set_time_limit(120s)
+  order = own_orders.publish("Zoë & <b>#1</b> 100%?", row_of_three())
+  var saved = Progress {}
+  saved.keep_draft(order.id, order.foreman)
+  saved.record(order, order.foreman)
+  var own = shelf_of(0)
+  _ = own.add(order)
+  author = open_saved(saved, own: own)
+  expect author.is_visible("Your best: 8.0 in")
+  author.click("Copy link")
+  address = author.copied() else panic("nothing was copied")
+  expect author.is_visible("Link copied")
+  expect address.starts_with("http") and address.ends_with(link_to(order))
+
+  friend = open_tab(link_to(order), browser: "friend")
+  expect heading(friend) == "Zoë & <b>#1</b> 100%?" and friend.count(css(".best")) == 0
+  for i, pose in order.delivered {
+    expect place_of(friend, order.items[i].name)
+      == "translate({pose.at.x} {pose.at.y}) rotate({pose.degrees()})"
+  }
+}
+
+test "a reload doesn't open the link again" {
+  tab = open_tab(link_to(row_order("Row")))
+  expect tab.address() == "/" and heading(tab) == "Row"
+  tab.click("Orders")
+  tab.click(css("button.bay", showing: "Spooning"))
+  tab.reload()
+  expect heading(tab) == "Spooning"
+}
+
+test "a link to an order that's kept opens that one, with its progress and its delivery" {
+  var saved = Progress {}
+  saved.record(row_order("Row 1"), [Pose(-200, 0, 0), Pose(0, 0, 0), Pose(0, 200, 0)])
+  tab = open_saved(saved, own: shelf_of(1))
+  tab.click("Orders")
+  tab.visit(link_to(Order { ..row_order("Row 1"), delivered: rows(1, 10, 30).poses() }))
+  expect tab.is_visible("Your best: 13.8 in") and reading(tab) == "32.0 in short"
+  expect own_titles(tab) == ["1. Row 1"]
+}
+
+test "a link finds an order that the tab hasn't yet heard of" {
+  tab = open_tab("/")
+  tab.store(:local, "orders", json.encode(shelf_of(1)), is_heard: false)
+  tab.visit(link_to(row_order("Row 1")))
+  expect heading(tab) == "Row 1"
+}
+
+fn bad_links() -> List<Text> {
+  pews = own_orders.publish("Pews", order_book.all[4].foreman_load())
+  var overlap = copy pews, large = copy pews, spiked = copy pews
+  overlap.foreman[3] = pews.foreman[0]
+  large.items[2].shape = :drum(25)
+  spiked.items[0].sharp_corners = [2, 3, 4]
+  loose = Order { ..pews, foreman: near_misses()[0].poses }
+  whole = link_to(pews)
+  [overlap, loose, large, spiked].map(link_to)
+    + [whole[..whole.size / 2], "/#order=%E0%", "/#order="]
+}
+
+test "a bad link says so, leaves the save as it was, and play goes on" {
+  set_time_limit(120s)
+  tab = open_saved(Progress { current: "elbow-room" }, own: shelf_of(1))
+  before = save_of(tab)
+  tab.visit(bad_links()[each(0..7)])
+  expect tab.is_visible("This order can't be opened") and save_of(tab) == before
+  tab.press_in(piece("Glue"), "down")
+  expect place_of(tab, "Glue") == "translate(350 -480) rotate(0)"
+  tab.reload()
+  expect not tab.is_visible("This order can't be opened")
+}
+
+test "at fifty, a link to a new order is refused, and a link to one of them opens it" {
+  set_time_limit(120s)
+  tab = open_saved(Progress {}, own: shelf_of(50))
+  before = save_of(tab)
+  tab.visit(link_to(row_order("Row 51")))
+  expect tab.has_text(css(".toast"), "Your list of orders is full") and save_of(tab) == before
+  tab.visit(link_to(row_order("Row 7")))
+  expect heading(tab) == "Row 7" and tab.is_visible("Your order 7 of 50")
+}
+
+data Unwilling {}
+
+Unwilling is Copier {
+  fn write(self, text: Str) -> Copier.write { :refused }
+}
+
+test "if copying fails, the address is shown" with Copier = Unwilling {} {
+  tab = open_tab(link_to(row_order("Row")))
+  tab.click("Copy link")
+  expect tab.value(css("textarea")).ends_with(link_to(row_order("Row")))
+  expect not tab.is_visible("Link copied")
+}
