@@ -1,5 +1,6 @@
 import icons { Icon }
 import router
+import widgets/dialog { ConfirmDialog }
 import widgets/shortcuts
 import widgets/toasts { ToastList }
 import widgets/tooltips { Tooltips }
@@ -9,6 +10,7 @@ import ./help { Help }
 import ./links { Copier, SystemClipboard }
 import ./loading_dock { LoadingDock }
 import ./packing_list { PackingList }
+import ./saves
 import ./shipping_label { ShippingLabel }
 import ./sounds { SoundSwitch, Speaker, WebAudio }
 import ./stage { Stage }
@@ -17,6 +19,9 @@ import ./toolbar { Toolbar }
 
 with Speaker = WebAudio {}
 with Copier = SystemClipboard {}
+
+// No order is deleted without asking.
+claim before saves.delete(_) { dialog.confirm returned true }
 
 view Page() {
   var keys = shortcuts.Listener()
@@ -63,6 +68,7 @@ view Page() {
     <PackingList on.clock_out={@shows_dock = true}/>
     if @shows_dock { <LoadingDock on.close={@shows_dock = false}/> }
     if @shows_help { <Help on.close={@shows_help = false}/> }
+    <ConfirmDialog/>
     <ToastList/>
     <Tooltips/>
   </main>

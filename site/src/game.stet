@@ -43,6 +43,9 @@ tested claim @load.pieces.map(piece => piece.item) == @order.items
 // nothing, and a move never saves over work that the player can't see.
 tested claim (@grip?.before else @load) == saves.saved.draft(@order)
 
+// A deleted order is never left in play.
+tested claim saves.find(@order.id) == @order
+
 // A refusal always has an item to be shown beside.
 tested claim if @is_turn_refused { @selected is not none }
 
@@ -79,6 +82,11 @@ pub fn catch_up() {
   @phase = :packing
   forget_refusal()
   @history.clear()
+}
+
+pub fn delete(id: Str) {
+  saves.delete(id)
+  catch_up()
 }
 
 pub fn select(index: Int?) {

@@ -105,6 +105,42 @@ test "at fifty, a link to a new order is refused, and a link to one of them open
   expect heading(tab) == "Row 7" and tab.is_visible("Your order 7 of 50")
 }
 
+test "deleting an order sends both its tabs to Three Drums, and its link then starts it afresh" {
+  set_time_limit(120s)
+  order = row_order("Row 1")
+  var saved = Progress {}
+  saved.keep_draft(order.id, order.foreman)
+  saved.record(order, order.foreman)
+  first = open_saved(saved, own: shelf_of(1))
+  second = open_tab(link_to(order))
+  if each(true, false) { second.click("Wrap it") } else { second.press_in(piece("C"), "down") }
+  first.click("Orders")
+  first.click("Delete Row 1")
+  first.click(css(".confirm .danger"))
+  first.click("Close")
+  for tab in [first, second] {
+    expect heading(tab) == "Three Drums" and tab.is_disabled("Undo")
+  }
+
+  for tab in [first, second] {
+    tab.reload()
+    expect heading(tab) == "Three Drums" and own_titles(tab) == []
+  }
+
+  second.visit(link_to(order))
+  expect reading(second) == "32.0 in short" and second.count(css(".best")) == 0
+}
+
+test "a tab that missed a deletion brings back neither the order nor its draft" {
+  tab = open_tab(link_to(row_order("Row")))
+  tab.store(:local, "orders", json.encode(shelf_of(0)), is_heard: false)
+  tab.press_in(piece("C"), "left")
+  tab.reload()
+  expect heading(tab) == "Three Drums"
+  tab.visit(link_to(row_order("Row")))
+  expect reading(tab) == "32.0 in short"
+}
+
 data Unwilling {}
 
 Unwilling is Copier {

@@ -1,8 +1,10 @@
 // All the orders, each shown as its best wrap if it has one, with the totals for the shift.
+import icons { Icon }
 import widgets/dialog { Dialog }
 import ./drawing
 import ./game
 import ./item_art { ItemArt }
+import ./links { CopyLink }
 import ./load { Load }
 import ./order_book
 import ./orders { Order }
@@ -47,6 +49,7 @@ pub view LoadingDock(on.close) {
         for index, order in saves.own {
           <div role="group" aria-label={order.title}>
             <Bay order={order} number={index + 1} on.choose={choose(order)}/>
+            <OwnActions order={order}/>
           </div>
         }
       </div>
@@ -70,6 +73,26 @@ view Bay(order: Order, number: Int, on.choose) {
       <span class="muted">"Waiting"</span>
     }
   </button>
+}
+
+view OwnActions(order: Order) {
+  fn ask_to_delete() {
+    is_sure = await dialog.confirm(
+      "Delete “{order.title}”?",
+      detail: "Your draft and your best go with it.",
+      accept: "Delete",
+      is_destructive: true,
+    )
+    if is_sure { game.delete(order.id) }
+  }
+
+  <div class="own-actions">
+    <CopyLink class="ghost small" order={order}/>
+    <button class="ghost small" aria-label="Delete {order.title}" on.click={await ask_to_delete()}>
+      <Icon name={icons.trash_2}/>
+      "Delete"
+    </button>
+  </div>
 }
 
 view Thumbnail(order: Order, load: Load, is_wrapped: Bool) {

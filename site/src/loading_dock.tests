@@ -1,4 +1,6 @@
+import json
 import test_tabs { css, open_tab, wait }
+import ./order_codes
 import ./playing { heading, open_order, open_saved, piece, place_of, wrap_and_wait }
 import ./progress { Progress }
 import ./pieces { Pose }
@@ -102,4 +104,36 @@ test "Closing Time still ends the shift" {
   tab = open_saved(saved, own: shelf_of(1))
   wrap_and_wait(tab)
   expect tab.texts(css(".actions button")) == ["Repack", "Clock out"]
+}
+
+test "Delete asks first, and takes just that order's draft and best" {
+  set_time_limit(120s)
+  var others = Progress {}
+  for order in [order_book.all[0], row_order("Row 2")] {
+    others.keep_draft(order.id, order.foreman)
+    others.record(order, order.foreman)
+  }
+
+  doomed = row_order("Row 1")
+  var saved = copy others
+  saved.drafts[doomed.id] = doomed.foreman
+  saved.record(doomed, doomed.foreman)
+  tab = open_saved(saved, own: shelf_of(2))
+  tab.click("Orders")
+  tab.click("Delete Row 1")
+  tab.click("Cancel")
+  expect tab.count(css(".own .bay")) == 2 and tab.stored(:local, "progress") == json.encode(saved)
+  tab.click("Delete Row 1")
+  tab.click(css(".confirm .danger"))
+  expect tab.texts(css(".own .bay")) == ["1. Row 2 ★★★ 8.0 in"]
+  expect tab.stored(:local, "progress") == json.encode(others)
+  tab.click("Close")
+  expect heading(tab) == "Row 2" and tab.is_visible("Your order 1 of 1")
+}
+
+test "each of the player's orders has its own link" {
+  tab = open_saved(Progress {}, own: shelf_of(2))
+  tab.click("Orders")
+  tab.click(css(".own [aria-label='Row 2'] button", text: "Copy link"))
+  expect (tab.copied() else "").ends_with("/#order={order_codes.write(row_order("Row 2"))}")
 }

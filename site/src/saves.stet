@@ -36,3 +36,8 @@ pub fn shelve(order: Order) -> Order {
   if @shelf_slot.change(it => it.add(order)) { @slot.change(it => it.forget(order.id)) }
   find(order.id) else panic("an order reads back from its code")
 }
+
+pub fn delete(id: Str) {
+  @shelf_slot.change(it => it.remove(id))
+  @slot.change(it => it.forget(id))
+}
