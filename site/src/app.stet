@@ -8,13 +8,13 @@ import ./commands
 import ./game
 import ./help { Help }
 import ./links { Copier, SystemClipboard }
-import ./loading_dock { LoadingDock }
-import ./packing_list { PackingList }
+import ./loading_dock { FreshStart, LoadingDock }
+import ./packing_list { BenchList, PackingList }
 import ./saves
 import ./shipping_label { ShippingLabel }
 import ./sounds { SoundSwitch, Speaker, WebAudio }
 import ./stage { Stage }
-import ./tape { Tape }
+import ./tape { BenchTape, Tape }
 import ./toolbar { Toolbar }
 
 with Speaker = WebAudio {}
@@ -23,15 +23,16 @@ with Copier = SystemClipboard {}
 // No order is deleted without asking.
 claim before saves.delete(_) { dialog.confirm returned true }
 
+type Popup = dock | help | fresh_start
+
 view Page() {
   var keys = shortcuts.Listener()
-  var shows_dock = false
-  var shows_help = false
+  var popup: Popup? = none
 
   task follow_links {
     restart on router.fragment()
 
-    if links.follow() { (@shows_dock, @shows_help) = (false, false) }
+    if links.follow() { @popup = none }
   }
 
   <main
@@ -44,30 +45,43 @@ view Page() {
   >
     <header>
       <h1><small>"The last of "</small>"the wrap"</h1>
-      <button on.click={@shows_dock = true}>"Orders"</button>
+      <button on.click={@popup = :dock}>"Orders"</button>
       <SoundSwitch/>
       <button
         class="icon"
         aria-label="How to play"
         data-tip="How to play"
-        on.click={@shows_help = true}
+        on.click={@popup = :help}
       >
         <Icon name={icons.circle_question_mark}/>
       </button>
     </header>
     <div class="floor">
-      <Tape order={game.order} spare={game.report.spare}/>
+      if game.order is some(order) {
+        <Tape order={order} spare={game.report.spare}/>
+      } else {
+        <BenchTape needed={game.report.needed()}/>
+      }
       <div class="bay">
         <Stage/>
-        if game.phase == :wrapped {
-          <ShippingLabel order={game.order} spare={game.report.spare}/>
+        if game.phase == :wrapped and game.order is some(order) {
+          <ShippingLabel order={order} spare={game.report.spare}/>
         }
       </div>
-      <Toolbar/>
+      <Toolbar on.start_afresh={@popup = :fresh_start}/>
     </div>
-    <PackingList on.clock_out={@shows_dock = true}/>
-    if @shows_dock { <LoadingDock on.close={@shows_dock = false}/> }
-    if @shows_help { <Help on.close={@shows_help = false}/> }
+    if game.order is some(order) {
+      <PackingList order={order} on.clock_out={@popup = :dock}/>
+    } else {
+      <BenchList on.start_afresh={@popup = :fresh_start}/>
+    }
+    if @popup is some(popup) {
+      match popup {
+        :dock => <LoadingDock on.close={@popup = none}/>
+        :help => <Help on.close={@popup = none}/>
+        :fresh_start => <FreshStart on.close={@popup = none}/>
+      }
+    }
     <ConfirmDialog/>
     <ToastList/>
     <Tooltips/>

@@ -45,8 +45,8 @@ pub fn can_run(chosen: Action) -> Bool {
     :undo => game.history.can_undo()
     :redo => game.history.can_redo()
     :release => game.selected is not none
-    :start_over => game.load.poses() != game.order.delivered
-    :hint => game.hint_count < game.order.items.size
+    :start_over => game.order is some(order) and game.load.poses() != order.delivered
+    :hint => game.can_hint
     :rub_out => game.hint_count > 0
   }
 }

@@ -1,7 +1,8 @@
-// The order that's being worked on, and what the player can do to its load.
+// The order that's being played or written, and what the player can do to its load.
 import extra/undo { History }
 import ./geometry { Point }
 import ./grips { Grip, Hold }
+import ./inspection
 import ./load { Load }
 import ./order_book
 import ./orders { Order }
@@ -14,8 +15,9 @@ const spin_milliseconds = 3400.0
 
 pub type Phase = packing | spinning(degrees: F64) | wrapped
 
+// This is none at the bench.
 pub var order = saves.last_order
-pub var load = saves.saved.draft(saves.last_order)
+pub var load = saves.draft(saves.last_order)
 pub var phase = Phase.packing
 pub var selected: Int? = none
 pub var grip: Grip? = none
@@ -27,24 +29,27 @@ pub var history = History<Load>.new()
 pub var is_turn_refused = false
 pub var refusal_count = 0
 
-pub live report = @order.inspect(@load)
-live chalk_marks = @order.foreman[..@hint_count]
+pub live roll = @order?.roll() else inspection.ample_roll
+pub live report = inspection.inspect(@load, @roll)
+live foreman: List<Pose> = @order?.foreman else []
+live chalk_marks = @foreman[..@hint_count]
+pub live can_hint = @hint_count < @foreman.size
 pub live can_wrap = @phase == :packing and @report.has_passed()
 
 // Only a load that has passed is ever spun or shipped, and nobody has a hand on it then.
 tested claim if @phase != :packing {
-  @order.inspect(@load).has_passed() and @grip is none and @selected is none
+  @order?.inspect(@load).has_passed() == true and @grip is none and @selected is none
 }
 
 // No change of order, undo or saved game leaves the wrong items on the pallet.
-tested claim @load.pieces.map(piece => piece.item) == @order.items
+tested claim if @order is some(order) { @load.items() == order.items }
 
 // Apart from a drag that's under way, the pallet shows just what's saved. So a reload loses
 // nothing, and a move never saves over work that the player can't see.
-tested claim (@grip?.before else @load) == saves.saved.draft(@order)
+tested claim (@grip?.before else @load) == saves.draft(@order)
 
 // A deleted order is never left in play.
-tested claim saves.find(@order.id) == @order
+tested claim if @order is some(order) { saves.find(order.id) == order }
 
 // A refusal always has an item to be shown beside.
 tested claim if @is_turn_refused { @selected is not none }
@@ -55,16 +60,20 @@ pub live turnable = match @selected {
   else => none
 }
 
-pub fn open(chosen: Order) {
+pub fn open(chosen: Order?) {
   let_go()
   show(chosen)
   saves.keep_draft(@order, @load)
 }
 
-fn show(chosen: Order) {
+pub fn open_bench() {
+  if @order is not none { open(none) }
+}
+
+fn show(chosen: Order?) {
   @order = chosen
   @grip = none
-  @load = saves.saved.draft(@order)
+  @load = saves.draft(@order)
   @phase = :packing
   select(none)
   @hint_count = 0
@@ -74,10 +83,10 @@ fn show(chosen: Order) {
 // Takes up the layout that another tab has saved. Undo would erase that work, so it's forgotten.
 pub fn catch_up() {
   // A deleted order is left without saving, which could bring back what's being deleted with it.
-  if saves.find(@order.id) != @order { return show(order_book.all[0]) }
-  newest = saves.saved.draft(@order)
+  if @order is some(order) and saves.find(order.id) != order { return show(order_book.all[0]) }
+  newest = saves.draft(@order)
   if newest == (@grip?.before else @load) { return }
-  @load = newest
+  swap_in(newest)
   @grip = none
   @phase = :packing
   forget_refusal()
@@ -163,28 +172,49 @@ fn move(index: Int, pose: Pose) {
   if @grip is none { finish_step(before) }
 }
 
-pub fn start_over() { set_out(@order.as_delivered()) }
+pub fn start_over() {
+  if @order is some(order) { set_out(order.as_delivered()) }
+}
 
 pub fn restore_best() {
-  if saves.saved.best_load(@order) is some(best) { set_out(best) }
+  if @order is some(order) and saves.saved.best_load(order) is some(best) { set_out(best) }
+}
+
+// Changes the bench's items, as one step.
+pub fn rework(layout: Load) {
+  if @order is not none { panic("only the bench's items can change") }
+  set_out(layout)
 }
 
 fn set_out(layout: Load) {
   let_go()
   @phase = :packing
   forget_refusal()
-  finish_step(replace(edit @load, layout))
+  before = copy @load
+  swap_in(layout)
+  finish_step(before)
+}
+
+// At the bench, items come and go, so the selection follows its item by name.
+fn swap_in(layout: Load) {
+  name = @selected.map(index => @load.pieces[index].item.name)
+  @selected = layout.pieces.find_where(piece => piece.item.name == name)
+  @load = layout
 }
 
 pub fn step_back() {
   let_go()
-  @history.undo(edit @load)
+  var layout = copy @load
+  @history.undo(edit layout)
+  swap_in(layout)
   saves.keep_draft(@order, @load)
 }
 
 pub fn step_forward() {
   let_go()
-  @history.redo(edit @load)
+  var layout = copy @load
+  @history.redo(edit layout)
+  swap_in(layout)
   saves.keep_draft(@order, @load)
 }
 
@@ -194,13 +224,14 @@ fn finish_step(before: Load) {
   saves.keep_draft(@order, @load)
 }
 
-pub fn show_hint() { @hint_count = min(@hint_count + 1, @order.items.size) }
+pub fn show_hint() { @hint_count = min(@hint_count + 1, @foreman.size) }
 pub fn rub_out_hints() { @hint_count = 0 }
 
 pub fn wrap() {
   let_go()
+  played = @order else return
   if not @can_wrap { return }
-  saves.keep_wrap(@order, @load)
+  saves.keep_wrap(played, @load)
   select(none)
   is_calm = Window.matches_media("(prefers-reduced-motion: reduce)")
   @phase = if is_calm { :wrapped } else { :spinning(0.0) }

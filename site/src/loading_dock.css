@@ -3,6 +3,12 @@
 header { display: grid; grid-template-columns: 1fr auto; align-items: start; gap: 0.5rem }
 h2 { color: var(--hazard); font-size: min(2rem, 7vw) }
 
+.write { grid-column: 1 / -1 }
+@media (min-width: 35rem) {
+  header { grid-auto-flow: column }
+  .write { grid-area: 1 / 2 }
+}
+
 .bays {
   display: grid;
   grid-template-columns: repeat(auto-fill, minmax(min(9rem, 45%), 1fr));

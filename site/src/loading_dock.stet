@@ -9,6 +9,7 @@ import ./load { Load }
 import ./order_book
 import ./orders { Order }
 import ./saves
+import ./scenery
 import ./shelf
 import ./shipping_label { StarRow }
 import ./wording
@@ -19,6 +20,11 @@ pub view LoadingDock(on.close) {
 
   fn choose(order: Order) {
     if order != game.order { game.open(order) }
+    on.close()
+  }
+
+  fn write() {
+    game.open_bench()
     on.close()
   }
 
@@ -34,6 +40,9 @@ pub view LoadingDock(on.close) {
         </p>
       </hgroup>
       <button on.click={on.close()}>"Close"</button>
+      <button class="primary write" on.click={write()}>
+        <Icon name={icons.pencil_ruler}/>"Write an order"
+      </button>
     </header>
     <div class="bays">
       for index, order in order_book.all {
@@ -54,6 +63,36 @@ pub view LoadingDock(on.close) {
         }
       </div>
     </section>
+  </Dialog>
+}
+
+// What the bench can start from: nothing, or any order's load as it stands.
+pub view FreshStart(on.close) {
+  fn choose(load: Load) {
+    game.rework(load)
+    on.close()
+  }
+
+  <Dialog class="dock" aria-label="Start afresh" on.close={on.close()}>
+    <header>
+      <hgroup>
+        <h2>"Start afresh"</h2>
+        <p>"Clear the bench, or copy an order's load as it stands. You can undo this."</p>
+      </hgroup>
+      <button on.click={on.close()}>"Close"</button>
+    </header>
+    <div class="bays">
+      <button class="plain bay" on.click={choose(Load.empty())}>
+        <svg viewBox="-900 -900 1800 1800" aria-hidden="true"><scenery.Pallet/></svg>
+        <strong>"Empty pallet"</strong>
+      </button>
+      for order in order_book.all + saves.own {
+        <button class="plain bay" on.click={choose(saves.saved.draft(order))}>
+          <Thumbnail order={order} load={saves.saved.draft(order)} is_wrapped={false}/>
+          <strong>{order.title}</strong>
+        </button>
+      }
+    </div>
   </Dialog>
 }
 

@@ -46,8 +46,8 @@ li {
   border-bottom: 1px solid #d9cfb7;
 }
 li.selected { background: #f5c02e55 }
-li svg { flex: none; width: 1.9rem; height: 1.9rem }
-li svg :global(text) { display: none }
+.picture { flex: none; width: 1.9rem; height: 1.9rem }
+.picture :global(text) { display: none }
 .name { flex: 1; font-size: 0.95rem }
 
 .stamp {
@@ -62,6 +62,11 @@ li svg :global(text) { display: none }
 }
 .stamp.fault { color: #bd2a1b; rotate: -3deg }
 .stamp.steady { border-color: transparent; color: #6b6150 }
+
+.bench ul { outline: none }
+.bench li { gap: 0.3rem; padding: 0.1rem 0 0.1rem 0.2rem }
+.bench .name { overflow-wrap: anywhere }
+.note button { color: inherit; font: inherit; text-decoration: underline }
 
 aside { padding: 0.5rem; border-radius: 0.4rem; background: #0000000c }
 
@@ -90,7 +95,7 @@ footer { display: grid; gap: 0.4rem }
 
 @media (max-height: 48rem) {
   li { padding-block: 0.1rem }
-  li svg { width: 1.5rem; height: 1.5rem }
+  .picture { width: 1.5rem; height: 1.5rem }
 }
 
 @media (max-height: 38rem) and (min-width: 56rem) { aside { display: none } }

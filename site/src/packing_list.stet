@@ -1,10 +1,13 @@
 // The clipboard, with the order and how each of its items stands.
+import icons { Icon }
 import ./game
 import ./help { Rules }
 import ./item_art { ItemArt }
+import ./item_rules
 import ./links { CopyLink }
 import ./order_book
 import ./orders { Order }
+import ./own_orders
 import ./pieces { Piece }
 import ./saves
 import ./shipping_label { StarRow }
@@ -13,36 +16,36 @@ import ./wording
 // The first few lists are short, which leaves room to teach the rules.
 const teaching_orders = 3
 
-pub view PackingList(on.clock_out) {
+pub view PackingList(order: Order, on.clock_out) {
   // The twelve are one series, and the player's own orders are another.
-  live is_own = not order_book.all.has(game.order)
+  live is_own = not order_book.all.has(order)
   live series = if @is_own { saves.own } else { order_book.all }
 
-  place = @series.find(game.order) else return
+  place = @series.find(order) else return
   <section class="clipboard light" aria-label="Packing list">
     <p class="particulars">
       <span>
         if @is_own { "Your order" } else { "Order" }
         " {place + 1} of {@series.size}"
       </span>
-      <span>"Film: {wording.yards(game.order.roll_inches)}"</span>
+      <span>"Film: {wording.yards(order.roll_inches)}"</span>
     </p>
-    <h2 class.own={@is_own}>{game.order.title}</h2>
-    <p class="note">{game.order.note}</p>
-    if @is_own { <CopyLink class="share small" order={game.order}/> }
+    <h2 class.own={@is_own}>{order.title}</h2>
+    <p class="note">{order.note}</p>
+    if @is_own { <CopyLink class="share small" order={order}/> }
     <ul>
       for index, piece in game.load.pieces key piece.item.name {
         <Entry piece={piece} index={index}/>
       }
     </ul>
     if not @is_own and place < teaching_orders { <aside><Rules/></aside> }
-    if saves.saved.best_score(game.order) is some(spare) { <Best spare={spare}/> }
+    if saves.saved.best_score(order) is some(spare) { <Best order={order} spare={spare}/> }
     <footer>
       <p class="verdict" role="status">
         match game.phase {
           :packing => "{wording.verdict(game.report)}"
           :spinning(_) => "Stand clear of the turntable."
-          :wrapped => "{wording.outcome(game.report.spare, game.order.foreman_spare())}"
+          :wrapped => "{wording.outcome(game.report.spare, order.foreman_spare())}"
         }
       </p>
       <Actions next={@series.get(place + 1)} on.clock_out={on.clock_out()}/>
@@ -50,10 +53,40 @@ pub view PackingList(on.clock_out) {
   </section>
 }
 
-view Best(spare: Int) {
+pub view BenchList(on.start_afresh) {
+  <section class="clipboard light bench" aria-label="The bench's packing list">
+    <p class="particulars">
+      <span>"{game.load.pieces.size} of {item_rules.max_items} items"</span>
+      <span>"Film: {wording.yards(own_orders.roll_for(game.report.needed()))}"</span>
+    </p>
+    <h2>"The bench"</h2>
+    if game.load.pieces.is_empty() {
+      <p class="note">
+        "Set a puzzle for a friend. Add three items or more, or "
+        <button class="link" on.click={on.start_afresh()}>"copy an order"</button>
+        ", and huddle them. Your layout will be the one to beat."
+      </p>
+    }
+    <ul tabindex="-1">
+      for index, piece in game.load.pieces key piece.item.name {
+        <Entry piece={piece} index={index}>
+          <button
+            class="ghost icon"
+            aria-label="Remove {piece.item.name}"
+            on.click={game.rework(game.load.without(index))}
+          >
+            <Icon name={icons.trash_2}/>
+          </button>
+        </Entry>
+      }
+    </ul>
+  </section>
+}
+
+view Best(order: Order, spare: Int) {
   <p class="best">
     <span>"Your best: {wording.inches(spare)}"</span>
-    <StarRow stars={game.order.stars_for(spare)}/>
+    <StarRow stars={order.stars_for(spare)}/>
     <button class="link" on.click={game.restore_best()}>"Put it back"</button>
   </p>
 }
@@ -73,12 +106,12 @@ view Actions(next: Order?, on.clock_out) {
   </div>
 }
 
-view Entry(piece: Piece, index: Int) {
+view Entry(piece: Piece, index: Int, children: view()) {
   live reach = piece.item.shape.radius()
   live bare = piece.sharp_corners.count(corner => game.report.bare_corners.has(corner))
 
   <li class.selected={game.selected == index}>
-    <svg viewBox="{-@reach} {-@reach} {2 * @reach} {2 * @reach}" aria-hidden="true">
+    <svg class="picture" viewBox="{-@reach} {-@reach} {2 * @reach} {2 * @reach}" aria-hidden="true">
       <ItemArt item={piece.item} index={index}/>
     </svg>
     <span class="name">"{piece.item.name} "</span>
@@ -93,5 +126,6 @@ view Entry(piece: Piece, index: Int) {
     } else {
       <span class="stamp">"Buried"</span>
     }
+    children()
   </li>
 }

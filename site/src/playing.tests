@@ -1,6 +1,8 @@
 // Steps that the page's tests share. Positions are in ticks, as the stage's are.
 import json
 import test_tabs { BoundingBox, BrowserTab, css, open_blank_tab, wait }
+import ./bench { Bench }
+import ./load { Load }
 import ./order_book
 import ./pieces { Pose }
 import ./progress { Progress }
@@ -80,6 +82,18 @@ pub fn open_order(index: Int, poses: [Pose], has_touch: Bool = false) -> Browser
   var saved = Progress { current: order_book.all[index].id }
   saved.drafts[saved.current] = poses
   open_saved(saved, has_touch)
+}
+
+// Opens the page as if it had been left at the bench.
+pub fn open_bench(load: Load, has_touch: Bool = false, own: Shelf? = none) -> BrowserTab {
+  tab = open_saved(Progress { current: "bench" }, has_touch, own)
+  tab.store(:local, "bench", json.encode(Bench { items: load.items(), poses: load.poses() }))
+  tab
+}
+
+pub fn start_bench_from(tab: BrowserTab, title: Str) {
+  for button in ["Orders", "Write an order", "Start afresh"] { tab.click(button) }
+  tab.click(css("button.bay", text: title))
 }
 
 pub fn open_saved(saved: Progress, has_touch: Bool = false, own: Shelf? = none) -> BrowserTab {

@@ -1,6 +1,7 @@
-// The player's progress and orders, in the browser's storage. Each has its own slot, so that a move
+// The player's progress, orders and bench, in the browser's storage. Each has its own slot, so that a move
 // doesn't write fifty orders, and a tab with an earlier version of the page can't drop them.
 import storage
+import ./bench { Bench }
 import ./game
 import ./load { Load }
 import ./order_book
@@ -8,19 +9,34 @@ import ./orders { Order }
 import ./progress { Progress }
 import ./shelf { Shelf }
 
+// Progress has this as its current order while the player is at the bench.
+const bench_id = "bench"
+
 live slot = storage.slot("progress", Progress {}, on.outside_change: game.catch_up())
 live shelf_slot = storage.slot("orders", Shelf {}, on.outside_change: game.catch_up())
+live bench_slot = storage.slot("bench", Bench {}, on.outside_change: game.catch_up())
 
 pub live saved = @slot.value
 pub live own = @shelf_slot.value.orders()
-pub live last_order = find(@saved.current) else order_book.all[0]
+
+// Here and below, an order that's none stands for the bench.
+pub live last_order = if @saved.current == bench_id { none } else { some(find(@saved.current) else order_book.all[0]) }
 
 pub fn find(id: Str) -> Order? {
   order_book.all.first_where(order => order.id == id) else @own.first_where(order => order.id == id)
 }
 
-pub fn keep_draft(order: Order, load: Load) {
-  @slot.change(it => it.keep_draft(order.id, load.poses()))
+pub fn draft(order: Order?) -> Load {
+  if order is some(played) { @saved.draft(played) } else { @bench_slot.value.load() }
+}
+
+pub fn keep_draft(order: Order?, load: Load) {
+  if order is some(played) {
+    @slot.change(it => it.keep_draft(played.id, load.poses()))
+  } else {
+    @bench_slot.change(it => it = Bench { ..it, items: load.items(), poses: load.poses() })
+    @slot.change(it => it.current = bench_id)
+  }
 }
 
 // Every caller has to prove that the load has passed, so no handler can ship one that hasn't.

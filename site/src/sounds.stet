@@ -43,7 +43,8 @@ task chime_when_wrapped {
   await sleep(250ms)
   play(95.0, seconds: 0.25)
   await sleep(100ms)
-  for pitch in [523.25, 659.25, 783.99][..game.order.stars_for(game.report.spare)] {
+  order = game.order else return
+  for pitch in [523.25, 659.25, 783.99][..order.stars_for(game.report.spare)] {
     await sleep(200ms)
     play(pitch, seconds: 0.7)
   }

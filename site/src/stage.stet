@@ -68,7 +68,7 @@ view Machine() {
     :wrapped => winding.full_spin
   }
 
-  live share_needed = 1.0 - F64(game.report.spare) / F64(game.order.roll())
+  live share_needed = 1.0 - F64(game.report.spare) / F64(game.roll)
 
   <g class="camera" class.far={game.phase is :spinning(_)} class.sealed={game.phase != :packing}>
     <g transform="rotate({-@degrees})">
@@ -92,13 +92,13 @@ view Machine() {
 
 // What's drawn over the load while it's being packed.
 view Guides() {
-  <ChalkMarks order={game.order} count={game.hint_count}/>
+  if game.order is some(order) { <ChalkMarks order={order} count={game.hint_count}/> }
   if game.selected is some(index) {
     <polygon class="selection" points={drawing.polygon(game.load.pieces[index].outline)}/>
   }
-  <film_art.Band path={game.report.path} roll={game.order.roll()}/>
+  <film_art.Band path={game.report.path} roll={game.roll}/>
   <Markers load={game.load} report={game.report}/>
-  <ChalkNames order={game.order} count={game.hint_count}/>
+  if game.order is some(order) { <ChalkNames order={order} count={game.hint_count}/> }
   if game.turnable is some(index) { <Dial piece={game.load.pieces[index]} index={index}/> }
 }
 

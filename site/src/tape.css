@@ -24,6 +24,7 @@
   text-align: center;
 }
 .reading strong { display: block; font-size: 1.9rem }
+.reading.neutral { color: var(--film) }
 .reading.short { color: var(--bad) }
 
 .tape {

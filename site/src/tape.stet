@@ -1,5 +1,7 @@
 // The tape measure, which shows the film that would be left over, and what that would earn.
+import ./inspection
 import ./orders { Order }
+import ./own_orders
 import ./wording
 
 // These are the places of zero and of the foreman's mark, in percent of the tape's width.
@@ -29,6 +31,26 @@ pub view Tape(order: Order, spare: Int) {
     </div>
   </div>
 }
+
+// At the bench, the tape goes once round the pallet. It shows what the load needs, and its roll.
+pub view BenchTape(needed: Int) {
+  <div class="measure">
+    <p class="reading neutral"><strong>{wording.inches(needed)}</strong>" needed"</p>
+    <div class="tape" style.--zero="0%" aria-hidden="true">
+      for inch in 0..inspection.ample_roll / 10 by 10 {
+        <span class="inch" style.left="{share(inch * 10)}%">
+          if inch % 50 == 0 { "{inch}" }
+        </span>
+      }
+      if needed > 0 {
+        <span class="goal" style.left="{share(own_orders.roll_for(needed) * 10)}%">"Roll"</span>
+      }
+      <span class="needle" style.left="{share(needed)}%"></span>
+    </div>
+  </div>
+}
+
+fn share(tenths: Int) -> F64 { min(100.0, 100.0 * F64(tenths) / F64(inspection.ample_roll)) }
 
 view Goal(label: Str, mark: Int, spare: Int, best: Int) {
   <span

@@ -1,16 +1,21 @@
 // The buttons by the pallet.
 import icons { Icon }
 import ./commands { Action }
+import ./game
 
-pub view Toolbar() {
+pub view Toolbar(on.start_afresh) {
   <div class="tools" role="group" aria-label="Tools">
     <Tool label="Turn left" chosen={:turn(-1)}><Icon name={icons.rotate_ccw}/></Tool>
     <Tool label="Turn right" chosen={:turn(1)}><Icon name={icons.rotate_cw}/></Tool>
     <Tool label="Undo" chosen={:undo}><Icon name={icons.undo_2}/></Tool>
     <Tool label="Redo" chosen={:redo}><Icon name={icons.redo_2}/></Tool>
-    <Tool label="Start over" chosen={:start_over}><Icon name={icons.forklift}/></Tool>
-    <Tool label="Hint" chosen={:hint}><Icon name={icons.lightbulb}/></Tool>
-    <Tool label="Rub out" chosen={:rub_out}><Icon name={icons.eraser}/></Tool>
+    if game.order is none {
+      <button class="ghost" on.click={on.start_afresh()}><Icon name={icons.forklift}/>"Start afresh"</button>
+    } else {
+      <Tool label="Start over" chosen={:start_over}><Icon name={icons.forklift}/></Tool>
+      <Tool label="Hint" chosen={:hint}><Icon name={icons.lightbulb}/></Tool>
+      <Tool label="Rub out" chosen={:rub_out}><Icon name={icons.eraser}/></Tool>
+    }
   </div>
 }
 
