@@ -7,6 +7,8 @@ import widgets/tooltips { Tooltips }
 import ./commands
 import ./game
 import ./help { Help }
+import ./item_form { ItemForm }
+import ./items { Item }
 import ./links { Copier, SystemClipboard }
 import ./loading_dock { FreshStart, LoadingDock }
 import ./packing_list { BenchList, PackingList }
@@ -23,11 +25,14 @@ with Copier = SystemClipboard {}
 // No order is deleted without asking.
 claim before saves.delete(_) { dialog.confirm returned true }
 
-type Popup = dock | help | fresh_start
+type Popup = dock | help | fresh_start | item_form(original: Item?, index: Int)
 
 view Page() {
   var keys = shortcuts.Listener()
   var popup: Popup? = none
+
+  // An index that's just past the list's end is for a new item.
+  fn write_item(index: Int) { @popup = :item_form(game.load.pieces.get(index)?.item, index) }
 
   task follow_links {
     restart on router.fragment()
@@ -68,17 +73,20 @@ view Page() {
           <ShippingLabel order={order} spare={game.report.spare}/>
         }
       </div>
-      <Toolbar on.start_afresh={@popup = :fresh_start}/>
+      <Toolbar on.start_afresh={@popup = :fresh_start} on.write_item={write_item(value)}/>
     </div>
     if game.order is some(order) {
       <PackingList order={order} on.clock_out={@popup = :dock}/>
     } else {
-      <BenchList on.start_afresh={@popup = :fresh_start}/>
+      <BenchList on.start_afresh={@popup = :fresh_start} on.write_item={write_item(value)}/>
     }
     if @popup is some(popup) {
       match popup {
         :dock => <LoadingDock on.close={@popup = none}/>
         :help => <Help on.close={@popup = none}/>
+        :item_form(original, index) => {
+          <ItemForm original={original} index={index} on.close={@popup = none}/>
+        }
         :fresh_start => <FreshStart on.close={@popup = none}/>
       }
     }

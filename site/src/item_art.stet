@@ -74,6 +74,8 @@ view Stencil(name: Name, width: Int, height: Int, is_light: Bool = false) {
   // A Chinese character or an emoji is as wide as two letters.
   live letters = max(name.text.char_count(), unicode.display_width(name.text))
 
+  // An item that's being written may have no name yet.
+  if @letters == 0 { return }
   <text
     class.light-ink={is_light}
     transform="rotate({name.flip})"

@@ -43,7 +43,7 @@ fn are_named_apart(a: Item, b: Item) -> Bool {
   unicode.name_key(a.name) != unicode.name_key(b.name)
 }
 
-table is_stock_size(shape: Shape) -> Bool {
+pub table is_stock_size(shape: Shape) -> Bool {
   :drum(8..=24)                  => true
   :plank(12..=40, 4..=8)         => true
   :crate(8..=24, 8..=24)         => true

@@ -53,7 +53,7 @@ pub view PackingList(order: Order, on.clock_out) {
   </section>
 }
 
-pub view BenchList(on.start_afresh) {
+pub view BenchList(on.start_afresh, on.write_item: Int) {
   <section class="clipboard light bench" aria-label="The bench's packing list">
     <p class="particulars">
       <span>"{game.load.pieces.size} of {item_rules.max_items} items"</span>
@@ -70,6 +70,9 @@ pub view BenchList(on.start_afresh) {
     <ul tabindex="-1">
       for index, piece in game.load.pieces key piece.item.name {
         <Entry piece={piece} index={index}>
+          <button class="ghost icon" aria-label="Change {piece.item.name}" on.click={on.write_item(index)}>
+            <Icon name={icons.pencil}/>
+          </button>
           <button
             class="ghost icon"
             aria-label="Remove {piece.item.name}"

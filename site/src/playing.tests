@@ -96,6 +96,17 @@ pub fn start_bench_from(tab: BrowserTab, title: Str) {
   tab.click(css("button.bay", text: title))
 }
 
+// Fills in the form for a new item, and submits it.
+pub fn add_item(tab: BrowserTab, name: Str, kind: Str, sizes: [Str]) {
+  tab.click("Add item")
+  tab.type("Name", name)
+  tab.click(kind)
+  for i, size in sizes { tab.type(css(".sizes label:nth-child({i + 1}) input"), size) }
+  tab.click("Add")
+}
+
+pub fn alert(tab: BrowserTab) -> Text { tab.texts(css("[role=alert]")).join("") }
+
 pub fn open_saved(saved: Progress, has_touch: Bool = false, own: Shelf? = none) -> BrowserTab {
   tab = open_blank_tab()
   if has_touch { tab.add_touch_screen() }

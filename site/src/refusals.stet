@@ -8,6 +8,7 @@ pub type Refusal =
   | misplaced_spike
   | too_many_items
   | no_room
+  | item_gone
   | too_few_items
   | unsafe(loose: Int, bare: Int)
   | film_reaches

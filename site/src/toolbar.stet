@@ -3,7 +3,7 @@ import icons { Icon }
 import ./commands { Action }
 import ./game
 
-pub view Toolbar(on.start_afresh) {
+pub view Toolbar(on.start_afresh, on.write_item: Int) {
   <div class="tools" role="group" aria-label="Tools">
     <Tool label="Turn left" chosen={:turn(-1)}><Icon name={icons.rotate_ccw}/></Tool>
     <Tool label="Turn right" chosen={:turn(1)}><Icon name={icons.rotate_cw}/></Tool>
@@ -11,6 +11,15 @@ pub view Toolbar(on.start_afresh) {
     <Tool label="Redo" chosen={:redo}><Icon name={icons.redo_2}/></Tool>
     if game.order is none {
       <button class="ghost" on.click={on.start_afresh()}><Icon name={icons.forklift}/>"Start afresh"</button>
+      <button class="ghost" on.click={on.write_item(game.load.pieces.size)}><Icon name={icons.plus}/>"Add item"</button>
+      <button
+        class="ghost"
+        disabled={game.selected is none}
+        on.click={if game.selected is some(index) { on.write_item(index) }}
+      >
+        <Icon name={icons.pencil}/>
+        "Change"
+      </button>
     } else {
       <Tool label="Start over" chosen={:start_over}><Icon name={icons.forklift}/></Tool>
       <Tool label="Hint" chosen={:hint}><Icon name={icons.lightbulb}/></Tool>

@@ -40,6 +40,7 @@ pub fn refusal(reason: Refusal) -> Text {
     :misplaced_spike => "Only an outward corner can be spiked."
     :too_many_items => "An order has twelve items at most."
     :no_room => "No room on the pallet"
+    :item_gone => "That item is no longer on the bench."
     :too_few_items => "An order needs at least three items."
     :unsafe(loose, bare) => "It can't be published: {listed_faults(false, loose, bare)}."
     :film_reaches => "No way was found to deliver it short of film. Pack it tighter."

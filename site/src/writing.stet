@@ -1,0 +1,22 @@
+// What the player can do at the bench, besides moving its items.
+import ./bench
+import ./game
+import ./items { Item }
+import ./load { Load }
+import ./refusals { Refusal }
+
+// Adds an item, or puts it in place of the one called `replaced`. Returns the refusal, if any.
+pub fn keep_item(replaced: Text?, item: Item) -> Refusal? {
+  game.rework(with_item(replaced, item) catch refusal { return refusal })
+  game.select(index_of(item.name))
+  none
+}
+
+fn with_item(replaced: Text?, item: Item) -> Load {
+  name = replaced else return bench.add(game.load, item)
+
+  // Another tab may have removed it while its form was open.
+  bench.change(game.load, index_of(name) else fail Refusal.item_gone, item)
+}
+
+fn index_of(name: Str) -> Int? { game.load.pieces.find_where(piece => piece.item.name == name) }
