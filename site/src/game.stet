@@ -60,7 +60,7 @@ pub live turnable = match @selected {
   else => none
 }
 
-pub fn open(chosen: Order?) {
+pub fn open(take chosen: Order?) {
   let_go()
   show(chosen)
   saves.keep_draft(@order, @load)
@@ -70,7 +70,7 @@ pub fn open_bench() {
   if @order is not none { open(none) }
 }
 
-fn show(chosen: Order?) {
+fn show(take chosen: Order?) {
   @order = chosen
   @grip = none
   @load = saves.draft(@order)

@@ -63,6 +63,17 @@ li.selected { background: #f5c02e55 }
 .stamp.fault { color: #bd2a1b; rotate: -3deg }
 .stamp.steady { border-color: transparent; color: #6b6150 }
 
+.title { display: flex; align-items: center; gap: 0.6rem; color: #6b6150 }
+.title input {
+  flex: 1;
+  min-width: 0;
+  border-color: #9a8f78;
+  background: #fff6;
+  color: #27437d;
+  font: italic 1.1rem Georgia, serif;
+  scroll-margin-bottom: 7rem;
+}
+.refused { color: #bd2a1b; font-weight: 700 }
 .bench ul { outline: none }
 .bench li { gap: 0.3rem; padding: 0.1rem 0 0.1rem 0.2rem }
 .bench .name { overflow-wrap: anywhere }

@@ -9,9 +9,11 @@ import ./order_book
 import ./orders { Order }
 import ./own_orders
 import ./pieces { Piece }
+import ./refusals { Refusal }
 import ./saves
 import ./shipping_label { StarRow }
 import ./wording
+import ./writing
 
 // The first few lists are short, which leaves room to teach the rules.
 const teaching_orders = 3
@@ -60,6 +62,10 @@ pub view BenchList(on.start_afresh, on.write_item: Int) {
       <span>"Film: {wording.yards(own_orders.roll_for(game.report.needed()))}"</span>
     </p>
     <h2>"The bench"</h2>
+    <label class="title">
+      "Title"
+      <input id="order-title" autocomplete="off" value={saves.bench_title} on.input={saves.keep_bench_title(value)}/>
+    </label>
     if game.load.pieces.is_empty() {
       <p class="note">
         "Set a puzzle for a friend. Add three items or more, or "
@@ -83,7 +89,38 @@ pub view BenchList(on.start_afresh, on.write_item: Int) {
         </Entry>
       }
     </ul>
+    <Publishing/>
   </section>
+}
+
+// A refusal takes the verdict's place, until the bench is changed.
+view Publishing() {
+  var refusal: Refusal? = none
+  var attempts = 0
+
+  task forget_refusal {
+    restart on game.load, saves.bench_title, saves.own.size
+
+    @refusal = none
+  }
+
+  fn publish() {
+    @attempts += 1
+    @refusal = writing.publish()
+
+    // On a phone, the title or the pallet may be a scroll away.
+    if @refusal == :title_length { Window.focus("order-title") }
+    if @refusal is none { Window.scroll_into_view("stage") }
+  }
+
+  <footer>
+    if @refusal is some(refusal) {
+      <p class="verdict refused" role="alert" key={@attempts}>{wording.refusal(refusal)}</p>
+    } else {
+      <p class="verdict" role="status">{wording.bench_verdict(game.load.pieces.size, game.report)}</p>
+    }
+    <div class="actions"><button class="primary" on.click={publish()}>"Publish"</button></div>
+  </footer>
 }
 
 view Best(order: Order, spare: Int) {

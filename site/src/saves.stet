@@ -18,6 +18,7 @@ live bench_slot = storage.slot("bench", Bench {}, on.outside_change: game.catch_
 
 pub live saved = @slot.value
 pub live own = @shelf_slot.value.orders()
+pub live bench_title = @bench_slot.value.title
 
 // Here and below, an order that's none stands for the bench.
 pub live last_order = if @saved.current == bench_id { none } else { some(find(@saved.current) else order_book.all[0]) }
@@ -38,6 +39,8 @@ pub fn keep_draft(order: Order?, load: Load) {
     @slot.change(it => it.current = bench_id)
   }
 }
+
+pub fn keep_bench_title(title: Str) { @bench_slot.change(it => it.title = title) }
 
 // Every caller has to prove that the load has passed, so no handler can ship one that hasn't.
 pub fn keep_wrap(order: Order, load: Load) {

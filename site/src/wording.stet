@@ -1,5 +1,6 @@
 // Lengths and verdicts, in words.
 import ./inspection { Inspection }
+import ./own_orders
 import ./refusals { Refusal }
 
 pub fn inches(tenths: Int) -> Text { "{(F64(tenths) / 10.0).to_fixed(1)} in" }
@@ -13,6 +14,12 @@ pub fn yards(whole_inches: Int) -> Text {
 pub fn verdict(report: Inspection) -> Text {
   if report.has_passed() { return "Ready to wrap, or squeeze it for more." }
   "Not yet: {listed_faults(report.spare < 0, report.loose_pieces.size, report.bare_corners.size)}."
+}
+
+// The same for a load on the bench.
+pub fn bench_verdict(item_count: Int, report: Inspection) -> Text {
+  if item_count < own_orders.min_items { return "Not yet: it takes three items or more." }
+  if report.has_passed() { "Nothing is loose, and nothing is bare." } else { verdict(report) }
 }
 
 fn listed_faults(is_short: Bool, loose: Int, bare: Int) -> Text {

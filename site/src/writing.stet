@@ -1,9 +1,13 @@
 // What the player can do at the bench, besides moving its items.
 import ./bench
 import ./game
+import ./item_rules
 import ./items { Item }
 import ./load { Load }
+import ./orders { Order }
+import ./own_orders
 import ./refusals { Refusal }
+import ./saves
 
 // Adds an item, or puts it in place of the one called `replaced`. Returns the refusal, if any.
 pub fn keep_item(replaced: Text?, item: Item) -> Refusal? {
@@ -19,4 +23,20 @@ fn with_item(replaced: Text?, item: Item) -> Load {
   bench.change(game.load, index_of(name) else fail Refusal.item_gone, item)
 }
 
-fn index_of(name: Str) -> Int? { game.load.pieces.find_where(piece => piece.item.name == name) }
+fn index_of(name: Str) -> Int? {
+  game.load.pieces.find_where(piece => piece.item.name == name)
+}
+
+// Makes the bench an order, and opens that. Returns the refusal, if any.
+pub fn publish() -> Refusal? {
+  game.open(published() catch refusal { return refusal })
+  none
+}
+
+fn published() -> Order {
+  title = item_rules.tidied(saves.bench_title)
+
+  // An order that's kept has its delivery already, even one that the search would miss.
+  saves.find(own_orders.id_for(title, game.load))
+    else saves.shelve(own_orders.publish(title, game.load))
+}

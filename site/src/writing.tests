@@ -1,12 +1,14 @@
 // Writing an order at the bench, through the page.
-import test_tabs { css, open_tab }
+import json
+import test_tabs { BrowserTab, css, open_blank_tab, open_tab }
+import ./bench { Bench }
 import ./order_book
 import ./playing {
-  carry, drag, heading, listed, open_bench, open_saved, piece, place_of, point_at, reading,
-  start_bench_from,
+  alert, carry, drag, heading, listed, open_bench, open_order, open_saved, piece, place_of,
+  point_at, reading, start_bench_from, verdict, wrap_and_wait,
 }
 import ./progress { Progress }
-import ./samples { row_of_three, shelf_of }
+import ./samples { dozen_drums, row_of_three, rows, shelf_of }
 
 with test_tabs
 
@@ -86,4 +88,123 @@ test "two tabs share one bench, even if one removes what the other is dragging" 
   dragging.pointer_up()
   expect listed(dragging) == ["A Steady", "B Steady"] and dragging.is_disabled("Undo")
   expect place_of(other, "A") == "translate(-200 -20) rotate(0)"
+}
+
+fn publish_as(tab: BrowserTab, title: Str) {
+  tab.type("Title", title)
+  tab.click("Publish")
+}
+
+fn totals(tab: BrowserTab) -> Text {
+  tab.click("Orders")
+  shown = tab.texts(css(".totals"))[0]
+  tab.click("Close")
+  shown
+}
+
+test "the foreman's three drums are published as Trio, and play like one of the twelve" {
+  set_time_limit(120s)
+  drums = order_book.all[0]
+  tab = open_order(0, drums.foreman)
+  start_bench_from(tab, "Three Drums")
+  expect reading(tab) == "110.8 in needed"
+  publish_as(tab, " Trio ")
+  expect heading(tab) == "Trio"
+    and reading(tab).ends_with("short")
+    and tab.is_visible("Film: 3 yd 14 in")
+  marks = ["★", "★★", "★★★", "Foreman"].map(
+    goal => tab.attribute(css(".goal", text: goal), "data-tip") else ""
+  )
+  expect marks == ["0.0", "5.6", "8.4", "11.2"].map(inches => "{inches} in to spare")
+  for i, pose in drums.foreman {
+    tab.click("Hint")
+    chalked = tab.attribute(css(".chalk-name", text: drums.items[i].name), "transform") else ""
+    expect chalked.starts_with("translate({pose.at.x} {pose.at.y})")
+  }
+
+  set_out(tab, drums.foreman_load())
+  wrap_and_wait(tab)
+  expect tab.texts(css(".score")) == ["11.2 in left on the roll"]
+  expect tab.name_of(css(".shipping-label .stars")) == "3 of 3 stars"
+  expect totals(tab) == "0 of 12 shipped · 0 of 36 stars · 0.0 in of film saved"
+  tab.click("Orders")
+  tab.click(css("button.bay", showing: "Three Drums"))
+  expect tab.is_visible("Film: 3 yd 12 in") and reading(tab) == "9.2 in to spare"
+  for button in ["Orders", "Write an order"] { tab.click(button) }
+  expect reading(tab) == "110.8 in needed" and tab.value("Title") == " Trio "
+}
+
+// Packs the order that's open, as another tab might.
+fn set_out(tab: BrowserTab, load: Load) {
+  var saved = json.decode<Progress>(tab.stored(:local, "progress") else "")
+  saved.drafts[saved.current] = load.poses()
+  tab.store(:local, "progress", json.encode(saved))
+}
+
+test "a loose item or too short a list stops Publish, which says why" {
+  set_time_limit(120s)
+  tab = open_bench(order_book.all[4].foreman_load())
+  for control in ["Change Polish", "Wobbly", "Save"] { tab.click(control) }
+  expect place_of(tab, "Polish") == "translate(52 -41) rotate(0)"
+    and listed(tab)[3] == "Polish Loose"
+  publish_as(tab, "Pews")
+  expect alert(tab) == "It can't be published: 1 item is loose."
+  tab.click("Undo")
+  expect listed(tab)[3] == "Polish Steady" and tab.is_disabled("Undo")
+  expect verdict(tab) == "Nothing is loose, and nothing is bare."
+  for name in ["Left pew", "Right pew", "Polish"] { tab.click("Remove {name}") }
+  tab.click("Publish")
+  expect alert(tab) == "An order needs at least three items."
+  tab.reload()
+  expect listed(tab) == ["Candles Held", "Incense Held"] and tab.stored(:local, "orders") is none
+}
+
+test "Publish is refused if the roll would always reach" {
+  tab = open_bench(rows(3, 22, 24))
+  publish_as(tab, "Nine")
+  expect alert(tab) == "No way was found to deliver it short of film. Pack it tighter."
+  expect tab.is_visible("Film: 8 yd 20 in") and tab.stored(:local, "orders") is none
+}
+
+test "Publish asks for a title, and typing one doesn't work the pallet's keys" {
+  tab = open_bench(row_of_three())
+  tab.press_in(piece("C"), "right")
+  publish_as(tab, each("  ", "x".repeat(25)))
+  expect alert(tab) == "An order needs a title of 1 to 24 characters." and tab.is_focused("Title")
+  for key in ["e", "r", "left", "shift+left", "ctrl+z"] { tab.press(key) }
+  expect place_of(tab, "C") == "translate(220 0) rotate(0)"
+}
+
+test "at fifty, a new order is refused, and one that's kept opens with its progress" {
+  set_time_limit(120s)
+  tab = open_bench(row_of_three(), own: shelf_of(50))
+  publish_as(tab, "Row 51")
+  expect alert(tab).starts_with("Your list of orders is full")
+  publish_as(tab, "Row 3")
+  tab.press_in(piece("C"), "left")
+  for button in ["Orders", "Write an order", "Publish"] { tab.click(button) }
+  expect tab.is_visible("Your order 3 of 50") and reading(tab) == "30.0 in short"
+}
+
+const full_shift: [u8] = embed "golden/full_shift.json"
+
+test "an earlier save is untouched while an order of twelve is published, wrapped and deleted" {
+  set_time_limit(120s)
+  all_shipped = "12 of 12 shipped · 36 of 36 stars · 182.9 in of film saved"
+  dozen = dozen_drums(10)
+  tab = open_blank_tab()
+  tab.store(:local, "progress", full_shift.utf8_lossy())
+  tab.store(:local, "bench", json.encode(Bench { items: dozen.items(), poses: dozen.poses() }))
+  tab.visit("/")
+  for button in ["Orders", "Write an order"] { tab.click(button) }
+  publish_as(tab, "Dozen")
+  expect totals(tab) == all_shipped
+  set_out(tab, dozen)
+  tab.click("Wrap it")
+  expect tab.name_of(css(".best .stars")) == "3 of 3 stars" and totals(tab) == all_shipped
+  for button in ["Orders", "Delete Dozen"] { tab.click(button) }
+  tab.click(css(".confirm .danger"))
+  expect tab.texts(css(".totals")) == [all_shipped]
+  saved = json.decode<Progress>(tab.stored(:local, "progress") else "")
+  expect saved == Progress { ..json.decode<Progress>(full_shift), current: "" }
 }
