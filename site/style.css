@@ -26,5 +26,8 @@ h1, h2 {
 
 button.primary:enabled { border-color: #b88c10; background: var(--hazard); color: var(--ink) }
 
+/* A question quotes a player's title. */
+.confirm h2 { overflow-wrap: anywhere; text-transform: none }
+
 /* Toasts stay clear of the buttons at the top and the foot of the screen. */
 .toasts { --toasts-inset: 3.75rem auto auto 1rem }

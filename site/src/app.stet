@@ -48,7 +48,7 @@ view Page() {
       if @keys.press(event, commands.available) is some(id) { commands.run(id) }
     }
   >
-    <header>
+    <header id="sign">
       <h1><small>"The last of "</small>"the wrap"</h1>
       <button on.click={@popup = :dock}>"Orders"</button>
       <SoundSwitch/>

@@ -12,13 +12,20 @@ h2 { margin: 0; color: var(--hazard); font-size: min(2rem, 7vw) }
 .sizes input { width: 100% }
 
 .looks { display: grid; justify-items: center; align-content: center; gap: 0.4rem }
-.picture { position: relative; width: clamp(6rem, 24dvh, 11rem); aspect-ratio: 1; margin: 1.5rem 2.5rem }
+.picture {
+  position: relative;
+  width: clamp(8rem, 20dvh, 11rem);
+  aspect-ratio: 1;
+  margin: 2rem 2.25rem 1.25rem;
+}
 .picture > svg { display: block; width: 100%; height: 100%; overflow: visible }
 
-/* A switch is as large as a finger, and its mark is on the corner itself. */
+/* A switch is as large as a finger, and its mark is at the end that touches the corner. */
 .switch {
   --x: 0.25rem;
   --y: 0.25rem;
+  --mark-x: 0.6rem;
+  --mark-y: 0.6rem;
   position: absolute;
   width: 2.5rem;
   height: 2.5rem;
@@ -28,19 +35,18 @@ h2 { margin: 0; color: var(--hazard); font-size: min(2rem, 7vw) }
   background: none;
   touch-action: manipulation;
 }
-.switch.left { --x: 2.25rem }
-.switch.top { --y: 2.25rem }
+.switch.left { --x: 2.25rem; --mark-x: 1.9rem }
+.switch.top { --y: 2.25rem; --mark-y: 1.9rem }
 .switch svg {
   position: absolute;
-  top: var(--y);
-  left: var(--x);
+  top: var(--mark-y);
+  left: var(--mark-x);
   width: 2rem;
   height: 2rem;
   translate: -50% -50%;
   border-radius: 50%;
   pointer-events: none;
 }
-.switch svg :global(*) { pointer-events: auto }
 .switch:focus-visible svg { outline: 2px solid white }
 .switch circle { fill: #14181c; stroke: var(--hazard); stroke-width: 7 }
 .switch:hover circle { fill: var(--hazard) }
@@ -51,7 +57,7 @@ footer {
   bottom: 0;
   grid-column: 1 / -1;
   display: flex;
-  flex-wrap: nowrap;
+  flex-wrap: wrap;
   align-items: center;
   justify-content: end;
   gap: 0.5rem;
@@ -59,10 +65,13 @@ footer {
   padding-block: 0.5rem 1rem;
   background: var(--popover);
 }
-footer p { flex: 1; margin: 0; color: #ff8a7e; font-weight: 700; line-height: 1.2 }
+footer p { flex: 1 1 100%; margin: 0; color: #ff8a7e; font-weight: 700; line-height: 1.2 }
 input, .switch { scroll-margin-bottom: 5rem }
 
-@media (min-width: 35rem) { form { grid-template-columns: minmax(0, 1fr) auto } }
+@media (min-width: 35rem) {
+  form { grid-template-columns: minmax(0, 1fr) auto }
+  footer p { flex-basis: 0 }
+}
 
 @media (max-height: 33rem) {
   .item-form { padding-top: 0.75rem }

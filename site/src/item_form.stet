@@ -131,6 +131,7 @@ view Picture(item: Item, index: Int, on.toggle: Int) {
         style.top="{50.0 + 50.0 * F64(corner.y) / F64(@reach)}%"
         aria-label="Spike the {corner_name(item.shape.kind(), place)}"
         aria-pressed={item.sharp_corners.has(place)}
+        data-allow-double-press=""
         on.click={on.toggle(place)}
       >
         <svg viewBox="-44 -44 88 88" aria-hidden="true">

@@ -1,7 +1,11 @@
 // What has to be in view together on a small screen. A touch screen gets larger buttons.
 import test_tabs { BoundingBox, BrowserTab, css }
+import ./load { Load }
 import ./order_book
-import ./playing { is_inside, open_order, reading, verdict, wrap_and_wait }
+import ./playing {
+  alert, heading, is_inside, listed, open_bench, open_order, reading, verdict, wrap_and_wait,
+}
+import ./samples { dozen_drums }
 
 with test_tabs
 
@@ -95,4 +99,47 @@ test "a small window shows the whole pallet, the tools and Wrap it together" {
     expect tab.is_enabled("Wrap it") and tab.bounding_boxes(css(".tools button")).size == 7
     expect_in_view(tab, size, ["#stage .shade", ".measure", ".tools button", ".clipboard footer"])
   }
+}
+
+test "the fullest bench fits a phone either way, and its order opens with the pallet in view" {
+  set_time_limit(120s)
+  size = each((360, 640), (390, 800), (568, 320), (844, 390))
+  tab = open_bench(dozen_drums(10), has_touch: true)
+  tab.resize(size.0, size.1)
+  expect_in_view(tab, size, ["#stage .shade", ".measure", ".tools button", ".verdict", ".actions"])
+  expect not tab.overflows_horizontally(css("html, .clipboard, .tools, .tools button, .name"))
+  tab.type("Title", "W".repeat(24))
+  tab.tap("Remove Long name 21")
+  tab.tap("Publish")
+  expect heading(tab) == "W".repeat(24) and not tab.overflows_horizontally(css("html, .clipboard"))
+  expect_in_view(tab, size, ["#stage .shade", ".measure", ".tools button"])
+  tab.tap("Orders")
+  expect not tab.overflows_horizontally(css("dialog, .own .bay, .own-actions"))
+}
+
+test "on a phone, a finger can spike each corner of the thinnest plank, and a refusal is in view" {
+  set_time_limit(120s)
+  size = each((320, 568), (390, 800), (667, 375))
+  tab = open_bench(Load.empty(), has_touch: true)
+  tab.resize(size.0, size.1)
+  tab.set_reduced_motion(true)
+  for button in ["Add item", "Plank"] { tab.tap(button) }
+  tab.type("Length", "40")
+  tab.type("Width", "4")
+  for corner in ["top left", "top right", "bottom right", "bottom left"] {
+    tab.tap("Spike the {corner}")
+  }
+
+  switches = tab.bounding_boxes(css(".switch"))
+  for box in switches {
+    expect box.width >= 40.0 and switches.count(other => other.overlaps(box)) == 1
+  }
+
+  tab.tap("Add")
+  expect alert(tab) == "A name needs 1 to 12 characters."
+  expect_in_view(tab, size, ["dialog [role=alert]", "dialog footer button"])
+  expect not tab.overflows_horizontally(css("dialog"))
+  tab.type("Name", "Oar")
+  tab.tap("Add")
+  expect listed(tab) == ["Oar 4 bare corners"]
 }

@@ -25,9 +25,9 @@ pub fn follow() -> Bool {
   true
 }
 
-// This stays until it's dismissed, since a link may be opened in a tab that's in the background.
+// In a tab that's opened in the background, this stays until it's dismissed.
 fn refuse(reason: Str) -> Bool {
-  toasts.show(reason, kind: :error, duration: 0s)
+  toasts.show(reason, kind: :error, duration: if Window.is_visible() { 10s } else { 0s })
   false
 }
 

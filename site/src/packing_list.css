@@ -33,7 +33,14 @@ h2 { font-size: 1.9rem; line-height: 1; overflow-wrap: anywhere }
 h2.own { text-transform: none; white-space: pre-wrap }
 
 .particulars, .name { font-family: ui-monospace, "Liberation Mono", monospace }
-.particulars { display: flex; justify-content: space-between; color: #6b6150; font-size: 0.8rem }
+.particulars {
+  display: flex;
+  flex-wrap: wrap;
+  justify-content: space-between;
+  column-gap: 0.5rem;
+  color: #6b6150;
+  font-size: 0.8rem;
+}
 .note { color: #27437d; font: italic 1rem/1.3 Georgia, serif }
 .share { flex: none; align-self: start; border: 1px solid #9a8f78; background: none }
 
@@ -75,8 +82,19 @@ li.selected { background: #f5c02e55 }
 }
 .refused { color: #bd2a1b; font-weight: 700 }
 .bench ul { outline: none }
-.bench li { gap: 0.3rem; padding: 0.1rem 0 0.1rem 0.2rem }
-.bench .name { overflow-wrap: anywhere }
+
+/* A stamp goes under its name here, to leave room for the buttons. */
+.bench li {
+  display: grid;
+  grid-template: auto auto / auto minmax(0, 1fr) auto auto;
+  gap: 0;
+  padding: 0.15rem 0 0.2rem 0.3rem;
+}
+.bench li > * { grid-row: 1 / 3 }
+.bench .picture { margin-right: 0.5rem }
+.bench .name { grid-area: 1 / 2; line-height: 1.2 }
+.bench .stamp { grid-area: 2 / 2; justify-self: start; border-width: 1px; font-size: 0.7rem }
+.bench .steady { padding: 0 }
 .note button { color: inherit; font: inherit; text-decoration: underline }
 
 aside { padding: 0.5rem; border-radius: 0.4rem; background: #0000000c }

@@ -108,9 +108,9 @@ view Publishing() {
     @attempts += 1
     @refusal = writing.publish()
 
-    // On a phone, the title or the pallet may be a scroll away.
+    // On a phone, the title or the tape may be a scroll away.
     if @refusal == :title_length { Window.focus("order-title") }
-    if @refusal is none { Window.scroll_into_view("stage") }
+    if @refusal is none { Window.scroll_into_view("sign") }
   }
 
   <footer>
