@@ -20,6 +20,18 @@ pub view Help(on.close) {
       "plank by its yellow knob, or with the mouse wheel. On a keyboard, Tab picks an item."
     </p>
     <shortcuts.Sheet class="keys" commands={commands.all}/>
+    <h2 class="part">"Write your own"</h2>
+    <p>
+      "In Orders, press Write an order to open the bench. Add three to twelve items, or press Start "
+      "afresh to copy an order's load. Huddle them with nothing loose and nothing bare, give the "
+      "order a title, and press Publish. Your layout becomes the foreman's, and the roll is the "
+      "film that it needs, plus 10 percent."
+    </p>
+    <p>
+      "Your orders follow the twelve, fifty at most, and don't count in the shift's totals. Copy "
+      "link gives an address that holds the whole order, and none of your progress. Whoever opens "
+      "it gets the order in their own list."
+    </p>
   </Dialog>
 }
 
