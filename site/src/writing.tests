@@ -208,3 +208,8 @@ test "an earlier save is untouched while an order of twelve is published, wrappe
   saved = json.decode<Progress>(tab.stored(:local, "progress") else "")
   expect saved == Progress { ..json.decode<Progress>(full_shift), current: "" }
 }
+
+test "the bench survives a player who presses things at random" {
+  set_time_limit(120s)
+  open_bench(order_book.all[2].foreman_load(), own: shelf_of(2)).run_random_steps(40)
+}
