@@ -12,7 +12,6 @@ import ./items { Item }
 import ./links { Copier, SystemClipboard }
 import ./loading_dock { FreshStart, LoadingDock }
 import ./packing_list { BenchList, PackingList }
-import ./saves
 import ./shipping_label { ShippingLabel }
 import ./sounds { SoundSwitch, Speaker, WebAudio }
 import ./stage { Stage }
@@ -22,9 +21,6 @@ import ./toolbar { Toolbar }
 with Speaker = WebAudio {}
 with Copier = SystemClipboard {}
 
-// No order is deleted without asking.
-claim before saves.delete(_) { dialog.confirm returned true }
-
 type Popup = dock | help | fresh_start | item_form(original: Item?, index: Int)
 
 view Page() {
@@ -32,7 +28,9 @@ view Page() {
   var popup: Popup? = none
 
   // An index that's just past the list's end is for a new item.
-  fn write_item(index: Int) { @popup = :item_form(game.load.pieces.get(index)?.item, index) }
+  fn write_item(index: Int) {
+    @popup = :item_form(game.load.pieces.get(index)?.item, index)
+  }
 
   task follow_links {
     restart on router.fragment()

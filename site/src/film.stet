@@ -50,7 +50,7 @@ pub fn around(points: [Point]) -> List<Edge> {
 
 // The length in tenths of an inch. It's rounded up, since film that's nearly long enough won't
 // meet.
-pub fn length(film: [Edge]) -> Int {
+pub fn length(film: [Edge]) -> Size {
   ticks = math.sum_of(film, edge => edge.length())
   (ticks / F64(ticks_per_tenth)).ceil().to_int_clamped()
 }

@@ -21,6 +21,7 @@ pub type Inspection {
 // `roll` is the film that there is, in tenths of an inch.
 pub fn inspect(load: Load, roll: Int) -> Inspection {
   claim film.is_taut_around(result.path, load.corners())
+  claim result.path == film.around(load.corners())  // So it's the same whatever the roll.
   claim result.spare == roll - film.length(result.path)
   claim result.loose_pieces == load.pieces.filter(piece => can_topple(piece, result.path))
   claim result.bare_corners == load.pieces

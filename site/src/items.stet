@@ -12,10 +12,10 @@ pub type Shape =
 pub Shape is Json
 
 pub table Kind | label: Str | outward_corners: List<Int> {
-  drum | "Drum" | []
-  plank | "Plank" | [0, 1, 2, 3]
-  crate | "Crate" | [0, 1, 2, 3]
-  ell | "L" | [0, 1, 3, 4, 5]
+  drum         | "Drum"     | []
+  plank        | "Plank"    | [0, 1, 2, 3]
+  crate        | "Crate"    | [0, 1, 2, 3]
+  ell          | "L"        | [0, 1, 3, 4, 5]
 }
 
 pub data Item {

@@ -104,7 +104,9 @@ pub fn Load.with_piece(self, piece: Piece, index: Int) -> Load {
 pub fn Load.without(self, index: Int) -> Load {
   require 0 <= index < @pieces.size
   claim result.pieces.size == @pieces.size - 1
-  claim every i, piece in result.pieces { piece == @pieces[if i < index { i } else { i + 1 }] }
+  claim every i, piece in result.pieces {
+    piece == @pieces[if i < index { i } else { i + 1 }]
+  }
 
   var rest = copy @pieces
   _ = rest.remove(index)

@@ -35,10 +35,9 @@ pub fn read(code: Str) -> Order? {
     Item { name: line.0, shape: line.1, is_wobbly: line.2, sharp_corners: line.3 }
   })
 
-  // An item has to be checked before its outline is worked out.
-  item_rules.check(packing_list) catch _ { return none }
-  packed = try Load.of(packing_list, lines.map(line => pose_of(line.4)))
-  own_orders.assemble(title, packed, lines.map(line => pose_of(line.5))) catch _ { return none }
+  foreman = lines.map(line => pose_of(line.4))
+  delivered = lines.map(line => pose_of(line.5))
+  own_orders.assemble(title, packing_list, foreman, delivered) catch _ { return none }
 }
 
 fn place_of(pose: Pose) -> Place { (pose.at.x, pose.at.y, pose.notch) }

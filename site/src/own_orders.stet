@@ -2,8 +2,10 @@
 import codec
 import json
 import sha256
+import ./film
 import ./inspection
 import ./item_rules
+import ./items { Item }
 import ./load { Load }
 import ./orders { Order }
 import ./pieces { Pose }
@@ -29,10 +31,10 @@ pub fn publish(title: Str, packed: Load) -> Order {
   }
 
   delivered = scattering.scatter(packed, 10 * roll_if_sound(packed)) else fail Refusal.film_reaches
-  assemble(title, packed, delivered.poses())
+  assemble(title, packed.items(), packed.poses(), delivered.poses())
 }
 
-pub fn assemble(title: Str, packed: Load, delivered: [Pose]) -> Order {
+pub fn assemble(title: Str, packing_list: [Item], foreman: [Pose], delivered: [Pose]) -> Order {
   claim if succeeds { is_fair(result) }
   claim if succeeds {
     item_rules.is_allowed(result.items)
@@ -42,19 +44,26 @@ pub fn assemble(title: Str, packed: Load, delivered: [Pose]) -> Order {
 
   claim if succeeds {
     result.title == title
-      and result.items == packed.items()
-      and result.foreman == packed.poses()
+      and result.items == packing_list
+      and result.foreman == foreman
       and result.delivered == delivered
   }
 
+  claim if succeeds and Load.of(packing_list, foreman) is some(load) {
+    result.roll_inches == roll_for(result.inspect(load).needed())
+  }
+
+  // An item has to be checked before its outline is worked out.
+  item_rules.check(packing_list)
+  packed = Load.of(packing_list, foreman) else fail Refusal.no_room
   order = Order {
     id: id_for(title, packed),
     title,
     note: "A player wrote this order, and is its foreman.",
     roll_inches: roll_if_sound(packed),
-    items: packed.items(),
+    items: packing_list,
     delivered,
-    foreman: packed.poses(),
+    foreman,
   }
 
   scattered = Load.of(order.items, delivered) else fail Refusal.no_room
@@ -65,7 +74,13 @@ pub fn assemble(title: Str, packed: Load, delivered: [Pose]) -> Order {
 
 // The roll's inches, for a load that's fit to be a foreman's.
 fn roll_if_sound(packed: Load) -> Int {
-  item_rules.check(packed.items())
+  spec path = film.around(packed.corners())
+  claim succeeds
+    == (packed.pieces.size >= 3
+      and inspection.holds_all_wobblers(packed, path)
+      and inspection.buries_all_corners(packed, path))
+  claim if succeeds { result == roll_for(film.length(path)) }
+
   if packed.pieces.size < min_items { fail Refusal.too_few_items }
   report = inspection.inspect(packed, inspection.ample_roll)
   (loose, bare) = (report.loose_pieces.size, report.bare_corners.size)

@@ -50,9 +50,11 @@ test "a load whose roll would reach however it's delivered is refused" {
 }
 
 test "a delivery that the film only just reaches round is refused" {
+  row = row_of_three()
   delivery = [Pose(-200, 0, 0), Pose(0, 0, 0), Pose(280, 0, 0)]
-  expect assemble("Row", row_of_three(), delivery) fails Refusal.film_reaches
-  expect assemble("Row", row_of_three(), delivery[..2] + [Pose(281, 0, 0)]).roll_inches == 88
+  expect assemble("Row", row.items(), row.poses(), delivery) fails Refusal.film_reaches
+  expect assemble("Row", row.items(), row.poses(), delivery[..2] + [Pose(281, 0, 0)]).roll_inches
+    == 88
 }
 
 test "the title, the items and the foreman's layout each tell orders apart, and the delivery doesn't" {
@@ -61,7 +63,7 @@ test "the title, the items and the foreman's layout each tell orders apart, and 
   wobbly = bench.change(row, 0, Item { ..order.items[0], is_wobbly: true })
   ids = [order.id, id_for("row", row), id_for("Row", wobbly), id_for("Row", rows(1, 10, 11))]
   expect Set.of(ids).size == 4
-  expect assemble("Row", row, rows(1, 10, 30).poses()).id == order.id
+  expect assemble("Row", row.items(), row.poses(), rows(1, 10, 30).poses()).id == order.id
 }
 
 test "whatever is heaped on the bench is published short of film, and wraps for three stars" {

@@ -24,6 +24,7 @@ pub view PackingList(order: Order, on.clock_out) {
   live series = if @is_own { saves.own } else { order_book.all }
 
   place = @series.find(order) else return
+
   <section class="clipboard light" aria-label="Packing list">
     <p class="particulars">
       <span>
@@ -64,7 +65,12 @@ pub view BenchList(on.start_afresh, on.write_item: Int) {
     <h2>"The bench"</h2>
     <label class="title">
       "Title"
-      <input id="order-title" autocomplete="off" value={saves.bench_title} on.input={saves.keep_bench_title(value)}/>
+      <input
+        id="order-title"
+        autocomplete="off"
+        value={saves.bench_title}
+        on.input={saves.keep_bench_title(value)}
+      />
     </label>
     if game.load.pieces.is_empty() {
       <p class="note">
@@ -76,7 +82,11 @@ pub view BenchList(on.start_afresh, on.write_item: Int) {
     <ul tabindex="-1">
       for index, piece in game.load.pieces key piece.item.name {
         <Entry piece={piece} index={index}>
-          <button class="ghost icon" aria-label="Change {piece.item.name}" on.click={on.write_item(index)}>
+          <button
+            class="ghost icon"
+            aria-label="Change {piece.item.name}"
+            on.click={on.write_item(index)}
+          >
             <Icon name={icons.pencil}/>
           </button>
           <button
@@ -117,7 +127,9 @@ view Publishing() {
     if @refusal is some(refusal) {
       <p class="verdict refused" role="alert" key={@attempts}>{wording.refusal(refusal)}</p>
     } else {
-      <p class="verdict" role="status">{wording.bench_verdict(game.load.pieces.size, game.report)}</p>
+      <p class="verdict" role="status">
+        {wording.bench_verdict(game.load.pieces.size, game.report)}
+      </p>
     }
     <div class="actions"><button class="primary" on.click={publish()}>"Publish"</button></div>
   </footer>

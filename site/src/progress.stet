@@ -75,7 +75,9 @@ pub fn Progress.record(edit self, order: Order, poses: [Pose]) {
 
 pub fn Progress.keep_draft(edit self, id: Str, poses: [Pose]) {
   claim @drafts.get(id) == poses and identical(@bests, old @bests)
-  claim every other: Text { other == id or @drafts.get(other) == (old @drafts).get(other) }
+  claim every other: Text {
+    other == id or @drafts.get(other) == (old @drafts).get(other)
+  }
 
   @current = id
   @drafts[id] = poses
@@ -85,7 +87,9 @@ pub fn Progress.keep_draft(edit self, id: Str, poses: [Pose]) {
 pub fn Progress.forget(edit self, id: Str) {
   claim not @drafts.has(id) and not @bests.has(id)
   claim every other: Text {
-    other == id or (@drafts.get(other) == (old @drafts).get(other) and @bests.get(other) == (old @bests).get(other))
+    other == id
+      or (@drafts.get(other) == (old @drafts).get(other)
+        and @bests.get(other) == (old @bests).get(other))
   }
 
   _ = @drafts.swap_remove(id)

@@ -28,7 +28,12 @@ pub fn row_of_three() -> Load { rows(1, 10, 10) }
 
 // The row of three as an order, which is delivered 32.0 inches short of its 88.
 pub fn row_order(title: Str) -> Order {
-  own_orders.assemble(title, row_of_three(), rows(1, 10, 20).poses())
+  own_orders.assemble(
+    title,
+    row_of_three().items(),
+    row_of_three().poses(),
+    rows(1, 10, 20).poses(),
+  )
 }
 
 // Its orders are called Row 1, Row 2 and so on.

@@ -1,5 +1,5 @@
-// The player's progress, orders and bench, in the browser's storage. Each has its own slot, so that a move
-// doesn't write fifty orders, and a tab with an earlier version of the page can't drop them.
+// The player's progress, orders and bench, in the browser's storage. Each has its own slot, so that
+// a move doesn't write fifty orders, and a tab with an earlier version of the page can't drop them.
 import storage
 import ./bench { Bench }
 import ./game
@@ -21,7 +21,11 @@ pub live own = @shelf_slot.value.orders()
 pub live bench_title = @bench_slot.value.title
 
 // Here and below, an order that's none stands for the bench.
-pub live last_order = if @saved.current == bench_id { none } else { some(find(@saved.current) else order_book.all[0]) }
+pub live last_order = if @saved.current == bench_id {
+  none
+} else {
+  some(find(@saved.current) else order_book.all[0])
+}
 
 pub fn find(id: Str) -> Order? {
   order_book.all.first_where(order => order.id == id) else @own.first_where(order => order.id == id)

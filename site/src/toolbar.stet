@@ -10,8 +10,12 @@ pub view Toolbar(on.start_afresh, on.write_item: Int) {
     <Tool label="Undo" chosen={:undo}><Icon name={icons.undo_2}/></Tool>
     <Tool label="Redo" chosen={:redo}><Icon name={icons.redo_2}/></Tool>
     if game.order is none {
-      <button class="ghost" on.click={on.start_afresh()}><Icon name={icons.forklift}/>"Start afresh"</button>
-      <button class="ghost" on.click={on.write_item(game.load.pieces.size)}><Icon name={icons.plus}/>"Add item"</button>
+      <button class="ghost" on.click={on.start_afresh()}>
+        <Icon name={icons.forklift}/>"Start afresh"
+      </button>
+      <button class="ghost" on.click={on.write_item(game.load.pieces.size)}>
+        <Icon name={icons.plus}/>"Add item"
+      </button>
       <button
         class="ghost"
         disabled={game.selected is none}
