@@ -48,6 +48,7 @@ pub view ItemForm(original: Item?, index: Int, on.close) {
     @kind = chosen
     @sizes = typed_sizes(usual_shape(chosen))
     @spikes = []
+    @refusal = none
   }
 
   fn toggle(corner: Int) {

@@ -53,6 +53,8 @@ test "a full pallet has no room for a drum, but a crate can grow where it stands
   tab = open_bench(rows(3, 22, 24))
   add_item(tab, "Oil", "Drum", ["8"])
   expect alert(tab) == "No room on the pallet"
+  tab.click("Plank")
+  expect alert(tab) == ""
   tab.click("Cancel")
   tab.click("Change E")
   for field in ["Width", "Depth"] { tab.type(field, "24") }
