@@ -3,6 +3,7 @@
 header { display: flex; align-items: start; justify-content: space-between }
 h2 { color: var(--hazard); font-size: 2rem }
 .part { font-size: 1.4rem }
+.part + p { color: inherit }
 
 .rules { display: grid; gap: 0.25rem }
 .rules p { display: flex; align-items: center; gap: 0.6rem; margin: 0; font-size: 0.9rem }
