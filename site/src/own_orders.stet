@@ -96,8 +96,14 @@ pub fn roll_for(needed: Int) -> Int {
   (needed * 11).ceil_div(100)
 }
 
-// An order is known by its title, its items and its foreman's layout. Drafts and bests are saved
-// under this, so it mustn't change.
+// An order is known by its title, its items and its foreman's layout.
+pub fn find_same(kept: [Order], title: Str, packing_list: [Item], foreman: [Pose]) -> Order? {
+  kept.first_where(order => {
+    order.title == title and order.items == packing_list and order.foreman == foreman
+  })
+}
+
+// Drafts and bests are saved under this, so it mustn't change, even when the order is renamed.
 pub fn id_for(title: Str, packed: Load) -> Text {
   contents = json.encode(title) + json.encode(packed.items()) + json.encode(packed.poses())
   "own-{codec.base64_url(sha256.sha256(contents))}"

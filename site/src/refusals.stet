@@ -14,3 +14,5 @@ pub type Refusal =
   | film_reaches
   | title_length
   | shelf_full
+  | order_gone
+  | order_doubled

@@ -53,6 +53,8 @@ pub fn refusal(reason: Refusal) -> Text {
     :film_reaches => "No way was found to deliver it short of film. Pack it tighter."
     :title_length => "An order needs a title of 1 to 24 characters."
     :shelf_full => "Your list of orders is full, at fifty. Delete one to make room."
+    :order_gone => "That order has been deleted."
+    :order_doubled => "You already have this same order under that title. Choose another."
   }
 }
 
