@@ -1,23 +1,28 @@
-// The player's progress, orders and bench, in the browser's storage. Each has its own slot, so that
-// a move doesn't write fifty orders, and a tab with an earlier version of the page can't drop them.
+// The player's progress, orders, new titles and bench, in the browser's storage. Each has its own
+// slot, so that a move doesn't write fifty orders, and a tab with an earlier version of the page
+// can't drop them.
 import storage
 import ./bench { Bench }
 import ./game
 import ./load { Load }
 import ./order_book
 import ./orders { Order }
+import ./own_orders
 import ./progress { Progress }
 import ./shelf { Shelf }
+import ./titles { Titles }
 
 // Progress has this as its current order while the player is at the bench.
 const bench_id = "bench"
 
 live slot = storage.slot("progress", Progress {}, on.outside_change: game.catch_up())
 live shelf_slot = storage.slot("orders", Shelf {}, on.outside_change: game.catch_up())
+live titles_slot = storage.slot("titles", Titles {}, on.outside_change: game.catch_up())
 live bench_slot = storage.slot("bench", Bench {}, on.outside_change: game.catch_up())
 
 pub live saved = @slot.value
-pub live own = @shelf_slot.value.orders()
+live shelved = @shelf_slot.value.orders()
+pub live own = @titles_slot.value.apply(@shelved)
 pub live bench_title = @bench_slot.value.title
 
 // Here and below, an order that's none stands for the bench.
@@ -55,12 +60,22 @@ pub fn keep_wrap(order: Order, load: Load) {
 
 // Returns the order as it's kept, which has its own delivery and progress if it was there already.
 pub fn shelve(order: Order) -> Order {
-  // A tab that was slow to hear of a deletion may have saved a draft or a best after it.
-  if @shelf_slot.change(it => it.add(order)) { @slot.change(it => it.forget(order.id)) }
-  find(order.id) else panic("an order reads back from its code")
+  // Whether it's there already depends on the titles, which another tab may just have changed.
+  @titles_slot.read_again()
+  renamed = copy @titles_slot.value
+
+  // A tab that was slow to hear of a deletion may have saved a draft, a best or a title after it.
+  if @shelf_slot.change(it => it.add(order, titles: renamed)) is some(id) { forget(id) }
+  own_orders.find_same(@own, order.title, order.items, order.foreman)
+    else panic("an order reads back from its code")
 }
 
 pub fn delete(id: Str) {
   @shelf_slot.change(it => it.remove(id))
+  forget(id)
+}
+
+fn forget(id: Str) {
   @slot.change(it => it.forget(id))
+  @titles_slot.change(it => it.forget(id))
 }

@@ -5,12 +5,14 @@ import ./order_codes
 import ./orders { Order }
 import ./own_orders { is_fair }
 import ./refusals { Refusal }
+import ./titles { Titles }
 
 pub const max_orders = 50
 
 pub data Shelf { codes: List<Text> = [] }
 pub Shelf is Json
 
+// Each has the title that it was shelved with.
 pub fn Shelf.orders(self) -> List<Order> {
   claim result.size <= 50 and every order in result { is_fair(order) }
   claim every i, order in result {
@@ -19,29 +21,59 @@ pub fn Shelf.orders(self) -> List<Order> {
 
   var found = List<Order>()
   for code in @codes {
-    order = order_codes.read(code) else continue
+    order = read(code) else continue
     if found.size < max_orders and found.all(other => other.id != order.id) { found.push(order) }
   }
 
   found
 }
 
-// Returns false if the order is already kept.
-pub fn Shelf.add(edit self, order: Order) -> Bool {
-  spec is_kept = any other in old @orders() { other.id == order.id }
+// Returns the id that the order is shelved under, or none if it's already kept.
+pub fn Shelf.add(edit self, order: Order, titles: Titles = Titles {}) -> Text? {
+  spec is_kept = any other in old @orders() {
+    titles.title_of(other) == order.title
+      and other.items == order.items
+      and other.foreman == order.foreman
+  }
+
   claim fails == (not is_kept and old @orders().size == 50)
-  claim if succeeds { result == not is_kept }
+  claim if succeeds { (result is none) == is_kept }
   claim if fails or is_kept {
     @codes == old @codes
   } else {
-    @codes == old @codes + [order_codes.write(order)]
+    @codes == old @codes + [order_codes.write(order) + spare_suffix(old @orders(), order.id)]
   }
 
-  kept = @orders()
-  if kept.any(other => other.id == order.id) { return false }
-  if kept.size == max_orders { fail Refusal.shelf_full }
-  @codes.push(order_codes.write(order))
-  true
+  // A new order never takes over another's draft, best or title.
+  claim if succeeds and result is some(id) {
+    every other in old @orders() { other.id != id }
+  }
+
+  shelved = @orders()
+  kept = titles.apply(shelved)
+  if own_orders.find_same(kept, order.title, order.items, order.foreman) is not none { return none }
+  if shelved.size == max_orders { fail Refusal.shelf_full }
+  suffix = spare_suffix(shelved, order.id)
+  @codes.push(order_codes.write(order) + suffix)
+  order.id + suffix
+}
+
+// A renamed order still has the id that its old link gives. So if that link is shelved again, its
+// code and its id both get a suffix, such as ".2".
+fn spare_suffix(shelved: [Order], id: Str) -> Text {
+  var suffix = "", count = 1
+  while shelved.any(other => other.id == id + suffix) {
+    count += 1
+    suffix = ".{count}"
+  }
+
+  suffix
+}
+
+fn read(code: Str) -> Order? {
+  suffix_at = code.find('.') else code.size
+  order = try order_codes.read(code[..suffix_at])
+  Order { ..order, id: order.id + code[suffix_at..] }
 }
 
 pub fn Shelf.remove(edit self, id: Str) {
@@ -50,4 +82,4 @@ pub fn Shelf.remove(edit self, id: Str) {
   @codes.retain(code => not is_code_of(code, id))
 }
 
-fn is_code_of(code: Str, id: Str) -> Bool { order_codes.read(code)?.id == id }
+fn is_code_of(code: Str, id: Str) -> Bool { read(code)?.id == id }

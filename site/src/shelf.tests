@@ -5,20 +5,20 @@ fn titles(shelf: Shelf) -> List<Text> { shelf.orders().map(order => order.title)
 test "orders stay oldest first, as others come and go" {
   var shelf = shelf_of(3)
   shelf.remove(row_order("Row 1").id)
-  expect shelf.add(row_order("New"))
+  expect shelf.add(row_order("New")) == row_order("New").id
   expect titles(shelf) == ["Row 2", "Row 3", "New"]
 }
 
 test "an order that's kept isn't added again or changed, even at fifty" {
   var shelf = shelf_of(each(1, 50))
   before = copy shelf
-  expect not shelf.add(Order { ..row_order("Row 1"), delivered: rows(1, 10, 30).poses() })
+  expect shelf.add(Order { ..row_order("Row 1"), delivered: rows(1, 10, 30).poses() }) is none
   expect shelf == before
 }
 
 test "a fiftieth order is kept, and one more is refused" {
   var shelf = shelf_of(49)
-  expect shelf.add(row_order("Row 50"))
+  expect shelf.add(row_order("Row 50")) == row_order("Row 50").id
   expect shelf.add(row_order("Row 51")) fails Refusal.shelf_full
   expect shelf == shelf_of(50)
 }
@@ -32,4 +32,56 @@ test "a saved order that's damaged, unfair or doubled is passed over" {
   expect titles(shelf) == ["Row 1", "Row 2"]
   shelf.remove(row_order("Row 1").id)
   expect titles(shelf) == ["Row 2"]
+}
+
+test "a renamed order is known by its new title, and its old one is a different order" {
+  var shelf = shelf_of(1), renamed = Titles {}
+  renamed.rename(shelf.orders(), row_order("Row 1").id, "Line")
+  expect shelf.add(row_order("Line"), titles: renamed) is none
+  id = shelf.add(row_order("Row 1"), titles: renamed) else panic("it's a new order")
+  expect id != row_order("Row 1").id and shelf.add(row_order("Row 1"), titles: renamed) is none
+  second = Order { ..row_order("Row 1"), id }
+  expect renamed.apply(shelf.orders()) == [Order { ..row_order("Row 1"), title: "Line" }, second]
+  shelf.remove(row_order("Row 1").id)
+  expect shelf.orders() == [second]
+}
+
+type Step = add(Name) | rename(Place, Name) | remove(Place)
+type Name = rwo | row | line
+type Place = Int where 0 <= it < 3
+
+// In the model, every order is the same row, so its title alone says which order it is.
+test "adding, renaming and removing match a plain list of titles and ids" (steps: List<Step>) {
+  set_time_limit(120s)
+  var shelf = Shelf {}, renamed = Titles {}, names = List<Text>(), ids = List<Text>()
+  for step in steps {
+    match step {
+      :add(name) => {
+        added = shelf.add(row_order(name.name), titles: renamed)
+        expect (added is none) == names.has(name.name)
+        id = added else continue
+        expect not ids.has(id)
+        names.push(name.name)
+        ids.push(id)
+      }
+      :rename(place, name) => {
+        id = ids.get(place) else continue
+        if names[place] != name.name and names.has(name.name) {
+          expect renamed.rename(shelf.orders(), id, name.name) fails Refusal.order_doubled
+        } else {
+          renamed.rename(shelf.orders(), id, name.name)
+          names[place] = name.name
+        }
+      }
+      :remove(place) => {
+        if place >= ids.size { continue }
+        shelf.remove(ids[place])
+        renamed.forget(ids.remove(place))
+        _ = names.remove(place)
+      }
+    }
+
+    expect renamed.apply(shelf.orders()).map(order => (order.id, order.title))
+      == List.filled_by(ids.size, i => (ids[i], names[i]))
+  }
 }

@@ -37,6 +37,6 @@ fn published() -> Order {
   title = item_rules.tidied(saves.bench_title)
 
   // An order that's kept has its delivery already, even one that the search would miss.
-  saves.find(own_orders.id_for(title, game.load))
+  own_orders.find_same(saves.own, title, game.load.items(), game.load.poses())
     else saves.shelve(own_orders.publish(title, game.load))
 }
