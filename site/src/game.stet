@@ -100,6 +100,11 @@ pub fn catch_up() {
   @history.clear()
 }
 
+pub fn rename(id: Str, typed: Str) {
+  saves.rename(id, typed)
+  catch_up()
+}
+
 pub fn delete(id: Str) {
   saves.delete(id)
   catch_up()

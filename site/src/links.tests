@@ -3,7 +3,7 @@ import test_tabs { BrowserTab, css, open_tab }
 import ./order_book
 import ./own_orders
 import ./pieces { Pose }
-import ./playing { heading, near_misses, open_saved, piece, place_of, reading }
+import ./playing { heading, near_misses, open_saved, piece, place_of, reading, save_of }
 import ./progress { Progress }
 import ./samples { row_of_three, row_order, rows, shelf_of }
 
@@ -16,10 +16,6 @@ fn own_titles(tab: BrowserTab) -> List<Text> {
   titles = tab.texts(css(".own .bay strong"))
   tab.click("Close")
   titles
-}
-
-fn save_of(tab: BrowserTab) -> List<Text?> {
-  tab.stored_keys(:local).sorted().map(key => tab.stored(:local, key))
 }
 
 test "a link opens the order in a new browser, as it was delivered and with no progress" {

@@ -8,6 +8,7 @@ import ./links { CopyLink }
 import ./load { Load }
 import ./order_book
 import ./orders { Order }
+import ./rename_form { RenameForm }
 import ./saves
 import ./scenery
 import ./shelf
@@ -115,6 +116,8 @@ view Bay(order: Order, number: Int, on.choose) {
 }
 
 view OwnActions(order: Order) {
+  var is_renaming = false
+
   fn ask_to_delete() {
     is_sure = await dialog.confirm(
       "Delete “{order.title}”?",
@@ -127,10 +130,17 @@ view OwnActions(order: Order) {
 
   <div class="own-actions">
     <CopyLink class="ghost small" order={order}/>
+    <button class="ghost small" aria-label="Rename {order.title}" on.click={@is_renaming = true}>
+      <Icon name={icons.pencil}/>
+      "Rename"
+    </button>
     <button class="ghost small" aria-label="Delete {order.title}" on.click={await ask_to_delete()}>
       <Icon name={icons.trash_2}/>
       "Delete"
     </button>
+    if @is_renaming {
+      <RenameForm order={order} on.close={@is_renaming = false}/>
+    }
   </div>
 }
 

@@ -115,3 +115,19 @@ pub fn open_saved(saved: Progress, has_touch: Bool = false, own: Shelf? = none) 
   tab.visit("/")
   tab
 }
+
+pub fn publish_as(tab: BrowserTab, title: Str) {
+  tab.type("Title", title)
+  tab.click("Publish")
+}
+
+// Packs the order that's open, as another tab might.
+pub fn set_out(tab: BrowserTab, load: Load) {
+  var saved = json.decode<Progress>(tab.stored(:local, "progress") else "")
+  saved.drafts[saved.current] = load.poses()
+  tab.store(:local, "progress", json.encode(saved))
+}
+
+pub fn save_of(tab: BrowserTab) -> List<Text?> {
+  tab.stored_keys(:local).sorted().map(key => tab.stored(:local, key))
+}

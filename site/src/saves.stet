@@ -70,6 +70,15 @@ pub fn shelve(order: Order) -> Order {
     else panic("an order reads back from its code")
 }
 
+pub fn rename(id: Str, typed: Str) {
+  // Another tab may just have deleted this order, or made the one that it would double.
+  @shelf_slot.read_again()
+  @titles_slot.read_again()
+  var renamed = copy @titles_slot.value
+  renamed.rename(@shelved, id, typed)
+  if renamed != @titles_slot.value { @titles_slot.set(renamed) }
+}
+
 pub fn delete(id: Str) {
   @shelf_slot.change(it => it.remove(id))
   forget(id)

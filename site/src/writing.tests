@@ -5,7 +5,7 @@ import ./bench { Bench }
 import ./order_book
 import ./playing {
   alert, carry, drag, heading, listed, open_bench, open_order, open_saved, piece, place_of,
-  point_at, reading, start_bench_from, verdict, wrap_and_wait,
+  point_at, publish_as, reading, set_out, start_bench_from, verdict, wrap_and_wait,
 }
 import ./progress { Progress }
 import ./samples { dozen_drums, row_of_three, rows, shelf_of }
@@ -90,11 +90,6 @@ test "two tabs share one bench, even if one removes what the other is dragging" 
   expect place_of(other, "A") == "translate(-200 -20) rotate(0)"
 }
 
-fn publish_as(tab: BrowserTab, title: Str) {
-  tab.type("Title", title)
-  tab.click("Publish")
-}
-
 fn totals(tab: BrowserTab) -> Text {
   tab.click("Orders")
   shown = tab.texts(css(".totals"))[0]
@@ -132,13 +127,6 @@ test "the foreman's three drums are published as Trio, and play like one of the 
   expect tab.is_visible("Film: 3 yd 12 in") and reading(tab) == "9.2 in to spare"
   for button in ["Orders", "Write an order"] { tab.click(button) }
   expect reading(tab) == "110.8 in needed" and tab.value("Title") == " Trio "
-}
-
-// Packs the order that's open, as another tab might.
-fn set_out(tab: BrowserTab, load: Load) {
-  var saved = json.decode<Progress>(tab.stored(:local, "progress") else "")
-  saved.drafts[saved.current] = load.poses()
-  tab.store(:local, "progress", json.encode(saved))
 }
 
 test "a loose item or too short a list stops Publish, which says why" {
