@@ -1,16 +1,19 @@
 // Renaming an order, through the page.
-import test_tabs { BrowserTab, css }
+import json
+import test_tabs { BrowserTab, css, open_tab, wait }
 import ./load { Load }
 import ./order_book
+import ./order_codes
 import ./own_orders
 import ./pieces { Pose }
 import ./playing {
-  alert, heading, open_bench, open_saved, piece, place_of, publish_as, reading, save_of, set_out,
-  start_bench_from,
+  alert, carry, heading, open_bench, open_saved, piece, place_of, point_at, publish_as, reading,
+  save_of, set_out, start_bench_from,
 }
 import ./progress { Progress }
-import ./samples { crates, row_of_three }
+import ./samples { crates, row_of_three, row_order, shelf_of }
 import ./shelf { Shelf }
+import ./titles { Titles }
 
 with test_tabs
 
@@ -24,17 +27,17 @@ fn wrap_as(tab: BrowserTab, load: Load) {
   tab.click("Wrap it")
 }
 
-// These two leave Orders open.
+// This leaves Orders open.
 fn rename(tab: BrowserTab, from: Str, to: Str) {
   for button in ["Orders", "Rename {from}"] { tab.click(button) }
   tab.type(field(), to)
   tab.click("Save")
 }
 
+fn trio() -> Order { own_orders.publish("Trio", order_book.all[0].foreman_load()) }
+
 fn open_form_for_trio() -> BrowserTab {
-  var own = Shelf {}
-  _ = own.add(own_orders.publish("Trio", order_book.all[0].foreman_load()))
-  tab = open_saved(Progress {}, own: own)
+  tab = open_saved(Progress {}, own: Shelf { codes: [order_codes.write(trio())] })
   for button in ["Orders", "Rename Trio"] { tab.click(button) }
   tab
 }
@@ -133,4 +136,193 @@ test "Enter saves 24 letters, or a change of case, and the focus goes back to Re
   tab.press("enter")
   expect tab.count(field()) == 0 and bays(tab) == ["1. {title} Waiting"]
   expect tab.is_focused("Rename {title}") and heading(tab) == "Three Drums"
+}
+
+fn copy_link(tab: BrowserTab) -> Text {
+  tab.click(css(".clipboard button", text: "Copy link"))
+  "/#{(tab.copied() else "").cut('#').1 else panic("no link was copied")}"
+}
+
+test "a link has the title that the order had when it was copied" {
+  set_time_limit(120s)
+  title = "Zoë & <b>#1</b> 100%?"
+  tab = open_bench(row_of_three())
+  publish_as(tab, "Rwo")
+  delivered = places(tab)
+  wrap_as(tab, row_of_three())
+  earlier = copy_link(tab)
+  rename(tab, "Rwo", title)
+  tab.click("Close")
+  later = copy_link(tab)
+  tab.click("Orders")
+  tab.click(css("button.bay", showing: "Spooning"))
+  tab.visit(later)
+  expect heading(tab) == title and tab.is_visible("Your best: 8.0 in")
+  expect tab.is_visible("Your order 1 of 1")
+  for (link, shown, browser) in [(later, title, "new"), (earlier, "Rwo", "another")] {
+    friend = open_tab(link, browser: browser)
+    expect heading(friend) == shown and places(friend) == delivered
+    expect friend.count(css(".best")) == 0
+  }
+}
+
+// The page is at Row 1, which is packed as three quarters of a square, and has that as its best.
+fn open_wrapped_row(order_count: Int) -> BrowserTab {
+  var saved = Progress {}
+  saved.keep_draft(row_order("Row 1").id, three_quarters().poses())
+  saved.record(row_order("Row 1"), three_quarters().poses())
+  open_saved(saved, own: shelf_of(order_count))
+}
+
+test "an earlier link is a different order, and deleting either leaves the other as it was" {
+  set_time_limit(120s)
+  tab = open_wrapped_row(1)
+  earlier = copy_link(tab)
+  rename(tab, "Row 1", "Line")
+  tab.visit(earlier)
+  expect heading(tab) == "Row 1" and reading(tab) == "32.0 in short"
+  tab.press_in(piece("C"), "left")
+  tab.reload()
+  expect heading(tab) == "Row 1" and reading(tab) == "30.0 in short"
+  tab.click("Orders")
+  expect bays(tab) == ["1. Line ★★★ 13.8 in", "2. Row 1 Waiting"]
+  (deleted, left, tape) = each(
+    ("Line", "1. Row 1 Waiting", "30.0 in short"),
+    ("Row 1", "1. Line ★★★ 13.8 in", "13.8 in to spare"),
+  )
+
+  tab.click("Delete {deleted}")
+  tab.click(css(".confirm .danger"))
+  expect bays(tab) == [left]
+  tab.click(css(".own .bay"))
+  expect reading(tab) == tape
+}
+
+test "the bench publishes a new order under the old title, and opens the renamed one under the new" {
+  set_time_limit(120s)
+  tab = open_bench(row_of_three())
+  publish_as(tab, "Rwo")
+  rename(tab, "Rwo", "Row")
+  tab.click("Write an order")
+  expect tab.value("Title") == "Rwo"
+  tab.click("Publish")
+  expect heading(tab) == "Rwo" and tab.is_visible("Your order 2 of 2")
+  for button in ["Orders", "Write an order"] { tab.click(button) }
+  publish_as(tab, "Row")
+  expect heading(tab) == "Row" and tab.is_visible("Your order 1 of 2")
+}
+
+test "a rename that would make two orders the same is refused, and both are kept" {
+  set_time_limit(120s)
+  tab = open_wrapped_row(2)
+  rename(tab, "Row 1", "Row 2")
+  expect alert(tab) == "You already have this same order under that title. Choose another."
+  tab.click("Cancel")
+  expect bays(tab) == ["1. Row 1 ★★★ 13.8 in", "2. Row 2 Waiting"]
+}
+
+test "a tab carries on under a title that's given in another, with its layout, chalk and Undo" {
+  set_time_limit(120s)
+  order = trio()
+  first = open_tab("/#order={order_codes.write(order)}")
+  first.click("Hint")
+  delivered = place_of(first, "Pickles")
+  first.press_in(piece("Pickles"), "left")
+  (moved, chalk) = (place_of(first, "Pickles"), first.attribute(css(".chalk polygon"), "points"))
+  expect moved != delivered and chalk is not none
+  second = open_tab("/")
+  rename(second, "Trio", "Three Tubs")
+  expect heading(first) == "Three Tubs" and place_of(first, "Pickles") == moved
+  expect first.attribute(css(".chalk polygon"), "points") == chalk
+  first.click("Undo")
+  expect place_of(first, "Pickles") == delivered
+  wrap_as(first, order.foreman_load())
+  first.click("Orders")
+  for tab in [first, second] { expect bays(tab) == ["1. Three Tubs ★★★ 11.2 in"] }
+  first.click("Delete Three Tubs")
+  first.click(css(".confirm .danger"))
+  for tab in [first, second] {
+    tab.reload()
+    tab.click("Orders")
+    expect heading(tab) == "Three Drums" and bays(tab) == []
+  }
+
+  expect first.stored(:local, "titles") == json.encode(Titles {})
+}
+
+test "the tab that renames the order it's playing keeps its chalk and Undo too" {
+  set_time_limit(120s)
+  tab = open_wrapped_row(1)
+  tab.click("Hint")
+  tab.press_in(piece("A"), "left")
+  rename(tab, "Row 1", "Line")
+  expect tab.attribute(css(".own .bay"), "aria-current") == "true"
+  for button in ["Close", "Undo"] { tab.click(button) }
+  expect reading(tab) == "13.8 in to spare" and tab.count(css(".chalk")) == 1
+}
+
+test "another tab's rename doesn't end a drag or a spin" {
+  set_time_limit(120s)
+  first = open_wrapped_row(1)
+  second = open_tab("/")
+  carry(first, (0, 200), (0, 400))
+  rename(second, "Row 1", "Line")
+  point_at(first, (0, 220))
+  first.pointer_up()
+  expect heading(first) == "Line" and place_of(first, "C") == "translate(0 220) rotate(0)"
+  first.set_frame_rate(4)
+  first.click("Wrap it")
+  second.click("Close")
+  rename(second, "Line", "Ell")
+  wait(5s)
+  expect heading(first) == "Ell" and first.count(css(".score")) == 1
+}
+
+test "a form whose order is deleted in another tab closes, and brings nothing back" {
+  set_time_limit(120s)
+  is_heard = each(true, false)
+  tab = open_form_for_trio()
+  tab.type(field(), "Duo")
+  tab.store(:local, "orders", json.encode(Shelf {}), is_heard: is_heard)
+  if not is_heard { tab.click("Save") }
+  expect tab.count(field()) == 0 and bays(tab) == [] and tab.stored(:local, "titles") is none
+}
+
+test "a link or a rename goes by a title that the tab hasn't yet heard of" {
+  set_time_limit(120s)
+  tab = open_wrapped_row(2)
+  var renamed = Titles {}
+  renamed.by_id[row_order("Row 1").id] = "Line"
+  tab.store(:local, "titles", json.encode(renamed), is_heard: false)
+  if each(true, false) {
+    tab.visit("/#order={order_codes.write(row_order("Line"))}")
+    tab.click("Orders")
+    expect bays(tab) == ["1. Line ★★★ 13.8 in", "2. Row 2 Waiting"]
+  } else {
+    rename(tab, "Row 2", "Other")
+    expect bays(tab) == ["1. Line ★★★ 13.8 in", "2. Other Waiting"]
+  }
+}
+
+test "a title that outlived its order isn't given to that order's link" {
+  tab = open_wrapped_row(1)
+  rename(tab, "Row 1", "Line")
+
+  // An earlier version of the page deletes an order without its title.
+  tab.store(:local, "orders", json.encode(Shelf {}))
+  tab.visit("/#order={order_codes.write(row_order("Row 1"))}")
+  expect heading(tab) == "Row 1" and tab.count(css(".best")) == 0
+}
+
+test "a title that couldn't be saved is kept, and is saved once there's room" {
+  set_time_limit(120s)
+  tab = open_wrapped_row(2)
+  tab.set_storage_full(true)
+  rename(tab, "Row 1", "Line")
+  tab.click("Close")
+  tab.set_storage_full(false)
+  rename(tab, "Row 2", "Other")
+  tab.reload()
+  tab.click("Orders")
+  expect bays(tab) == ["1. Line ★★★ 13.8 in", "2. Other Waiting"]
 }
