@@ -1,11 +1,13 @@
 // What has to be in view together on a small screen. A touch screen gets larger buttons.
-import test_tabs { BoundingBox, BrowserTab, css }
+import json
+import test_tabs { BoundingBox, BrowserTab, css, open_blank_tab }
 import ./load { Load }
 import ./order_book
+import ./order_codes
 import ./playing {
   alert, heading, is_inside, listed, open_bench, open_order, reading, verdict, wrap_and_wait,
 }
-import ./samples { dozen_drums }
+import ./samples { dozen_drums, shelf_of }
 
 with test_tabs
 
@@ -142,4 +144,49 @@ test "on a phone, a finger can spike each corner of the thinnest plank, and a re
   tab.type("Name", "Oar")
   tab.tap("Add")
   expect listed(tab) == ["Oar 4 bare corners"]
+}
+
+const first_link: [u8] = embed "golden/first_link.txt"
+
+// This is written as the version before Rename saved it. The seventh of its fifty orders is the
+// first version's link, with the foreman's layout as its best.
+fn open_full_shelf() -> BrowserTab {
+  var codes = shelf_of(49).codes
+  codes.insert(6, first_link.utf8_lossy().trim())
+  id = "own-fQAHImWeA3ymjawcF9ea2ZdkWb30MSyqvZuhnbBH0wg"
+  best = json.encode(order_book.all[7].foreman)
+  tab = open_blank_tab()
+  tab.add_touch_screen()
+  tab.store(:local, "orders", `{"codes":` + json.encode(codes) + "}")
+  tab.store(:local, "progress", `{"current":"","drafts":{},"bests":{"` + id + `":` + best + "}}")
+  tab.visit("/")
+  tab
+}
+
+test "on a phone held either way, a finger renames the seventh of an earlier save's fifty orders" {
+  set_time_limit(120s)
+  size = each((390, 800), (667, 375))
+  seventh = ".own [role=group]:nth-child(7)"
+  tab = open_full_shelf()
+  tab.resize(size.0, size.1)
+  tab.set_reduced_motion(true)
+  tab.tap("Orders")
+  expect tab.count(css("button", text: "Rename")) == 50
+    and tab.count(css(".own button", text: "Rename")) == 50
+  tab.tap("Rename Zoë's band")
+  tab.type("Title", "W".repeat(25))
+  tab.tap("Save")
+  expect_in_view(tab, size, [".rename-form"])
+  expect_in_view(tab, size, [".rename-form :is(h2, label, [role=alert], button)"])
+  expect tab.count(css(".rename-form :is(h2, label, [role=alert], button)")) == 5
+  tab.type("Title", "W".repeat(24))
+  tab.tap("Save")
+  expect tab.count(css(".own .bay")) == 50
+  expect tab.texts(css("{seventh} .bay")) == ["7. {"W".repeat(24)} ★★★ 14.5 in"]
+  expect not tab.overflows_horizontally(css("dialog, .own .bay, .own-actions"))
+  tab.tap("Delete {"W".repeat(24)}")
+  tab.tap("Cancel")
+  expect_in_view(tab, size, ["{seventh} .own-actions > button"])
+  tab.tap(css("{seventh} button", text: "Copy link"))
+  expect order_codes.read((tab.copied() else "").cut('=').1 else "")?.title == "W".repeat(24)
 }

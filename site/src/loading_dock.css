@@ -33,7 +33,13 @@ h2 { color: var(--hazard); font-size: min(2rem, 7vw) }
 .own small { margin-left: 0.4em; font: 0.875rem var(--font-sans); text-transform: none }
 .own [role="group"] { display: grid; grid-template: 1fr / minmax(0, 1fr) }
 .own-actions { display: flex; flex-wrap: wrap; justify-content: space-evenly; margin-top: 0.2rem }
-.own-actions > button { gap: 0.2rem; padding-inline: 0.15rem; font-size: 0.75rem }
+/* With each icon above its label, the three fit under one order. */
+.own-actions > button {
+  flex-direction: column;
+  gap: 0.1rem;
+  padding: 0.3rem 0.1rem;
+  font-size: 0.75rem;
+}
 
 svg { width: 100%; height: auto; aspect-ratio: 1; overflow: visible }
 svg :global(text) { display: none }
