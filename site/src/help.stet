@@ -32,6 +32,10 @@ pub view Help(on.close) {
       "link gives an address that holds the whole order, and none of your progress. Whoever opens "
       "it gets the order in their own list."
     </p>
+    <p>
+      "Rename, in Orders, changes the title of one of your orders, which keeps its best and its "
+      "stars. A link that was copied earlier has the old title, and counts as a different order."
+    </p>
   </Dialog>
 }
 

@@ -14,10 +14,10 @@ test "the help gives the rules and the keys, which don't reach the pallet behind
   expect place_of(tab, "Pickles") == "translate(170 410) rotate(0)"
 }
 
-test "the help explains writing and sharing an order" {
+test "the help explains writing, sharing and renaming an order" {
   tab = open_tab("/")
   tab.click("How to play")
-  for words in ["Write an order", "Publish", "Copy link"] {
+  for words in ["Write an order", "Publish", "Copy link", "Rename"] {
     expect tab.has_text(css("dialog"), words)
   }
 }
