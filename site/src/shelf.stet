@@ -30,12 +30,7 @@ pub fn Shelf.orders(self) -> List<Order> {
 
 // Returns the id that the order is shelved under, or none if it's already kept.
 pub fn Shelf.add(edit self, order: Order, titles: Titles = Titles {}) -> Text? {
-  spec is_kept = any other in old @orders() {
-    titles.title_of(other) == order.title
-      and other.items == order.items
-      and other.foreman == order.foreman
-  }
-
+  spec is_kept = titles.has(old @orders(), order.title, order)
   claim fails == (not is_kept and old @orders().size == 50)
   claim if succeeds { (result is none) == is_kept }
   claim if fails or is_kept {

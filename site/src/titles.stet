@@ -4,6 +4,7 @@ import json { Json }
 import ./item_rules
 import ./orders { Order }
 import ./own_orders
+import ./progress { Progress }
 import ./refusals { Refusal }
 
 pub data Titles { by_id: Map<Text, Text> = Map() }
@@ -14,6 +15,7 @@ pub fn Titles.apply(self, shelved: [Order]) -> List<Order> {
   // Whatever was saved, each order keeps its place and everything but its title.
   claim result.size == shelved.size
   claim every i, order in shelved { result[i] == Order { ..order, title: @title_of(order) } }
+  claim every i, order in shelved { own_orders.is_fair(result[i]) == own_orders.is_fair(order) }
 
   shelved.map(order => Order { ..order, title: @title_of(order) })
 }
@@ -27,6 +29,25 @@ pub fn Titles.title_of(self, order: Order) -> Text {
 }
 
 pub fn Titles.rename(edit self, shelved: [Order], id: Str, typed: Str) {
+  spec wanted = item_rules.tidied(typed)
+  spec target = shelved.first_where(other => other.id == id)
+  claim if target is none { fails }
+  claim if fails { identical(self, old self) }
+  claim if target is some(order) {
+    if wanted == item_rules.tidied(old @title_of(order)) {
+      succeeds and identical(self, old self)
+    } else {
+      succeeds == (item_rules.is_label(wanted, 24) and not (old self).has(shelved, wanted, order))
+        and (fails or @title_of(order) == wanted)
+    }
+  }
+
+  // No other order's title changes.
+  claim every other: Order { other.id == id or @title_of(other) == old @title_of(other) }
+
+  // If every order could be told from the rest, it still can, so no order's link opens another.
+  claim if are_apart(old self, shelved) { are_apart(self, shelved) }
+
   kept = @apply(shelved)
   order = kept.first_where(other => other.id == id) else fail Refusal.order_gone
   title = item_rules.tidied(typed)
@@ -46,4 +67,37 @@ pub fn Titles.forget(edit self, id: Str) {
   claim every other: Text { other == id or @by_id.get(other) == (old @by_id).get(other) }
 
   _ = @by_id.swap_remove(id)
+}
+
+// Whatever titles are saved, and whatever progress, an order's draft, best and stars are the same.
+pub proof fn keeps_progress(titles: Titles, shelved: [Order], i: Int, saved: Progress, spare: Int) {
+  require 0 <= i < shelved.size
+
+  spec order = shelved[i]
+  spec renamed = titles.apply(shelved)[i]
+  claim saved.draft(renamed) == saved.draft(order)
+  claim saved.best_load(renamed) == saved.best_load(order)
+  claim saved.best_score(renamed) == saved.best_score(order)
+  claim renamed.stars_for(spare) == order.stars_for(spare)
+}
+
+// What follows states the rules for the prover, apart from the code that applies them.
+
+// One of the orders goes by this title, and has the same items and foreman's layout as `like`.
+pub spec fn Titles.has(self, shelved: [Order], title: Str, like: Order) -> Bool {
+  any other in shelved {
+    @title_of(other) == title and other.items == like.items and other.foreman == like.foreman
+  }
+}
+
+spec fn are_apart(titles: Titles, shelved: [Order]) -> Bool {
+  every i, a in shelved {
+    every j, b in shelved {
+      i == j
+        or (a.id != b.id
+          and (titles.title_of(a) != titles.title_of(b)
+            or a.items != b.items
+            or a.foreman != b.foreman))
+    }
+  }
 }
