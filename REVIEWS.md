@@ -1,0 +1,41 @@
+# Reviews
+
+## 2027-01-08, after Rename
+
+### Bugs
+
+**1. Opening a link while another tab saves loses an order or a best, without a word.**
+
+- *Input:* open two different order links in two tabs together, by middle-clicking both on another page, or by sending two tabs to them at once.
+  - *Right answer:* both are in Your orders, and each tab plays its own. README.md says "Opening one adds the order and opens it".
+  - *What it did:* kept only one. The other tab showed Three Drums, with no message and no link left in its address. With nothing saved, clicks with no pause between them lost an order 4 times in 4, and clicks 0.15 s apart never did. With 48 orders of twelve drums kept, clicks 0.15 s apart lost one 4 times in 4, and 0.3 s apart never did. Of five links opened at once, one or two were kept.
+- *Input:* keep 48 such orders, and have the foreman's Three Drums ready to wrap, with no best. Send a second tab to a new order's link, and press Wrap it in the first 0.1 to 0.3 s later.
+  - *Right answer:* a best of 9.2. README.md says that opening one order never changes another's draft or best.
+  - *What it did:* said "Shipped with 9.2 in left", but showed no best, and the save had none, 5 times in 5. With no orders kept, it did so only at 0.1 s.
+
+**2. Undo at the bench stops short (minor).**
+
+- *Input:* at the bench, start afresh from Spooning, and then from Three Drums. Pick Pickles, hold Shift+Left until it has gone 25 inches, and Shift+Right until it's back. Undo as far as it goes.
+- *Right answer:* Spooning's items come back. README.md says "Undo covers every change to its items, until the bench is left or another tab changes them", and Start afresh says "You can undo this".
+- *What it did:* Undo went gray after the 1,000 nudges, with the three drums still there. The earlier bench is gone.
+
+### For the owner to decide
+
+README.md names or allows each of these, and each was seen.
+
+- **A rename can be refused for a repeated title,** if the other order has the same items and foreman's layout. The ticket says that titles may repeat. A player who has already published "Rwo" again as "Row" will meet this.
+- **A damaged save hides every best, and the page doesn't say so.** With one draft's turn set to 24 by hand, all the orders were Waiting. The old text is set aside, but the page has no way to get it back.
+- **A tab with the version before Rename can delete the wrong order.** Rename Rwo to Row, and follow Rwo's earlier link, so that there are two. The old tab lists one "Rwo". Deleting it there deletes Row and its best, and leaves Rwo.
+- **A title can be invisible.** A zero-width space alone counts as one character, and is accepted.
+
+### What was tried, and held
+
+All but the turns were tried on the built page in Chromium.
+
+- **The proved rules:** 840 random drags, turns, keys and undos over the twelve orders. After each, a separate model checked the tape, each Loose and bare stamp, Wrap it, overlaps and the pallet's edge. Every draft and best came back after a reload.
+- **Turns:** none of the 41 refused turns of 15 degrees in the foreman's layouts had room, on a grid of tenths of an inch.
+- **Rename:** by mouse, keys and touch, at 390 by 800 and 667 by 375, with fifty orders, and by a double click on Save. Titles had emoji, loose accents, markup, right-to-left marks and odd spaces. No key reached the pallet from a dialog.
+- **Saves:** a renamed order's earlier link, a save from the version before Rename, going Back to a page after another tab had wrapped and renamed its order, and full storage, which is reported.
+- **The bench:** copying each of the twelve and reloading, and adding to and publishing crowded pallets. Nothing that was timed, there or with fifty orders, took over half a second.
+
+Other browsers, a real phone, sound and a screen reader weren't tried.
