@@ -22,7 +22,9 @@ pub var phase = Phase.packing
 pub var selected: Int? = none
 pub var grip: Grip? = none
 pub var hint_count = 0
-pub var history = History<Load>.new()
+
+// Undo goes all the way back, so no step is ever forgotten.
+pub var history = History<Load>.new(max_steps: Size.largest())
 
 // Whether the player's last action was a turn that had no room. The count tells one such turn from
 // the next, so that each is announced.
