@@ -1,6 +1,8 @@
 import test_tabs { BrowserTab, css }
 import ./order_book
-import ./playing { open_order, piece, wrap_and_wait }
+import ./playing { open_order, open_saved, piece, wrap_and_wait }
+import ./progress { Progress }
+import ./samples { row_order, shelf_of }
 
 with test_tabs
 
@@ -17,4 +19,32 @@ test "an earned star is solid, and an unearned one is hollow" {
   for _ in 0..inches_down { tab.press_in(piece("Pickles"), "down") }
   wrap_and_wait(tab)
   expect tab.is_visible("Your best: {score} in") and rows_of_stars(tab) == [stars, stars, stars]
+}
+
+fn star_count(tab: BrowserTab, selector: Str, star: Str) -> Int {
+  tab.texts(css(selector)).join("").split_text(star).list().size - 1
+}
+
+// The stars on the tape aren't a score's. They label its scale, where the needle shows the score.
+test "whatever the score, the page has just as many solid and hollow stars as its scores call for" {
+  set_time_limit(120s)
+  order = each(order_book.all[0], row_order("Row 1"))
+  var saved = Progress { current: order.id }
+  var poses = copy order.foreman
+
+  // These leave three stars, two and one.
+  if order.title == "Row 1" {
+    poses[2].at.x += 30 * each(0..3)
+  } else {
+    poses[2].at.y += 40 * each(0..3)
+  }
+
+  saved.drafts[order.id] = poses
+  tab = open_saved(saved, own: shelf_of(1))
+  wrap_and_wait(tab)
+  tab.click("Orders")
+  earned = order.stars_for(order.inspect(saved.draft(order)).spare)
+  rows = tab.count(css("[aria-label='{earned} of 3 stars']"))
+  expect rows >= 3 and star_count(tab, "body", "☆") == rows * (3 - earned)
+  expect star_count(tab, "body", "★") - star_count(tab, ".tape", "★") == rows * earned
 }
