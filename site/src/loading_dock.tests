@@ -68,7 +68,7 @@ test "the player's orders follow the twelve, with their own bests, and aren't in
   tab = open_saved(saved, own: shelf_of(2))
   tab.click("Orders")
   expect tab.texts(css("button.bay"))[11..]
-    == ["12. Closing Time Waiting", "1. Row 1 Waiting", "2. Row 2 ★★★ 5.9 in"]
+    == ["12. Closing Time Waiting", "1. Row 1 Waiting", "2. Row 2 ★★☆ 5.9 in"]
   expect tab.name_of(css(".own .stars")) == "2 of 3 stars"
   expect tab.texts(css(".totals")) == ["0 of 12 shipped · 0 of 36 stars · 0.0 in of film saved"]
 }

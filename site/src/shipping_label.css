@@ -26,7 +26,8 @@
     repeating-linear-gradient(90deg, #000 0 3px, #0000 0 11px);
 }
 
-.stars span { display: inline-block; color: #8885 }
+/* In bold, a small hollow star all but fills in. */
+.stars span { display: inline-block; color: #888; font-weight: 400 }
 .stars .earned { color: #eba80c }
 
 @media (prefers-reduced-motion: no-preference) {

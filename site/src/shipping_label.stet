@@ -12,6 +12,8 @@ pub view ShippingLabel(order: Order, spare: Int) {
 
 pub view StarRow(stars: Int) {
   <span class="stars" role="img" aria-label="{stars} of 3 stars">
-    for i in 0..3 { <span class.earned={i < stars}>"★"</span> }
+    for i in 0..3 {
+      if i < stars { <span class="earned">"★"</span> } else { <span>"☆"</span> }
+    }
   </span>
 }
