@@ -1,22 +1,13 @@
 import json
-import test_tabs { BrowserTab, css, open_tab }
+import test_tabs { css, open_tab }
 import ./order_book
 import ./own_orders
 import ./pieces { Pose }
-import ./playing { heading, near_misses, open_saved, piece, place_of, reading, save_of }
+import ./playing { heading, link_to, near_misses, open_saved, own_titles, piece, place_of, reading, save_of }
 import ./progress { Progress }
 import ./samples { row_of_three, row_order, rows, shelf_of }
 
 with test_tabs
-
-fn link_to(order: Order) -> Text { "/#order={order_codes.write(order)}" }
-
-fn own_titles(tab: BrowserTab) -> List<Text> {
-  tab.click("Orders")
-  titles = tab.texts(css(".own .bay strong"))
-  tab.click("Close")
-  titles
-}
 
 test "a link opens the order in a new browser, as it was delivered and with no progress" {
   set_time_limit(120s)

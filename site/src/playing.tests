@@ -4,6 +4,8 @@ import test_tabs { BoundingBox, BrowserTab, css, open_blank_tab, wait }
 import ./bench { Bench }
 import ./load { Load }
 import ./order_book
+import ./order_codes
+import ./orders { Order }
 import ./pieces { Pose }
 import ./progress { Progress }
 import ./shelf { Shelf }
@@ -31,6 +33,15 @@ pub fn reading(tab: BrowserTab) -> Text { tab.texts(css(".reading")).join("") }
 pub fn verdict(tab: BrowserTab) -> Text { tab.texts(css(".verdict")).join("") }
 pub fn heading(tab: BrowserTab) -> Text { tab.texts(css(".clipboard h2")).join("") }
 pub fn listed(tab: BrowserTab) -> List<Text> { tab.texts(css(".clipboard li")) }
+
+pub fn link_to(order: Order) -> Text { "/#order={order_codes.write(order)}" }
+
+pub fn own_titles(tab: BrowserTab) -> List<Text> {
+  tab.click("Orders")
+  titles = tab.texts(css(".own .bay strong"))
+  tab.click("Close")
+  titles
+}
 
 // A browser's boxes can be out by a small part of a pixel.
 pub fn is_inside(inner: BoundingBox, outer: BoundingBox) -> Bool {
