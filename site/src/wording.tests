@@ -2,6 +2,8 @@ import test_tabs { BoundingBox, BrowserTab, css, open_tab }
 import ./items { Item }
 import ./load { Load }
 import ./order_codes
+import ./orders { Order }
+import ./own_orders
 import ./pieces { Pose }
 import ./playing { is_inside, link_to, open_saved, own_titles }
 import ./progress { Progress }
@@ -46,4 +48,48 @@ test "a saved order with line breaks keeps its best, and its link adds nothing" 
   tab = open_saved(saved, own: Shelf { codes: [order_codes.write(order)] })
   tab.visit(link_to(order))
   expect tab.is_visible("Your best: 8.0 in") and own_titles(tab) == ["1. a b"]
+}
+
+// A row whose title and first name each have this in their middle.
+fn row_with(gap: Str) -> Order {
+  var row = row_order("Row")
+  row.items[0].name = "c{gap.repeat(4)}d"
+  own_orders.assemble("a{gap.repeat(4)}b", row.items, row.foreman, row.delivered)
+}
+
+// All that's shown, told to a screen reader, or put in a field, and the room that it takes.
+fn looks(tab: BrowserTab) -> Text {
+  labeled = tab.count(css("[aria-label*='a    b'], [aria-label*='c    d']"))
+  sizes =
+    tab.bounding_boxes(css("h2, strong, .name, svg text")).map(box => "{box.width} {box.height}")
+  "{tab.screen()} {labeled} {sizes.join(" ")}"
+}
+
+fn tour(gap: Str, browser: Str) -> List<Text> {
+  tab = open_tab(link_to(row_with(gap)), browser: browser)
+  var seen = List<Text>()
+  for target in [
+    "Hint",
+    "Orders",
+    css("[aria-label^=Delete]"),
+    "Cancel",
+    css("[aria-label^=Rename]"),
+    "Cancel",
+    "Write an order",
+    "Start afresh",
+    css("button.bay:last-child"),
+    css("[aria-label^='Change c']"),
+  ] {
+    tab.click(target)
+    seen.push(looks(tab))
+  }
+
+  seen
+}
+
+test "on every screen, each kind of line break in a title or a name is just like a space"
+    with test_tabs {
+  set_time_limit(120s)
+  line_break = each("\n", "\r", "\r\n", "\u{b}", "\u{c}", "\u{85}", "\u{2028}", "\u{2029}")
+  expect tour(line_break, "broken") == tour(" ", "spaced")
 }
