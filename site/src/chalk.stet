@@ -3,6 +3,7 @@ import ./drawing
 import ./items { Item, half }
 import ./orders { Order }
 import ./pieces { Piece, Pose }
+import ./wording
 
 pub view ChalkMarks(order: Order, count: Int) {
   live layout = order.foreman_load()
@@ -38,6 +39,6 @@ view Name(item: Item, pose: Pose) {
     stroke-width="20"
     paint-order="stroke"
   >
-    {item.name}
+    {wording.one_line(item.name)}
   </text>
 }

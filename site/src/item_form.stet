@@ -24,7 +24,7 @@ table usual_shape(kind: Kind) -> Shape {
 
 // `original` is none for a new item. `index` is its place on the packing list, for its paint.
 pub view ItemForm(original: Item?, index: Int, on.close) {
-  var name = original?.name else ""
+  var name = wording.one_line(original?.name else "")
   var kind = original?.shape.kind() else Kind.crate
   var sizes = typed_sizes(original?.shape else usual_shape(:crate))
   var is_wobbly = original?.is_wobbly else false
@@ -37,7 +37,7 @@ pub view ItemForm(original: Item?, index: Int, on.close) {
 
   // While a size is wrong, the picture has the usual ones.
   live item = Item {
-    name: item_rules.tidied(@name),
+    name: item_rules.tidied(wording.as_edited(original?.name else "", @name)),
     shape: @shape else usual_shape(@kind),
     is_wobbly: @is_wobbly,
     sharp_corners: @spikes,

@@ -57,7 +57,7 @@ pub view LoadingDock(on.close) {
       }
       <div class="bays">
         for index, order in saves.own {
-          <div role="group" aria-label={order.title}>
+          <div role="group" aria-label={wording.one_line(order.title)}>
             <Bay order={order} number={index + 1} on.choose={choose(order)}/>
             <OwnActions order={order}/>
           </div>
@@ -90,7 +90,7 @@ pub view FreshStart(on.close) {
       for order in order_book.all + saves.own {
         <button class="plain bay" on.click={choose(saves.saved.draft(order))}>
           <Thumbnail order={order} load={saves.saved.draft(order)} is_wrapped={false}/>
-          <strong>{order.title}</strong>
+          <strong>{wording.one_line(order.title)}</strong>
         </button>
       }
     </div>
@@ -106,7 +106,7 @@ view Bay(order: Order, number: Int, on.choose) {
       load={@best else saves.saved.draft(order)}
       is_wrapped={@best is not none}
     />
-    <strong>"{number}. {order.title} "</strong>
+    <strong>"{number}. {wording.one_line(order.title)} "</strong>
     if saves.saved.best_score(order) is some(spare) {
       <span><StarRow stars={order.stars_for(spare)}/>" {wording.inches(spare)}"</span>
     } else {
@@ -117,10 +117,11 @@ view Bay(order: Order, number: Int, on.choose) {
 
 view OwnActions(order: Order) {
   var is_renaming = false
+  live title = wording.one_line(order.title)
 
   fn ask_to_delete() {
     is_sure = await dialog.confirm(
-      "Delete “{order.title}”?",
+      "Delete “{@title}”?",
       detail: "Your draft and your best go with it.",
       accept: "Delete",
       is_destructive: true,
@@ -130,11 +131,11 @@ view OwnActions(order: Order) {
 
   <div class="own-actions">
     <CopyLink class="ghost small" order={order}/>
-    <button class="ghost small" aria-label="Rename {order.title}" on.click={@is_renaming = true}>
+    <button class="ghost small" aria-label="Rename {@title}" on.click={@is_renaming = true}>
       <Icon name={icons.pencil}/>
       "Rename"
     </button>
-    <button class="ghost small" aria-label="Delete {order.title}" on.click={await ask_to_delete()}>
+    <button class="ghost small" aria-label="Delete {@title}" on.click={await ask_to_delete()}>
       <Icon name={icons.trash_2}/>
       "Delete"
     </button>

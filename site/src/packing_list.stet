@@ -33,7 +33,7 @@ pub view PackingList(order: Order, on.clock_out) {
       </span>
       <span>"Film: {wording.yards(order.roll_inches)}"</span>
     </p>
-    <h2 class.own={@is_own}>{order.title}</h2>
+    <h2 class.own={@is_own}>{wording.one_line(order.title)}</h2>
     <p class="note">{order.note}</p>
     if @is_own { <CopyLink class="share small" order={order}/> }
     <ul>
@@ -68,7 +68,7 @@ pub view BenchList(on.start_afresh, on.write_item: Int) {
       <input
         id="order-title"
         autocomplete="off"
-        value={saves.bench_title}
+        value={wording.one_line(saves.bench_title)}
         on.input={saves.keep_bench_title(value)}
       />
     </label>
@@ -84,14 +84,14 @@ pub view BenchList(on.start_afresh, on.write_item: Int) {
         <Entry piece={piece} index={index}>
           <button
             class="ghost icon"
-            aria-label="Change {piece.item.name}"
+            aria-label="Change {wording.one_line(piece.item.name)}"
             on.click={on.write_item(index)}
           >
             <Icon name={icons.pencil}/>
           </button>
           <button
             class="ghost icon"
-            aria-label="Remove {piece.item.name}"
+            aria-label="Remove {wording.one_line(piece.item.name)}"
             on.click={game.rework(game.load.without(index))}
           >
             <Icon name={icons.trash_2}/>
@@ -166,7 +166,7 @@ view Entry(piece: Piece, index: Int, children: view()) {
     <svg class="picture" viewBox="{-@reach} {-@reach} {2 * @reach} {2 * @reach}" aria-hidden="true">
       <ItemArt item={piece.item} index={index}/>
     </svg>
-    <span class="name">"{piece.item.name} "</span>
+    <span class="name">"{wording.one_line(piece.item.name)} "</span>
     if game.report.is_loose(piece) {
       <span class="stamp fault">"Loose"</span>
     } else if @bare > 0 {

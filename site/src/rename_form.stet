@@ -6,13 +6,13 @@ import ./refusals { Refusal }
 import ./wording
 
 pub view RenameForm(order: Order, on.close) {
-  var title = order.title
+  var title = wording.one_line(order.title)
   var refusal: Refusal? = none
   var attempts = 0
 
   fn submit() {
     @attempts += 1
-    game.rename(order.id, @title) catch refusal {
+    game.rename(order.id, wording.as_edited(order.title, @title)) catch refusal {
       @refusal = refusal
       Window.focus("new-title")
       return

@@ -12,6 +12,7 @@ import ./markers { Markers }
 import ./pieces { Piece }
 import ./scenery
 import ./winding
+import ./wording
 
 // The stage shows at least this many ticks each way from the pallet's middle.
 const view_reach = 770
@@ -116,7 +117,7 @@ view Cargo() {
       role="application"
       aria-roledescription="movable item"
       tabindex={if game.phase == :packing { 0 } else { -1 }}
-      aria-label={piece.item.name}
+      aria-label={wording.one_line(piece.item.name)}
       transform={drawing.placement(piece.pose)}
       on.focus={game.select(index)}
       on.pointerdown={press(event, index, :body(piece.pose.at.minus(point_under(event))))}

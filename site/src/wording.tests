@@ -5,7 +5,7 @@ import ./order_codes
 import ./orders { Order }
 import ./own_orders
 import ./pieces { Pose }
-import ./playing { is_inside, link_to, open_saved, own_titles }
+import ./playing { is_inside, link_to, open_saved, own_titles, save_of, start_bench_from }
 import ./progress { Progress }
 import ./samples { row_order }
 import ./shelf { Shelf }
@@ -92,4 +92,17 @@ test "on every screen, each kind of line break in a title or a name is just like
   set_time_limit(120s)
   line_break = each("\n", "\r", "\r\n", "\u{b}", "\u{c}", "\u{85}", "\u{2028}", "\u{2029}")
   expect tour(line_break, "broken") == tour(" ", "spaced")
+}
+
+test "a form that's saved as it was shown leaves the line breaks alone" with test_tabs {
+  set_time_limit(120s)
+  tab = open_tab(link_to(row_with("\n")))
+  start_bench_from(tab, "a b")
+  before = save_of(tab)
+  tab.click(css("[aria-label^='Change c']"))
+  expect tab.value("Name") == "c    d"
+  for target in ["Save", "Orders", css("[aria-label^=Rename]")] { tab.click(target) }
+  expect tab.value(css(".rename-form input")) == "a    b"
+  tab.click("Save")
+  expect save_of(tab) == before
 }
