@@ -33,6 +33,7 @@ pub fn reading(tab: BrowserTab) -> Text { tab.texts(css(".reading")).join("") }
 pub fn verdict(tab: BrowserTab) -> Text { tab.texts(css(".verdict")).join("") }
 pub fn heading(tab: BrowserTab) -> Text { tab.texts(css(".clipboard h2")).join("") }
 pub fn listed(tab: BrowserTab) -> List<Text> { tab.texts(css(".clipboard li")) }
+pub fn bays(tab: BrowserTab) -> List<Text> { tab.texts(css(".own .bay")) }
 
 pub fn link_to(order: Order) -> Text { "/#order={order_codes.write(order)}" }
 
@@ -130,6 +131,31 @@ pub fn open_saved(saved: Progress, has_touch: Bool = false, own: Shelf? = none) 
 pub fn publish_as(tab: BrowserTab, title: Str) {
   tab.type("Title", title)
   tab.click("Publish")
+}
+
+// This leaves Orders open.
+pub fn rename(tab: BrowserTab, from: Str, to: Str) {
+  for button in ["Orders", "Rename {from}"] { tab.click(button) }
+  tab.type(css(".rename-form input"), to)
+  tab.click("Save")
+}
+
+// This leaves Orders open too.
+pub fn delete(tab: BrowserTab, title: Str) {
+  for target in ["Orders", "Delete {title}", css(".confirm .danger")] { tab.click(target) }
+}
+
+pub fn choose(tab: BrowserTab, title: Str) {
+  tab.click("Orders")
+  tab.click(css("button.bay", showing: title))
+}
+
+// Slides a row's outer crates in from where they were delivered.
+pub fn close_row(tab: BrowserTab) {
+  for _ in 0..10 {
+    tab.press_in(piece("A"), "right")
+    tab.press_in(piece("C"), "left")
+  }
 }
 
 // Packs the order that's open, as another tab might.

@@ -7,8 +7,8 @@ import ./order_codes
 import ./own_orders
 import ./pieces { Pose }
 import ./playing {
-  alert, carry, heading, open_bench, open_saved, piece, place_of, point_at, publish_as, reading,
-  save_of, set_out, start_bench_from,
+  alert, bays, carry, heading, open_bench, open_saved, piece, place_of, point_at, publish_as, reading,
+  rename, save_of, set_out, start_bench_from,
 }
 import ./progress { Progress }
 import ./samples { crates, row_of_three, row_order, shelf_of }
@@ -27,13 +27,6 @@ fn wrap_as(tab: BrowserTab, load: Load) {
   tab.click("Wrap it")
 }
 
-// This leaves Orders open.
-fn rename(tab: BrowserTab, from: Str, to: Str) {
-  for button in ["Orders", "Rename {from}"] { tab.click(button) }
-  tab.type(field(), to)
-  tab.click("Save")
-}
-
 fn trio() -> Order { own_orders.publish("Trio", order_book.all[0].foreman_load()) }
 
 fn open_form_for_trio() -> BrowserTab {
@@ -43,7 +36,6 @@ fn open_form_for_trio() -> BrowserTab {
 }
 
 fn field() -> Text { css(".rename-form input") }
-fn bays(tab: BrowserTab) -> List<Text> { tab.texts(css(".own .bay")) }
 fn places(tab: BrowserTab) -> List<Text?> { ["A", "B", "C"].map(name => place_of(tab, name)) }
 
 test "a renamed order keeps its roll, draft, best, stars and delivery, also after a reload" {

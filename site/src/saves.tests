@@ -1,6 +1,9 @@
 import random
 import test_tabs { BrowserTab, css, open_tab }
-import ./playing { carry, open_order, piece, place_of, point_at, verdict }
+import ./playing {
+  bays, carry, choose, close_row, link_to, open_order, piece, place_of, point_at, verdict,
+}
+import ./samples { row_order }
 
 with test_tabs
 
@@ -40,6 +43,43 @@ test "a move that couldn't be saved is kept, and is saved once there's room" {
   tab.set_storage_full(false)
   for step in [Step.slide_first, :reload] { take_step(tab, step) }
   expect place_of(tab, "Pickles") == "translate(150 410) rotate(0)"
+}
+
+const warning = "Your changes couldn't be saved on this device."
+
+test "an order that came while storage was full is saved with the next move, with its title and best" {
+  set_time_limit(120s)
+  tab = open_tab("/")
+  tab.set_storage_full(true)
+  tab.visit(link_to(row_order("Row 1")))
+  close_row(tab)
+  tab.click("Wrap it")
+  playing.rename(tab, "Row 1", "Mine")
+  expect tab.is_visible(warning)
+  tab.click("Close")
+  tab.set_storage_full(false)
+  choose(tab, "Three Drums")
+  tab.press_in(piece("Pickles"), "left")
+  expect not tab.is_visible(warning)
+  tab.reload()
+  expect place_of(tab, "Pickles") == "translate(150 410) rotate(0)"
+  tab.click("Orders")
+  expect bays(tab) == ["1. Mine ★★★ 8.0 in"]
+}
+
+test "a second wrap that can't be saved warns again, though the move before it doesn't" {
+  set_time_limit(120s)
+  tab = open_order(0, order_book.all[0].foreman)
+  tab.set_reduced_motion(true)
+  tab.set_storage_full(true)
+  tab.click("Wrap it")
+  expect tab.is_visible(warning)
+  for button in ["Dismiss", "Repack"] { tab.click(button) }
+  tab.press_in(piece("Pickles"), "down")
+  expect not tab.is_visible(warning)
+  tab.click("Wrap it")
+  expect verdict(tab).starts_with("Shipped with 7.6 in left")
+  expect tab.is_visible(warning) and tab.is_visible("Your best: 9.2 in")
 }
 
 type Step = slide_first | slide_last | undo | redo | start_over | change_order | reload
