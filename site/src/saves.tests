@@ -1,5 +1,6 @@
 import random
 import test_tabs { BrowserTab, css, open_tab }
+import ./deeds { Deed, open_with_rows, perform, survey }
 import ./playing {
   bays, carry, choose, close_row, link_to, open_order, piece, place_of, point_at, verdict,
 }
@@ -80,6 +81,37 @@ test "a second wrap that can't be saved warns again, though the move before it d
   tab.click("Wrap it")
   expect verdict(tab).starts_with("Shipped with 7.6 in left")
   expect tab.is_visible(warning) and tab.is_visible("Your best: 9.2 in")
+}
+
+test "whatever waited for room is saved with the next change, as if there had always been room" {
+  set_time_limit(120s)
+  last = each(Deed.all)
+  var dice = random.new(Int(last) + 10 * each(0..2))
+  (cramped, roomy) = (open_with_rows("cramped"), open_with_rows("roomy"))
+  for tab in [cramped, roomy] { perform(tab, :follow, 3) }
+  cramped.set_storage_full(true)
+  for _ in 0..8 {
+    (deed, number) = (Deed.all[dice.below(Deed.all.size)], 2 + dice.below(3))
+    for tab in [cramped, roomy] { perform(tab, deed, number) }
+  }
+
+  cramped.set_storage_full(false)
+  for tab in [cramped, roomy] { expect perform(tab, last, 1) }
+  expect not cramped.is_visible(warning)
+  cramped.reload()
+  expect survey(cramped) == survey(roomy)
+}
+
+test "each wrap, Publish, rename or link that can't be saved warns, whatever was dismissed before" {
+  set_time_limit(120s)
+  (deed, number) = each((Deed.wrap, 1), (Deed.publish, 3), (Deed.rename, 1), (Deed.follow, 3))
+  tab = open_with_rows("cramped")
+  tab.set_storage_full(true)
+  for next in [number, number + 1] {
+    expect perform(tab, deed, next) and tab.count(css("button", text: "Dismiss")) == 1
+    expect tab.is_visible(warning)
+    tab.click("Dismiss")
+  }
 }
 
 type Step = slide_first | slide_last | undo | redo | start_over | change_order | reload
