@@ -31,3 +31,6 @@ button.primary:enabled { border-color: #b88c10; background: var(--hazard); color
 
 /* Toasts stay clear of the buttons at the top and the foot of the screen. */
 .toasts { --toasts-inset: 3.75rem auto auto 1rem }
+
+/* The warning about saves has a Dismiss button of its own. */
+.toast[data-kind="warning"] .toast-dismiss { display: none }

@@ -22,6 +22,7 @@ pub fn follow() -> Bool {
   order = order_codes.read(code) else return refuse("This order can't be opened")
   kept = saves.shelve(order) catch refusal { return refuse(wording.refusal(refusal)) }
   game.open(kept)
+  saves.save_or_warn()
   true
 }
 

@@ -2,6 +2,7 @@
 // slot, so that a move doesn't write fifty orders, and a tab with an earlier version of the page
 // can't drop them.
 import storage
+import widgets/toasts
 import ./bench { Bench }
 import ./game
 import ./load { Load }
@@ -15,11 +16,23 @@ import ./titles { Titles }
 // Progress has this as its current order while the player is at the bench.
 const bench_id = "bench"
 
-live slot = storage.slot("progress", Progress {}, on.outside_change: game.catch_up())
-live shelf_slot = storage.slot("orders", Shelf {}, on.outside_change: game.catch_up())
-live titles_slot = storage.slot("titles", Titles {}, on.outside_change: game.catch_up())
-live bench_slot = storage.slot("bench", Bench {}, on.outside_change: game.catch_up())
+live slot =
+  storage.slot("progress", Progress {}, shows_notice: false, on.outside_change: game.catch_up())
 
+live shelf_slot =
+  storage.slot("orders", Shelf {}, shows_notice: false, on.outside_change: game.catch_up())
+
+live titles_slot =
+  storage.slot("titles", Titles {}, shows_notice: false, on.outside_change: game.catch_up())
+
+live bench_slot =
+  storage.slot("bench", Bench {}, shows_notice: false, on.outside_change: game.catch_up())
+
+live sound_slot = storage.slot("sound", true, shows_notice: false)
+
+var reminders = 0
+
+pub live is_sound_on = @sound_slot.value
 pub live saved = @slot.value
 live shelved = @shelf_slot.value.orders()
 pub live own = @titles_slot.value.apply(@shelved)
@@ -47,15 +60,26 @@ pub fn keep_draft(order: Order?, load: Load) {
     @bench_slot.change(it => it = Bench { ..it, items: load.items(), poses: load.poses() })
     @slot.change(it => it.current = bench_id)
   }
+
+  save_waiting()
 }
 
-pub fn keep_bench_title(title: Str) { @bench_slot.change(it => it.title = title) }
+pub fn keep_bench_title(title: Str) {
+  @bench_slot.change(it => it.title = title)
+  save_waiting()
+}
+
+pub fn keep_sound(is_on: Bool) {
+  @sound_slot.set(is_on)
+  save_waiting()
+}
 
 // Every caller has to prove that the load has passed, so no handler can ship one that hasn't.
 pub fn keep_wrap(order: Order, load: Load) {
   proved require order.inspect(load).has_passed()
 
   @slot.change(it => it.record(order, load.poses()))
+  save_or_warn()
 }
 
 // Returns the order as it's kept, which has its own delivery and progress if it was there already.
@@ -77,14 +101,50 @@ pub fn rename(id: Str, typed: Str) {
   var renamed = copy @titles_slot.value
   renamed.rename(@shelved, id, typed)
   if renamed != @titles_slot.value { @titles_slot.set(renamed) }
+  save_or_warn()
 }
 
 pub fn delete(id: Str) {
   @shelf_slot.change(it => it.remove(id))
   forget(id)
+  save_or_warn()
 }
 
 fn forget(id: Str) {
   @slot.change(it => it.forget(id))
   @titles_slot.change(it => it.forget(id))
+}
+
+live is_waiting = @slot.has_failed
+  or @shelf_slot.has_failed
+  or @titles_slot.has_failed
+  or @bench_slot.has_failed
+  or @sound_slot.has_failed
+
+// Every change takes along those that storage had no room for.
+fn save_waiting() {
+  if @slot.has_failed { @slot.set(@slot.value) }
+  if @shelf_slot.has_failed { @shelf_slot.set(@shelf_slot.value) }
+  if @titles_slot.has_failed { @titles_slot.set(@titles_slot.value) }
+  if @bench_slot.has_failed { @bench_slot.set(@bench_slot.value) }
+  if @sound_slot.has_failed { @sound_slot.set(@sound_slot.value) }
+}
+
+// After a change that matters more than a move, even a warning that was dismissed comes back.
+pub fn save_or_warn() {
+  save_waiting()
+  @reminders += 1
+}
+
+// A toast that has a button goes away when its task is stopped.
+task warn {
+  run while @is_waiting
+  restart on @reminders
+
+  _ = await toasts.show_with_button(
+    "Your changes couldn't be saved on this device.",
+    "Dismiss",
+    kind: :warning,
+    duration: 0s,
+  )
 }

@@ -1,10 +1,8 @@
 // The warehouse's noises. They follow the game's state, so the game needn't know about them.
 import browser
 import icons { Icon }
-import storage
 import ./game
-
-live is_on = storage.slot("sound", true)
+import ./saves
 
 // A browser allows sound only after a click or a key press, so this is made for the first note.
 var audio: AudioContext? = none
@@ -14,10 +12,10 @@ pub view SoundSwitch() {
     class="icon"
     aria-label="Sound"
     data-tip="Sound"
-    aria-pressed={@is_on.value}
-    on.click={@is_on.set(not @is_on.value)}
+    aria-pressed={saves.is_sound_on}
+    on.click={saves.keep_sound(not saves.is_sound_on)}
   >
-    <Icon name={if @is_on.value { icons.volume_2 } else { icons.volume_x }}/>
+    <Icon name={if saves.is_sound_on { icons.volume_2 } else { icons.volume_x }}/>
   </button>
 }
 
@@ -51,7 +49,7 @@ task chime_when_wrapped {
 }
 
 fn play(pitch: F64, seconds: F64) {
-  if @is_on.value { Speaker.sound(pitch, seconds) }
+  if saves.is_sound_on { Speaker.sound(pitch, seconds) }
 }
 
 // This is a port so that a test can listen.

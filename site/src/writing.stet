@@ -30,6 +30,7 @@ fn index_of(name: Str) -> Int? {
 // Makes the bench an order, and opens that. Returns the refusal, if any.
 pub fn publish() -> Refusal? {
   game.open(published() catch refusal { return refusal })
+  saves.save_or_warn()
   none
 }
 
