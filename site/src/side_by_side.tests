@@ -1,0 +1,121 @@
+// Tabs that save at once, which means that none has yet heard of the others' saves. Each is in a
+// browser of its own, and `at_once` carries what it stored to the rest.
+import test_tabs { BrowserTab, css, open_blank_tab }
+import ./order_book
+import ./playing { choose, delete, heading, link_to, open_saved, own_titles }
+import ./progress { Progress }
+import ./samples { row_order, shelf_of }
+
+with test_tabs
+
+fn stored(tab: BrowserTab) -> Map<Text, Text> {
+  Map.of(tab.stored_keys(:local), key => (key, tab.stored(:local, key) else ""))
+}
+
+fn changes(before: Map<Text, Text>, after: Map<Text, Text>) -> List<(Text, Text?)> {
+  (before.keys() + after.keys().filter(key => not before.has(key)))
+    .filter(key => before.get(key) != after.get(key))
+    .map(key => (key, after.get(key)))
+}
+
+// Returns this tab, and others that have the same storage.
+fn with_others(first: BrowserTab, count: Int) -> List<BrowserTab> {
+  var tabs: List<BrowserTab> = [first]
+  for number in 0..count {
+    tab = open_blank_tab("other {number}")
+    for key, text in stored(first) { tab.store(:local, key, text) }
+    tab.visit("/")
+    tabs.push(tab)
+  }
+
+  tabs
+}
+
+// Where two tabs have written one key, the later in the list wins. What a tab saves on hearing of
+// the others is carried round too.
+fn at_once(tabs: [BrowserTab], steps: fn()) {
+  var shared = stored(tabs[0])
+  steps()
+  while tabs.any(tab => stored(tab) != shared) {
+    for (key, text) in tabs.flat_map(tab => changes(shared, stored(tab))) {
+      if text is some(written) { shared[key] = written } else { _ = shared.swap_remove(key) }
+    }
+
+    for tab in tabs {
+      for (key, text) in changes(stored(tab), shared) { tab.store(:local, key, text) }
+    }
+  }
+}
+
+fn follow_at_once(tabs: [BrowserTab], titles: [Text]) {
+  at_once(tabs, () => {
+    for i, tab in tabs { tab.visit(link_to(row_order(titles[i]))) }
+  })
+}
+
+fn titles_after_reload(tab: BrowserTab) -> List<Text> {
+  tab.reload()
+  own_titles(tab).map(numbered => numbered.cut(' ').1 else "")
+}
+
+fn row_titles(count: Int) -> List<Text> { List.filled_by(count, i => "Row {i + 1}") }
+
+test "five links at once are all kept, each tab plays its own, and all list them alike" {
+  set_time_limit(120s)
+  tabs = with_others(open_saved(Progress {}), 4)
+  follow_at_once(tabs, row_titles(5))
+  expect tabs.map(tab => heading(tab)) == row_titles(5)
+  lists = tabs.map(tab => titles_after_reload(tab))
+  expect lists[0].sorted() == row_titles(5) and lists.all(list => list == lists[0])
+}
+
+test "one link in two tabs at once is played in both and listed once, even with two deliveries" {
+  set_time_limit(120s)
+  tabs = with_others(open_saved(Progress {}), 1)
+  var second = row_order("Row 1")
+  second.delivered[0].at.y = each(0, 100)
+  at_once(tabs, () => {
+    tabs[0].visit(link_to(row_order("Row 1")))
+    tabs[1].visit(link_to(second))
+  })
+
+  for tab in tabs {
+    expect heading(tab) == "Row 1" and titles_after_reload(tab) == ["Row 1"]
+  }
+}
+
+const list_is_full = "Your list of orders is full, at fifty. Delete one to make room."
+
+test "of two links at once for the last place, one is played, and the other is refused for good" {
+  set_time_limit(240s)
+  tabs = with_others(open_saved(Progress {}, own: shelf_of(49)), 1)
+  follow_at_once(tabs, ["New 0", "New 1"])
+  winner = if heading(tabs[0]) == "New 0" { 0 } else { 1 }
+  (kept, refused) = (tabs[winner], tabs[1 - winner])
+  expect heading(kept) == "New {winner}" and kept.count(css(".toast")) == 0
+  expect heading(refused) == "Three Drums" and refused.is_visible(list_is_full)
+  expect titles_after_reload(refused) == row_titles(49) + ["New {winner}"]
+  delete(kept, "Row 1")
+  expect titles_after_reload(kept) == row_titles(49)[1..] + ["New {winner}"]
+}
+
+test "a link in one tab undoes neither a wrap nor a deletion in another" {
+  set_time_limit(240s)
+  var saved = Progress {}
+  saved.keep_draft("three-drums", order_book.all[0].foreman)
+  tabs = with_others(open_saved(saved, own: shelf_of(48)), 1)
+  at_once(tabs, () => {
+    tabs[0].click("Wrap it")
+    tabs[1].visit(link_to(row_order("Row 49")))
+  })
+
+  expect titles_after_reload(tabs[0]) == row_titles(49)
+  at_once(tabs, () => choose(tabs[0], "Three Drums"))
+  expect tabs[0].is_visible("Your best: 9.2 in")
+  at_once(tabs, () => {
+    delete(tabs[0], "Row 1")
+    tabs[1].visit(link_to(row_order("Row 50")))
+  })
+
+  expect titles_after_reload(tabs[1]) == row_titles(50)[1..]
+}
