@@ -1,6 +1,7 @@
 // Tabs that save at once, which means that none has yet heard of the others' saves. Each is in a
 // browser of its own, and `at_once` carries what it stored to the rest.
 import test_tabs { BrowserTab, css, open_blank_tab }
+import ./deeds { Deed, open_with_rows, perform, survey }
 import ./order_book
 import ./playing { choose, delete, heading, link_to, open_saved, own_titles }
 import ./progress { Progress }
@@ -118,4 +119,42 @@ test "a link in one tab undoes neither a wrap nor a deletion in another" {
   })
 
   expect titles_after_reload(tabs[1]) == row_titles(50)[1..]
+}
+
+// A link or Publish brings a new row, and the other deeds are done to one that's kept.
+fn number_for(deed: Deed, tab_index: Int) -> Int {
+  tab_index + if deed is :follow | :publish { 3 } else { 1 }
+}
+
+test "any two things done to different orders at once end just as if the tabs had taken turns" {
+  set_time_limit(120s)
+  pair = [each(Deed.all), each(Deed.all)]
+
+  // Each pair is tried once. There's only one bench, so two changes to that don't both stand.
+  if Int(pair[0]) > Int(pair[1]) or pair.all(deed => deed is :publish | :rework) { return }
+  tabs = with_others(open_with_rows("first"), 1)
+  at_once(tabs, () => {
+    for i, deed in pair { expect perform(tabs[i], deed, number_for(deed, i)) }
+  })
+
+  alone = open_with_rows("alone")
+  for i, deed in pair { perform(alone, deed, number_for(deed, i)) }
+  tabs[0].reload()
+  expect survey(tabs[0]).sorted() == survey(alone).sorted()
+}
+
+test "a wrap counts, whatever another tab does to the same order at once, short of deleting it" {
+  set_time_limit(120s)
+  (deed, wrapper) = (each(Deed.follow, Deed.slide, Deed.wrap, Deed.rename), each(0, 1))
+  tabs = with_others(open_with_rows("first"), 1)
+  at_once(tabs, () => {
+    expect perform(tabs[wrapper], :wrap, 1)
+
+    // The other tab's wrap is a worse one.
+    if deed == :wrap { perform(tabs[1 - wrapper], :slide, 1) }
+    expect perform(tabs[1 - wrapper], deed, 1)
+  })
+
+  tabs[0].reload()
+  expect survey(tabs[0])[1].contains("★★★ 8.0 in")
 }
