@@ -65,7 +65,7 @@ pub live turnable = match @selected {
 pub fn open(take chosen: Order?) {
   let_go()
   show(chosen)
-  saves.keep_draft(@order, @load)
+  saves.keep_open(@order)
 }
 
 pub fn open_bench() {

@@ -3,7 +3,9 @@ import test_tabs { css, open_tab }
 import ./order_book
 import ./own_orders
 import ./pieces { Pose }
-import ./playing { heading, link_to, near_misses, open_saved, own_titles, piece, place_of, reading, save_of }
+import ./playing {
+  heading, link_to, near_misses, open_saved, own_titles, piece, place_of, reading, save_of,
+}
 import ./progress { Progress }
 import ./samples { row_of_three, row_order, rows, shelf_of }
 

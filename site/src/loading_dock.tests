@@ -1,7 +1,8 @@
-import json
 import test_tabs { css, open_tab, wait }
 import ./order_codes
-import ./playing { heading, open_order, open_saved, piece, place_of, wrap_and_wait }
+import ./playing {
+  heading, open_order, open_saved, piece, place_of, stored_progress, wrap_and_wait,
+}
 import ./progress { Progress }
 import ./pieces { Pose }
 import ./samples { row_order, shelf_of }
@@ -122,11 +123,11 @@ test "Delete asks first, and takes just that order's draft and best" {
   tab.click("Orders")
   tab.click("Delete Row 1")
   tab.click("Cancel")
-  expect tab.count(css(".own .bay")) == 2 and tab.stored(:local, "progress") == json.encode(saved)
+  expect tab.count(css(".own .bay")) == 2 and stored_progress(tab, [doomed]) == saved
   tab.click("Delete Row 1")
   tab.click(css(".confirm .danger"))
   expect tab.texts(css(".own .bay")) == ["1. Row 2 ★★★ 8.0 in"]
-  expect tab.stored(:local, "progress") == json.encode(others)
+  expect stored_progress(tab, [doomed]) == others
   tab.click("Close")
   expect heading(tab) == "Row 2" and tab.is_visible("Your order 1 of 1")
 }

@@ -2,6 +2,7 @@
 import json
 import test_tabs { BoundingBox, BrowserTab, css, open_blank_tab, wait }
 import ./bench { Bench }
+import ./entries { Entry }
 import ./load { Load }
 import ./order_book
 import ./order_codes
@@ -160,9 +161,23 @@ pub fn close_row(tab: BrowserTab) {
 
 // Packs the order that's open, as another tab might.
 pub fn set_out(tab: BrowserTab, load: Load) {
-  var saved = json.decode<Progress>(tab.stored(:local, "progress") else "")
-  saved.drafts[saved.current] = load.poses()
-  tab.store(:local, "progress", json.encode(saved))
+  store_entry(tab, Entry { id: stored_progress(tab, []).current, fact: :draft(load.poses()) })
+}
+
+pub fn store_entry(tab: BrowserTab, entry: Entry, is_heard: Bool = true) {
+  tab.store(:local, entry.key(), json.encode(entry), is_heard: is_heard)
+}
+
+pub fn stored_entries(tab: BrowserTab) -> List<Entry> {
+  keys = tab.stored_keys(:local).filter(key => key.starts_with(entries.key_prefix))
+  keys.map(key => json.decode<Entry>(tab.stored(:local, key) else ""))
+}
+
+// The progress that a reload would find for these orders.
+pub fn stored_progress(tab: BrowserTab, known: [Order]) -> Progress {
+  earlier = json.decode<Progress>(tab.stored(:local, "progress") else "\{}")
+  found = stored_entries(tab)
+  entries.with_drafts(entries.with_bests(earlier, found, known), found)
 }
 
 pub fn save_of(tab: BrowserTab) -> List<Text?> {

@@ -73,6 +73,13 @@ pub fn Progress.record(edit self, order: Order, poses: [Pose]) {
   if spare > (@best_score(order) else -1) { @bests[order.id] = poses }
 }
 
+// The same for any number of layouts. One that has no rival isn't inspected until it's shown.
+pub fn Progress.record_all(edit self, order: Order, layouts: [List<Pose>]) {
+  for poses in layouts {
+    if @bests.has(order.id) { @record(order, poses) } else { @bests[order.id] = poses }
+  }
+}
+
 pub fn Progress.keep_draft(edit self, id: Str, poses: [Pose]) {
   claim @drafts.get(id) == poses and identical(@bests, old @bests)
   claim every other: Text {

@@ -7,8 +7,8 @@ import ./order_codes
 import ./own_orders
 import ./pieces { Pose }
 import ./playing {
-  alert, bays, carry, heading, open_bench, open_saved, piece, place_of, point_at, publish_as, reading,
-  rename, save_of, set_out, start_bench_from,
+  alert, bays, carry, heading, open_bench, open_saved, piece, place_of, point_at, publish_as,
+  reading, rename, save_of, set_out, start_bench_from,
 }
 import ./progress { Progress }
 import ./samples { crates, row_of_three, row_order, shelf_of }

@@ -4,6 +4,8 @@
 import storage
 import widgets/toasts
 import ./bench { Bench }
+import ./entries { Entry }
+import ./entry_store
 import ./game
 import ./load { Load }
 import ./order_book
@@ -16,8 +18,8 @@ import ./titles { Titles }
 // Progress has this as its current order while the player is at the bench.
 const bench_id = "bench"
 
-live slot =
-  storage.slot("progress", Progress {}, shows_notice: false, on.outside_change: game.catch_up())
+// Earlier versions wrote this. It's only read now, and the entries are laid over it.
+live earlier_progress = storage.slot("progress", Progress {}, on.outside_change: game.catch_up())
 
 live shelf_slot =
   storage.slot("orders", Shelf {}, shows_notice: false, on.outside_change: game.catch_up())
@@ -33,7 +35,12 @@ live sound_slot = storage.slot("sound", true, shows_notice: false)
 var reminders = 0
 
 pub live is_sound_on = @sound_slot.value
-pub live saved = @slot.value
+
+// A move changes none of these entries, so the bests aren't worked out again for it.
+live best_entries = entry_store.all.filter(entry => entry.fact is :wrap(_, _) | :forgotten)
+live bests = entries.with_bests(@earlier_progress.value, @best_entries, order_book.all + @shelved)
+
+pub live saved = entries.with_drafts(@bests, entry_store.all)
 live shelved = @shelf_slot.value.orders()
 pub live own = @titles_slot.value.apply(@shelved)
 pub live bench_title = @bench_slot.value.title
@@ -53,15 +60,19 @@ pub fn draft(order: Order?) -> Load {
   if order is some(played) { @saved.draft(played) } else { @bench_slot.value.load() }
 }
 
+pub fn keep_open(order: Order?) {
+  entry_store.put(Entry { id: order?.id else bench_id, fact: :opened })
+  save_waiting()
+}
+
 pub fn keep_draft(order: Order?, load: Load) {
   if order is some(played) {
-    @slot.change(it => it.keep_draft(played.id, load.poses()))
+    entry_store.put(Entry { id: played.id, fact: :draft(load.poses()) })
   } else {
     @bench_slot.change(it => it = Bench { ..it, items: load.items(), poses: load.poses() })
-    @slot.change(it => it.current = bench_id)
   }
 
-  save_waiting()
+  keep_open(order)
 }
 
 pub fn keep_bench_title(title: Str) {
@@ -78,8 +89,22 @@ pub fn keep_sound(is_on: Bool) {
 pub fn keep_wrap(order: Order, load: Load) {
   proved require order.inspect(load).has_passed()
 
-  @slot.change(it => it.record(order, load.poses()))
+  spare = order.inspect(load).spare
+  if spare > (@saved.best_score(order) else -1) {
+    entry_store.put(Entry { id: order.id, fact: :wrap(spare, load.poses()) })
+  }
+
   save_or_warn()
+
+  // The wraps that it beats are only erased once it's safely stored.
+  if entry_store.is_waiting { return }
+  for entry in entry_store.all {
+    if entry.id == order.id and entry.fact is :wrap(other, _) and other < spare {
+      entry_store.erase(entry)
+    }
+  }
+
+  save_waiting()
 }
 
 // Returns the order as it's kept, which has its own delivery and progress if it was there already.
@@ -111,11 +136,17 @@ pub fn delete(id: Str) {
 }
 
 fn forget(id: Str) {
-  @slot.change(it => it.forget(id))
+  entry_store.read_again()
+  for entry in entries.to_erase(entry_store.all, id) { entry_store.erase(entry) }
+  earlier = @earlier_progress.value
+  if earlier.drafts.has(id) or earlier.bests.has(id) {
+    entry_store.put(Entry { id, fact: :forgotten })
+  }
+
   @titles_slot.change(it => it.forget(id))
 }
 
-live is_waiting = @slot.has_failed
+live is_waiting = entry_store.is_waiting
   or @shelf_slot.has_failed
   or @titles_slot.has_failed
   or @bench_slot.has_failed
@@ -123,7 +154,7 @@ live is_waiting = @slot.has_failed
 
 // Every change takes along those that storage had no room for.
 fn save_waiting() {
-  if @slot.has_failed { @slot.set(@slot.value) }
+  entry_store.write_waiting()
   if @shelf_slot.has_failed { @shelf_slot.set(@shelf_slot.value) }
   if @titles_slot.has_failed { @titles_slot.set(@titles_slot.value) }
   if @bench_slot.has_failed { @bench_slot.set(@bench_slot.value) }

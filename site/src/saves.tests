@@ -2,7 +2,8 @@ import random
 import test_tabs { BrowserTab, css, open_tab }
 import ./deeds { Deed, open_with_rows, perform, survey }
 import ./playing {
-  bays, carry, choose, close_row, link_to, open_order, piece, place_of, point_at, verdict,
+  bays, carry, choose, close_row, link_to, open_order, piece, place_of, point_at, reading,
+  stored_entries, verdict,
 }
 import ./samples { row_order }
 
@@ -112,6 +113,45 @@ test "each wrap, Publish, rename or link that can't be saved warns, whatever was
     expect tab.is_visible(warning)
     tab.click("Dismiss")
   }
+}
+
+test "a better wrap replaces the stored one, but not until there's room for it" {
+  set_time_limit(120s)
+  is_full = each(true, false)
+  tab = open_order(0, order_book.all[0].foreman)
+  tab.press_in(piece("Pickles"), "down")
+  tab.click("Wrap it")
+  tab.set_storage_full(is_full)
+  tab.reload()
+  tab.press_in(piece("Pickles"), "up")
+  tab.click("Wrap it")
+  tab.reload()
+  expect tab.is_visible(if is_full { "Your best: 7.6 in" } else { "Your best: 9.2 in" })
+  expect stored_entries(tab).count(entry => entry.fact is :wrap(_, _)) == 1
+}
+
+test "a layout that was waiting gives way to another tab's later one, but a wrap still counts" {
+  set_time_limit(120s)
+  cramped = open_order(0, order_book.all[0].foreman)
+  other = open_tab("/")
+  cramped.set_storage_full(true)
+  cramped.press_in(piece("Pickles"), "down")
+  cramped.click("Wrap it")
+  cramped.set_storage_full(false)
+  for _ in 0..2 { other.press_in(piece("Pickles"), "down") }
+  cramped.click("Sound")
+  other.reload()
+  for tab in [cramped, other] {
+    expect reading(tab) == "6.0 in to spare" and tab.is_visible("Your best: 7.6 in")
+  }
+}
+
+test "an entry that can't be read spoils no other" {
+  tab = open_tab("/")
+  tab.press_in(piece("Pickles"), "left")
+  tab.store(:local, "entry/draft/elbow-room", "not json")
+  tab.reload()
+  expect place_of(tab, "Pickles") == "translate(150 410) rotate(0)"
 }
 
 type Step = slide_first | slide_last | undo | redo | start_over | change_order | reload

@@ -5,7 +5,7 @@ import ./bench { Bench }
 import ./order_book
 import ./playing {
   alert, carry, drag, heading, listed, open_bench, open_order, open_saved, piece, place_of,
-  point_at, publish_as, reading, set_out, start_bench_from, verdict, wrap_and_wait,
+  point_at, publish_as, reading, set_out, start_bench_from, stored_entries, verdict, wrap_and_wait,
 }
 import ./progress { Progress }
 import ./samples { dozen_drums, row_of_three, rows, shelf_of }
@@ -193,8 +193,8 @@ test "an earlier save is untouched while an order of twelve is published, wrappe
   for button in ["Orders", "Delete Dozen"] { tab.click(button) }
   tab.click(css(".confirm .danger"))
   expect tab.texts(css(".totals")) == [all_shipped]
-  saved = json.decode<Progress>(tab.stored(:local, "progress") else "")
-  expect saved == Progress { ..json.decode<Progress>(full_shift), current: "" }
+  expect tab.stored(:local, "progress") == full_shift.utf8_lossy()
+  expect stored_entries(tab).map(entry => entry.fact) == [:opened]
 }
 
 test "the bench survives a player who presses things at random" {

@@ -1,0 +1,64 @@
+// What's saved, as entries that each have their own key in the browser's storage. A browser has no
+// lock there, so two tabs can save at once only if they write different keys.
+import json { Json }
+import ./orders { Order }
+import ./pieces { Pose }
+import ./progress { Progress }
+
+pub const key_prefix = "entry/"
+
+// One fact about the order that has this id.
+pub data Entry { id: Text, fact: Fact }
+pub Entry is Json { is_saved = true }
+
+pub type Fact =
+  // It's the one to come back to after a reload.
+  | opened
+  | draft(poses: List<Pose>)
+  // `spare` only picks the key, so that no wrap replaces a better one. The layout is scored afresh.
+  | wrap(spare: Int, poses: List<Pose>)
+  // What earlier versions of the page saved of it no longer counts.
+  | forgotten
+
+pub Fact is Json
+
+pub fn Entry.key(self) -> Text {
+  key_prefix + match @fact {
+    :opened => "opened"
+    :draft(_) => "draft/{@id}"
+    :wrap(spare, _) => "wrap/{spare}/{@id}"
+    :forgotten => "forgotten/{@id}"
+  }
+}
+
+// The entries that go when an order does.
+pub fn to_erase(entries: [Entry], id: Str) -> List<Entry> {
+  entries.filter(entry => entry.id == id and entry.fact is not (:opened | :forgotten))
+}
+
+// An earlier version's progress, without the orders that have gone since, and with the wraps.
+pub fn with_bests(earlier: Progress, entries: [Entry], known: [Order]) -> Progress {
+  var saved = copy earlier
+  for entry in entries {
+    if entry.fact == :forgotten { saved.forget(entry.id) }
+  }
+
+  for order in known { saved.record_all(order, wraps_of(entries, order.id)) }
+  saved
+}
+
+fn wraps_of(entries: [Entry], id: Str) -> List<List<Pose>> {
+  entries.filter_map(entry => {
+    if entry.id == id and entry.fact is :wrap(_, poses) { some(poses) } else { none }
+  })
+}
+
+pub fn with_drafts(earlier: Progress, entries: [Entry]) -> Progress {
+  var saved = copy earlier
+  for entry in entries {
+    if entry.fact is :draft(poses) { saved.keep_draft(entry.id, poses) }
+  }
+
+  saved.current = entries.first_where(entry => entry.fact == :opened)?.id else earlier.current
+  saved
+}

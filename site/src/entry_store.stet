@@ -1,0 +1,63 @@
+// The entries in the browser's storage, and this tab's changes that are waiting for room there.
+import json
+import storage
+import ./entries { Entry }
+import ./game
+
+// Both are by key. A change that's none erases its entry.
+var stored = read_all()
+var waiting = Map<Text, Entry?>()
+
+live other_tabs = storage.watch(entries.key_prefix, on.outside_change: hear())
+
+pub live is_waiting = not @waiting.is_empty()
+
+// The entries as they'll be once everything is saved.
+pub live all = @stored.filter((key, _) => not @waiting.has(key)).values()
+  + @waiting.values().filter_map(change => change)
+
+// One that can't be read is passed over, and doesn't spoil the rest.
+fn read_all() -> Map<Text, Entry> {
+  var found = Map<Text, Entry>()
+  for key in Storage.keys(:local) {
+    if not key.starts_with(entries.key_prefix) { continue }
+    text = Storage.get(:local, key) else continue
+    if json.try_decode<Entry>(text) is some(entry) and entry.key() == key { found[key] = entry }
+  }
+
+  found
+}
+
+fn hear() {
+  read_again()
+  game.catch_up()
+}
+
+// A change that's waiting gives way to what another tab has since saved under its key.
+pub fn read_again() {
+  (before, after) = (copy @stored, read_all())
+  @waiting.retain((key, _) => before.get(key) == after.get(key))
+  @stored = after
+}
+
+// These two show at once, and are stored by `write_waiting`.
+pub fn put(entry: Entry) { queue(entry.key(), copy entry) }
+pub fn erase(entry: Entry) { queue(entry.key(), none) }
+
+fn queue(key: Text, change: Entry?) {
+  @waiting.retain((other, _) => other != key)
+  @waiting[key] = change
+}
+
+// Stores the changes that there's room for, oldest first.
+pub fn write_waiting() {
+  for key, change in @waiting {
+    if not Storage.set(:local, key, change.map(entry => json.encode(entry))) { continue }
+    @waiting.retain((other, _) => other != key)
+    if change is some(entry) {
+      @stored[key] = entry
+    } else {
+      @stored.retain((other, _) => other != key)
+    }
+  }
+}
