@@ -4,6 +4,7 @@ import json { Json }
 import ./orders { Order }
 import ./pieces { Pose }
 import ./progress { Progress }
+import ./titles { Titles }
 
 pub const key_prefix = "entry/"
 
@@ -14,6 +15,9 @@ pub Entry is Json { is_saved = true }
 pub type Fact =
   // It's the one to come back to after a reload.
   | opened
+  // It's one of the player's orders. It has no arrival while it's waiting to be stored.
+  | shelved(code: Text, arrival: Arrival?)
+  | titled(title: Text)
   | draft(poses: List<Pose>)
   // `spare` only picks the key, so that no wrap replaces a better one. The layout is scored afresh.
   | wrap(spare: Int, poses: List<Pose>)
@@ -22,13 +26,32 @@ pub type Fact =
 
 pub Fact is Json
 
+// An order's place in line. It's behind this many of those that earlier versions saved.
+pub data Arrival { earlier_count: Int, at: Moment }
+pub Arrival is Json
+
 pub fn Entry.key(self) -> Text {
   key_prefix + match @fact {
     :opened => "opened"
+    :shelved(_, _) => "order/{@id}"
+    :titled(_) => "title/{@id}"
     :draft(_) => "draft/{@id}"
     :wrap(spare, _) => "wrap/{spare}/{@id}"
     :forgotten => "forgotten/{@id}"
   }
+}
+
+// The entry as it's stored. A new order goes behind all the others, even if the clock was put back.
+pub fn Entry.stamped(self, stored: [Entry], now: Arrival) -> Entry {
+  :shelved(code, _) = @fact else return self
+  var arrival = copy now
+  for other in stored {
+    :shelved(_, some(ahead)) = other.fact else continue
+    arrival.earlier_count = max(arrival.earlier_count, ahead.earlier_count)
+    arrival.at = max(arrival.at, ahead.at + 1ms)
+  }
+
+  Entry { id: @id, fact: :shelved(code, arrival) }
 }
 
 // The entries that go when an order does.
@@ -61,4 +84,17 @@ pub fn with_drafts(earlier: Progress, entries: [Entry]) -> Progress {
 
   saved.current = entries.first_where(entry => entry.fact == :opened)?.id else earlier.current
   saved
+}
+
+pub fn with_titles(earlier: Titles, entries: [Entry]) -> Titles {
+  var renamed = copy earlier
+  for entry in entries {
+    if entry.fact == :forgotten { renamed.forget(entry.id) }
+  }
+
+  for entry in entries {
+    if entry.fact is :titled(title) { renamed.by_id[entry.id] = title }
+  }
+
+  renamed
 }

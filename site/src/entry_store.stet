@@ -1,14 +1,10 @@
 // The entries in the browser's storage, and this tab's changes that are waiting for room there.
 import json
-import storage
-import ./entries { Entry }
-import ./game
+import ./entries { Arrival, Entry }
 
 // Both are by key. A change that's none erases its entry.
 var stored = read_all()
 var waiting = Map<Text, Entry?>()
-
-live other_tabs = storage.watch(entries.key_prefix, on.outside_change: hear())
 
 pub live is_waiting = not @waiting.is_empty()
 
@@ -28,11 +24,6 @@ fn read_all() -> Map<Text, Entry> {
   found
 }
 
-fn hear() {
-  read_again()
-  game.catch_up()
-}
-
 // A change that's waiting gives way to what another tab has since saved under its key.
 pub fn read_again() {
   (before, after) = (copy @stored, read_all())
@@ -49,9 +40,12 @@ fn queue(key: Text, change: Entry?) {
   @waiting[key] = change
 }
 
-// Stores the changes that there's room for, oldest first.
-pub fn write_waiting() {
-  for key, change in @waiting {
+// Stores the changes that there's room for, oldest first. An order takes its place in line only as
+// it's stored, so one that has waited never pushes out another.
+pub fn write_waiting(earlier_count: Int) {
+  now = Arrival { earlier_count, at: Clock.now() }
+  for key, unstamped in @waiting {
+    change = unstamped.map(entry => entry.stamped(@stored.values(), now))
     if not Storage.set(:local, key, change.map(entry => json.encode(entry))) { continue }
     @waiting.retain((other, _) => other != key)
     if change is some(entry) {

@@ -82,15 +82,12 @@ fn show(take chosen: Order?) {
   @history.clear()
 }
 
-// Takes up the order's new title, and the layout that another tab has saved. Undo would erase that
-// layout, so it's forgotten.
+// Takes up the order as it's now kept, and the layout that another tab has saved. Undo would erase
+// that layout, so it's forgotten.
 pub fn catch_up() {
+  // A deleted order is left without saving, which could bring back what's being deleted with it.
   if @order is some(order) {
-    retitled = Order { ..order, title: saves.find(order.id)?.title else order.title }
-
-    // A deleted order is left without saving, which could bring back what's being deleted with it.
-    if saves.find(order.id) != retitled { return show(order_book.all[0]) }
-    @order = retitled
+    @order = saves.find(order.id) else return show(order_book.all[0])
   }
 
   newest = saves.draft(@order)

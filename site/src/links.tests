@@ -8,6 +8,7 @@ import ./playing {
 }
 import ./progress { Progress }
 import ./samples { row_of_three, row_order, rows, shelf_of }
+import ./shelf { Shelf }
 
 with test_tabs
 
@@ -17,9 +18,7 @@ test "a link opens the order in a new browser, as it was delivered and with no p
   var saved = Progress {}
   saved.keep_draft(order.id, order.foreman)
   saved.record(order, order.foreman)
-  var own = shelf_of(0)
-  _ = own.add(order)
-  author = open_saved(saved, own: own)
+  author = open_saved(saved, own: Shelf { codes: [order_codes.write(order)] })
   expect author.is_visible("Your best: 8.0 in")
   author.click("Copy link")
   address = author.copied() else panic("nothing was copied")
@@ -122,7 +121,7 @@ test "deleting an order sends both its tabs to Three Drums, and its link then st
 
 test "a tab that missed a deletion brings back neither the order nor its draft" {
   tab = open_tab(link_to(row_order("Row")))
-  tab.store(:local, "orders", json.encode(shelf_of(0)), is_heard: false)
+  for key in tab.stored_keys(:local) { tab.store(:local, key, none, is_heard: false) }
   tab.press_in(piece("C"), "left")
   tab.reload()
   expect heading(tab) == "Three Drums"

@@ -1,6 +1,7 @@
 // Renaming an order, through the page.
 import json
 import test_tabs { BrowserTab, css, open_tab, wait }
+import ./entries { Entry }
 import ./load { Load }
 import ./order_book
 import ./order_codes
@@ -8,7 +9,7 @@ import ./own_orders
 import ./pieces { Pose }
 import ./playing {
   alert, bays, carry, heading, open_bench, open_saved, piece, place_of, point_at, publish_as,
-  reading, rename, save_of, set_out, start_bench_from,
+  reading, rename, save_of, set_out, start_bench_from, store_entry, stored_entries,
 }
 import ./progress { Progress }
 import ./samples { crates, row_of_three, row_order, shelf_of }
@@ -70,7 +71,7 @@ test "a title may repeat, and a rename moves nothing, opens nothing and leaves t
     ("Rwo", row_of_three(), three_quarters().poses()),
   ] {
     order = own_orders.publish(title, packed)
-    _ = own.add(order)
+    own.codes.push(order_codes.write(order))
     saved.keep_draft(order.id, best)
     saved.record(order, best)
   }
@@ -239,7 +240,7 @@ test "a tab carries on under a title that's given in another, with its layout, c
     expect heading(tab) == "Three Drums" and bays(tab) == []
   }
 
-  expect first.stored(:local, "titles") == json.encode(Titles {})
+  expect stored_entries(first).map(entry => entry.fact) == [:opened]
 }
 
 test "the tab that renames the order it's playing keeps its chalk and Undo too" {
@@ -275,9 +276,10 @@ test "a form whose order is deleted in another tab closes, and brings nothing ba
   is_heard = each(true, false)
   tab = open_form_for_trio()
   tab.type(field(), "Duo")
-  tab.store(:local, "orders", json.encode(Shelf {}), is_heard: is_heard)
+  deletion = Entry { id: trio().id, fact: :forgotten }
+  store_entry(tab, deletion, is_heard)
   if not is_heard { tab.click("Save") }
-  expect tab.count(field()) == 0 and bays(tab) == [] and tab.stored(:local, "titles") is none
+  expect tab.count(field()) == 0 and bays(tab) == [] and stored_entries(tab) == [deletion]
 }
 
 test "a link or a rename goes by a title that the tab hasn't yet heard of" {
@@ -285,7 +287,14 @@ test "a link or a rename goes by a title that the tab hasn't yet heard of" {
   tab = open_wrapped_row(2)
   var renamed = Titles {}
   renamed.by_id[row_order("Row 1").id] = "Line"
-  tab.store(:local, "titles", json.encode(renamed), is_heard: false)
+
+  // The other tab may have an earlier version of the page.
+  if each(true, false) {
+    tab.store(:local, "titles", json.encode(renamed), is_heard: false)
+  } else {
+    store_entry(tab, Entry { id: row_order("Row 1").id, fact: :titled("Line") }, is_heard: false)
+  }
+
   if each(true, false) {
     tab.visit("/#order={order_codes.write(row_order("Line"))}")
     tab.click("Orders")

@@ -1,6 +1,5 @@
-// The player's progress, orders, new titles and bench, in the browser's storage. Each has its own
-// slot, so that a move doesn't write fifty orders, and a tab with an earlier version of the page
-// can't drop them.
+// What the player has saved. All that's known about an order is in entries of its own, so that no
+// tab's work on one order can write over another tab's on a different one.
 import storage
 import widgets/toasts
 import ./bench { Bench }
@@ -18,32 +17,33 @@ import ./titles { Titles }
 // Progress has this as its current order while the player is at the bench.
 const bench_id = "bench"
 
-// Earlier versions wrote this. It's only read now, and the entries are laid over it.
+// Earlier versions wrote these three. They're only read now, and the entries are laid over them.
 live earlier_progress = storage.slot("progress", Progress {}, on.outside_change: game.catch_up())
-
-live shelf_slot =
-  storage.slot("orders", Shelf {}, shows_notice: false, on.outside_change: game.catch_up())
-
-live titles_slot =
-  storage.slot("titles", Titles {}, shows_notice: false, on.outside_change: game.catch_up())
+live earlier_shelf = storage.slot("orders", Shelf {}, on.outside_change: game.catch_up())
+live earlier_titles = storage.slot("titles", Titles {}, on.outside_change: game.catch_up())
 
 live bench_slot =
   storage.slot("bench", Bench {}, shows_notice: false, on.outside_change: game.catch_up())
 
 live sound_slot = storage.slot("sound", true, shows_notice: false)
 
+live other_tabs = storage.watch(entries.key_prefix, on.outside_change: read_again())
+
 var reminders = 0
 
-pub live is_sound_on = @sound_slot.value
-
-// A move changes none of these entries, so the bests aren't worked out again for it.
+// A move changes none of these entries, so the orders and bests aren't worked out again for it.
+live shelf_entries = entry_store.all.filter(entry => entry.fact is :shelved(_, _) | :forgotten)
 live best_entries = entry_store.all.filter(entry => entry.fact is :wrap(_, _) | :forgotten)
+
+live earlier_orders = @earlier_shelf.value.orders()
+live shelved = shelf.first_fifty(shelf.line_up(@earlier_orders, @shelf_entries))
+live renamed = entries.with_titles(@earlier_titles.value, entry_store.all)
 live bests = entries.with_bests(@earlier_progress.value, @best_entries, order_book.all + @shelved)
 
 pub live saved = entries.with_drafts(@bests, entry_store.all)
-live shelved = @shelf_slot.value.orders()
-pub live own = @titles_slot.value.apply(@shelved)
+pub live own = @renamed.apply(@shelved)
 pub live bench_title = @bench_slot.value.title
+pub live is_sound_on = @sound_slot.value
 
 // Here and below, an order that's none stands for the bench.
 pub live last_order = if @saved.current == bench_id {
@@ -109,54 +109,60 @@ pub fn keep_wrap(order: Order, load: Load) {
 
 // Returns the order as it's kept, which has its own delivery and progress if it was there already.
 pub fn shelve(order: Order) -> Order {
-  // Whether it's there already depends on the titles, which another tab may just have changed.
-  @titles_slot.read_again()
-  renamed = copy @titles_slot.value
+  // Another tab may just have added this order, or renamed it, or taken the last place.
+  read_again()
+  if shelf.admit(@shelved, @renamed, order) is some(entry) {
+    // A tab that was slow to hear of a deletion may have saved a draft, a best or a title after it.
+    forget(entry.id)
+    entry_store.put(entry)
+    save_waiting()
+  }
 
-  // A tab that was slow to hear of a deletion may have saved a draft, a best or a title after it.
-  if @shelf_slot.change(it => it.add(order, titles: renamed)) is some(id) { forget(id) }
   own_orders.find_same(@own, order.title, order.items, order.foreman)
     else panic("an order reads back from its code")
 }
 
 pub fn rename(id: Str, typed: Str) {
   // Another tab may just have deleted this order, or made the one that it would double.
-  @shelf_slot.read_again()
-  @titles_slot.read_again()
-  var renamed = copy @titles_slot.value
-  renamed.rename(@shelved, id, typed)
-  if renamed != @titles_slot.value { @titles_slot.set(renamed) }
+  read_again()
+  var after = copy @renamed
+  after.rename(@shelved, id, typed)
+  if after != @renamed {
+    entry_store.put(Entry { id, fact: :titled(after.by_id[id]) })
+  }
+
   save_or_warn()
 }
 
 pub fn delete(id: Str) {
-  @shelf_slot.change(it => it.remove(id))
+  read_again()
   forget(id)
   save_or_warn()
 }
 
 fn forget(id: Str) {
-  entry_store.read_again()
   for entry in entries.to_erase(entry_store.all, id) { entry_store.erase(entry) }
-  earlier = @earlier_progress.value
-  if earlier.drafts.has(id) or earlier.bests.has(id) {
-    entry_store.put(Entry { id, fact: :forgotten })
-  }
-
-  @titles_slot.change(it => it.forget(id))
+  is_in_earlier_save = @earlier_orders.any(order => order.id == id)
+    or @earlier_progress.value.drafts.has(id)
+    or @earlier_progress.value.bests.has(id)
+    or @earlier_titles.value.by_id.has(id)
+  if is_in_earlier_save { entry_store.put(Entry { id, fact: :forgotten }) }
 }
 
-live is_waiting = entry_store.is_waiting
-  or @shelf_slot.has_failed
-  or @titles_slot.has_failed
-  or @bench_slot.has_failed
-  or @sound_slot.has_failed
+// Takes in what other tabs have saved, whether or not this one has been told.
+fn read_again() {
+  @earlier_progress.read_again()
+  @earlier_shelf.read_again()
+  @earlier_titles.read_again()
+  entry_store.read_again()
+  game.catch_up()
+}
+
+live is_waiting = entry_store.is_waiting or @bench_slot.has_failed or @sound_slot.has_failed
 
 // Every change takes along those that storage had no room for.
 fn save_waiting() {
-  entry_store.write_waiting()
-  if @shelf_slot.has_failed { @shelf_slot.set(@shelf_slot.value) }
-  if @titles_slot.has_failed { @titles_slot.set(@titles_slot.value) }
+  entry_store.write_waiting(@earlier_orders.size)
   if @bench_slot.has_failed { @bench_slot.set(@bench_slot.value) }
   if @sound_slot.has_failed { @sound_slot.set(@sound_slot.value) }
 }

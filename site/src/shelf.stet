@@ -1,6 +1,7 @@
 // The player's own orders, oldest first. Each is kept as its link's code, and is checked again as
 // it's read. One that breaks a rule is passed over, and doesn't spoil the rest.
 import json { Json }
+import ./entries { Arrival, Entry }
 import ./order_codes
 import ./orders { Order }
 import ./own_orders { is_fair }
@@ -9,48 +10,73 @@ import ./titles { Titles }
 
 pub const max_orders = 50
 
+// The orders that earlier versions of the page saved.
 pub data Shelf { codes: List<Text> = [] }
 pub Shelf is Json
 
-// Each has the title that it was shelved with.
 pub fn Shelf.orders(self) -> List<Order> {
-  claim result.size <= 50 and every order in result { is_fair(order) }
+  claim every order in result { is_fair(order) }
+
+  first_fifty(@codes.filter_map(code => read(code)))
+}
+
+// All the orders that want a place, oldest first, with the titles that they were shelved with. Ids
+// settle a tie, so the line is the same in every tab.
+pub fn line_up(earlier: [Order], saved: [Entry]) -> List<Order> {
+  claim if earlier.all(order => is_fair(order)) {
+    every order in result { is_fair(order) }
+  }
+
+  var stored = List<(Arrival, Order)>(), waiting = List<Order>()
+  for i, order in earlier {
+    if saved.has(Entry { id: order.id, fact: :forgotten }) { continue }
+    stored.push((Arrival { earlier_count: i + 1, at: Moment.epoch() }, order))
+  }
+
+  for entry in saved {
+    :shelved(code, arrival) = entry.fact else continue
+    order = read(code) else continue
+    if order.id != entry.id { continue }
+    if arrival is some(place) { stored.push((place, order)) } else { waiting.push(order) }
+  }
+
+  stored.sort_by(((place, order)) => (place.earlier_count, place.at, order.id[..]))
+  stored.map(((_, order)) => order) + waiting
+}
+
+pub fn first_fifty(line: [Order]) -> List<Order> {
+  claim result.size <= 50 and every order in result { line.has(order) }
   claim every i, order in result {
     every earlier in 0..i { result[earlier].id != order.id }
   }
 
   var found = List<Order>()
-  for code in @codes {
-    order = read(code) else continue
+  for order in line {
     if found.size < max_orders and found.all(other => other.id != order.id) { found.push(order) }
   }
 
   found
 }
 
-// Returns the id that the order is shelved under, or none if it's already kept.
-pub fn Shelf.add(edit self, order: Order, titles: Titles = Titles {}) -> Text? {
-  spec is_kept = titles.has(old @orders(), order.title, order)
-  claim fails == (not is_kept and old @orders().size == 50)
+// Returns the entry that shelves the order, or none if it's already kept.
+pub fn admit(shelved: [Order], titles: Titles, order: Order) -> Entry? {
+  spec is_kept = titles.has(shelved, order.title, order)
+  claim fails == (not is_kept and shelved.size == 50)
   claim if succeeds { (result is none) == is_kept }
-  claim if fails or is_kept {
-    @codes == old @codes
-  } else {
-    @codes == old @codes + [order_codes.write(order) + spare_suffix(old @orders(), order.id)]
+  claim if succeeds and result is some(entry) {
+    entry.fact == :shelved(order_codes.write(order) + spare_suffix(shelved, order.id), none)
   }
 
-  // A new order never takes over another's draft, best or title.
-  claim if succeeds and result is some(id) {
-    every other in old @orders() { other.id != id }
+  // A new order never takes over another's place, draft, best or title.
+  claim if succeeds and result is some(entry) {
+    every other in shelved { other.id != entry.id }
   }
 
-  shelved = @orders()
   kept = titles.apply(shelved)
   if own_orders.find_same(kept, order.title, order.items, order.foreman) is not none { return none }
   if shelved.size == max_orders { fail Refusal.shelf_full }
   suffix = spare_suffix(shelved, order.id)
-  @codes.push(order_codes.write(order) + suffix)
-  order.id + suffix
+  Entry { id: order.id + suffix, fact: :shelved(order_codes.write(order) + suffix, none) }
 }
 
 // A renamed order still has the id that its old link gives. So if that link is shelved again, its
@@ -66,15 +92,9 @@ fn spare_suffix(shelved: [Order], id: Str) -> Text {
 }
 
 fn read(code: Str) -> Order? {
+  claim if result is some(order) { is_fair(order) }
+
   suffix_at = code.find('.') else code.size
   order = try order_codes.read(code[..suffix_at])
   Order { ..order, id: order.id + code[suffix_at..] }
 }
-
-pub fn Shelf.remove(edit self, id: Str) {
-  claim @codes == (old @codes).filter(code => not is_code_of(code, id))
-
-  @codes.retain(code => not is_code_of(code, id))
-}
-
-fn is_code_of(code: Str, id: Str) -> Bool { read(code)?.id == id }

@@ -1,41 +1,72 @@
 import ./samples { row_order, rows, shelf_of }
 
-fn titles(shelf: Shelf) -> List<Text> { shelf.orders().map(order => order.title) }
+// An earlier version's orders, and the entries since. The clock stands still.
+data Kept { earlier: List<Order> = [], saved: List<Entry> = [] }
+
+fn Kept.orders(self) -> List<Order> { first_fifty(line_up(@earlier, @saved)) }
+fn Kept.titles(self) -> List<Text> { @orders().map(order => order.title) }
+
+fn Kept.add(edit self, order: Order, titles: Titles = Titles {}) -> Text? {
+  entry = try admit(@orders(), titles, order)
+  now = Arrival { earlier_count: @earlier.size, at: Moment.from_ms(1000) }
+  @saved.insert(0, entry.stamped(@saved, now))
+  entry.id
+}
+
+fn Kept.remove(edit self, id: Str) {
+  erased = entries.to_erase(@saved, id)
+  @saved.retain(entry => not erased.has(entry))
+  @saved.push(Entry { id, fact: :forgotten })
+}
 
 test "orders stay oldest first, as others come and go" {
-  var shelf = shelf_of(3)
+  var shelf = Kept { earlier: shelf_of(3).orders() }
   shelf.remove(row_order("Row 1").id)
   expect shelf.add(row_order("New")) == row_order("New").id
-  expect titles(shelf) == ["Row 2", "Row 3", "New"]
+  expect shelf.titles() == ["Row 2", "Row 3", "New"]
+  expect shelf.add(row_order("Row 1")) == row_order("Row 1").id
+  expect shelf.titles() == ["Row 2", "Row 3", "New", "Row 1"]
+}
+
+test "an order that's waiting for room, or that an earlier version adds late, goes behind the rest" {
+  var shelf = Kept { earlier: shelf_of(1).orders() }
+  shelf.saved.push(admit(shelf.orders(), Titles {}, row_order("Waiting")) else panic("it's new"))
+  _ = shelf.add(row_order("New"))
+  shelf.earlier = shelf_of(2).orders()
+  expect shelf.titles() == ["Row 1", "New", "Row 2", "Waiting"]
 }
 
 test "an order that's kept isn't added again or changed, even at fifty" {
-  var shelf = shelf_of(each(1, 50))
-  before = copy shelf
-  expect shelf.add(Order { ..row_order("Row 1"), delivered: rows(1, 10, 30).poses() }) is none
-  expect shelf == before
+  redelivered = Order { ..row_order("Row 1"), delivered: rows(1, 10, 30).poses() }
+  expect admit(shelf_of(each(1, 50)).orders(), Titles {}, redelivered) is none
 }
 
 test "a fiftieth order is kept, and one more is refused" {
-  var shelf = shelf_of(49)
+  var shelf = Kept { earlier: shelf_of(49).orders() }
   expect shelf.add(row_order("Row 50")) == row_order("Row 50").id
   expect shelf.add(row_order("Row 51")) fails Refusal.shelf_full
-  expect shelf == shelf_of(50)
+  expect shelf.orders() == shelf_of(50).orders()
 }
 
 test "a saved order that's damaged, unfair or doubled is passed over" {
   unfair = Order { ..row_order("Easy"), delivered: row_order("Easy").foreman }
-  var shelf = Shelf {
-    codes: ["?", order_codes.write(unfair)] + shelf_of(1).codes + shelf_of(2).codes,
+  codes: List<Text> = ["?", order_codes.write(unfair)] + shelf_of(1).codes + shelf_of(2).codes
+  var shelf = Kept { earlier: Shelf { codes }.orders() }
+  for (id, code) in [
+    (unfair.id, codes[0]),
+    (unfair.id, codes[1]),
+    (row_order("Row 1").id, codes[2]),
+  ] {
+    shelf.saved.push(Entry { id, fact: :shelved(code, none) })
   }
 
-  expect titles(shelf) == ["Row 1", "Row 2"]
+  expect shelf.titles() == ["Row 1", "Row 2"]
   shelf.remove(row_order("Row 1").id)
-  expect titles(shelf) == ["Row 2"]
+  expect shelf.titles() == ["Row 2"]
 }
 
 test "a renamed order is known by its new title, and its old one is a different order" {
-  var shelf = shelf_of(1), renamed = Titles {}
+  var shelf = Kept { earlier: shelf_of(1).orders() }, renamed = Titles {}
   renamed.rename(shelf.orders(), row_order("Row 1").id, "Line")
   expect shelf.add(row_order("Line"), titles: renamed) is none
   id = shelf.add(row_order("Row 1"), titles: renamed) else panic("it's a new order")
@@ -53,7 +84,7 @@ type Place = Int where 0 <= it < 3
 // In the model, every order is the same row, so its title alone says which order it is.
 test "adding, renaming and removing match a plain list of titles and ids" (steps: List<Step>) {
   set_time_limit(120s)
-  var shelf = Shelf {}, renamed = Titles {}, names = List<Text>(), ids = List<Text>()
+  var shelf = Kept {}, renamed = Titles {}, names = List<Text>(), ids = List<Text>()
   for step in steps {
     match step {
       :add(name) => {

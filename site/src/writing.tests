@@ -4,8 +4,9 @@ import test_tabs { BrowserTab, css, open_blank_tab, open_tab }
 import ./bench { Bench }
 import ./order_book
 import ./playing {
-  alert, carry, drag, heading, listed, open_bench, open_order, open_saved, piece, place_of,
-  point_at, publish_as, reading, set_out, start_bench_from, stored_entries, verdict, wrap_and_wait,
+  alert, carry, drag, heading, listed, open_bench, open_order, open_saved, own_titles, piece,
+  place_of, point_at, publish_as, reading, set_out, start_bench_from, stored_entries, verdict,
+  wrap_and_wait,
 }
 import ./progress { Progress }
 import ./samples { dozen_drums, row_of_three, rows, shelf_of }
@@ -144,14 +145,14 @@ test "a loose item or too short a list stops Publish, which says why" {
   tab.click("Publish")
   expect alert(tab) == "An order needs at least three items."
   tab.reload()
-  expect listed(tab) == ["Candles Held", "Incense Held"] and tab.stored(:local, "orders") is none
+  expect listed(tab) == ["Candles Held", "Incense Held"] and own_titles(tab) == []
 }
 
 test "Publish is refused if the roll would always reach" {
   tab = open_bench(rows(3, 22, 24))
   publish_as(tab, "Nine")
   expect alert(tab) == "No way was found to deliver it short of film. Pack it tighter."
-  expect tab.is_visible("Film: 8 yd 20 in") and tab.stored(:local, "orders") is none
+  expect tab.is_visible("Film: 8 yd 20 in") and own_titles(tab) == []
 }
 
 test "Publish asks for a title, and typing one doesn't work the pallet's keys" {
