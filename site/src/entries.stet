@@ -17,6 +17,8 @@ pub type Fact =
   | opened
   // It's one of the player's orders. It has no arrival while it's waiting to be stored.
   | shelved(code: Text, arrival: Arrival?)
+  // It was shelved, but other tabs had taken the last of the fifty places.
+  | turned_away
   | titled(title: Text)
   | draft(poses: List<Pose>)
   // `spare` only picks the key, so that no wrap replaces a better one. The layout is scored afresh.
@@ -33,7 +35,7 @@ pub Arrival is Json
 pub fn Entry.key(self) -> Text {
   key_prefix + match @fact {
     :opened => "opened"
-    :shelved(_, _) => "order/{@id}"
+    :shelved(_, _) | :turned_away => "order/{@id}"
     :titled(_) => "title/{@id}"
     :draft(_) => "draft/{@id}"
     :wrap(spare, _) => "wrap/{spare}/{@id}"

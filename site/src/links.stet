@@ -27,7 +27,7 @@ pub fn follow() -> Bool {
 }
 
 // In a tab that's opened in the background, this stays until it's dismissed.
-fn refuse(reason: Str) -> Bool {
+pub fn refuse(reason: Str) -> ignorable Bool {
   toasts.show(reason, kind: :error, duration: if Window.is_visible() { 10s } else { 0s })
   false
 }

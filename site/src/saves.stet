@@ -6,6 +6,7 @@ import ./bench { Bench }
 import ./entries { Entry }
 import ./entry_store
 import ./game
+import ./links
 import ./load { Load }
 import ./order_book
 import ./orders { Order }
@@ -13,6 +14,7 @@ import ./own_orders
 import ./progress { Progress }
 import ./shelf { Shelf }
 import ./titles { Titles }
+import ./wording
 
 // Progress has this as its current order while the player is at the bench.
 const bench_id = "bench"
@@ -29,6 +31,8 @@ live sound_slot = storage.slot("sound", true, shows_notice: false)
 
 live other_tabs = storage.watch(entries.key_prefix, on.outside_change: read_again())
 
+// The ids of the orders that this tab has shelved, and so has to answer for.
+var added = List<Text>()
 var reminders = 0
 
 // A move changes none of these entries, so the orders and bests aren't worked out again for it.
@@ -36,7 +40,9 @@ live shelf_entries = entry_store.all.filter(entry => entry.fact is :shelved(_, _
 live best_entries = entry_store.all.filter(entry => entry.fact is :wrap(_, _) | :forgotten)
 
 live earlier_orders = @earlier_shelf.value.orders()
-live shelved = shelf.first_fifty(shelf.line_up(@earlier_orders, @shelf_entries))
+live line = shelf.line_up(@earlier_orders, @shelf_entries)
+live shelved = shelf.first_fifty(@line)
+live left_over = shelf.left_over(@line, @shelf_entries)
 live renamed = entries.with_titles(@earlier_titles.value, entry_store.all)
 live bests = entries.with_bests(@earlier_progress.value, @best_entries, order_book.all + @shelved)
 
@@ -115,6 +121,7 @@ pub fn shelve(order: Order) -> Order {
     // A tab that was slow to hear of a deletion may have saved a draft, a best or a title after it.
     forget(entry.id)
     entry_store.put(entry)
+    if not @added.has(entry.id) { @added.push(entry.id) }
     save_waiting()
   }
 
@@ -136,6 +143,9 @@ pub fn rename(id: Str, typed: Str) {
 
 pub fn delete(id: Str) {
   read_again()
+
+  // An order whose tab hasn't yet turned it away mustn't slip into the place that's being freed.
+  for other in @left_over { turn_away(other) }
   forget(id)
   save_or_warn()
 }
@@ -149,12 +159,25 @@ fn forget(id: Str) {
   if is_in_earlier_save { entry_store.put(Entry { id, fact: :forgotten }) }
 }
 
+fn turn_away(id: Str) {
+  forget(id)
+  entry_store.put(Entry { id, fact: :turned_away })
+}
+
 // Takes in what other tabs have saved, whether or not this one has been told.
 fn read_again() {
   @earlier_progress.read_again()
   @earlier_shelf.read_again()
   @earlier_titles.read_again()
   entry_store.read_again()
+  for id in @added {
+    if not @left_over.has(id) and not entry_store.all.has(Entry { id, fact: :turned_away }) { continue }
+    @added.retain(other => other != id)
+    turn_away(id)
+    save_waiting()
+    links.refuse(wording.refusal(:shelf_full))
+  }
+
   game.catch_up()
 }
 

@@ -58,6 +58,15 @@ pub fn first_fifty(line: [Order]) -> List<Order> {
   found
 }
 
+// The ids of the orders that were shelved behind the first fifty, as tabs that add at once can do.
+pub fn left_over(line: [Order], saved: [Entry]) -> List<Text> {
+  placed = first_fifty(line)
+  line.map(order => order.id).filter(id => {
+    placed.all(order => order.id != id)
+      and saved.any(entry => entry.id == id and entry.fact is :shelved(_, _))
+  })
+}
+
 // Returns the entry that shelves the order, or none if it's already kept.
 pub fn admit(shelved: [Order], titles: Titles, order: Order) -> Entry? {
   spec is_kept = titles.has(shelved, order.title, order)

@@ -1,6 +1,6 @@
 // Tabs that save at once, which means that none has yet heard of the others' saves. Each is in a
 // browser of its own, and `at_once` carries what it stored to the rest.
-import test_tabs { BrowserTab, css, open_blank_tab }
+import test_tabs { BrowserTab, css, open_blank_tab, open_tab, wait }
 import ./deeds { Deed, open_with_rows, perform, survey }
 import ./order_book
 import ./playing { choose, delete, heading, link_to, open_saved, own_titles }
@@ -98,6 +98,38 @@ test "of two links at once for the last place, one is played, and the other is r
   expect titles_after_reload(refused) == row_titles(49) + ["New {winner}"]
   delete(kept, "Row 1")
   expect titles_after_reload(kept) == row_titles(49)[1..] + ["New {winner}"]
+}
+
+test "an order that found no place stays out, even if its tab only hears of that after a deletion" {
+  set_time_limit(240s)
+  tabs = with_others(open_saved(Progress {}, own: shelf_of(49)), 1)
+  (early, frozen) = (tabs[0], tabs[1])
+  early.visit(link_to(row_order("Early")))
+  wait(1s)
+  frozen.visit(link_to(row_order("Late")))
+  for key, text in stored(frozen) { early.store(:local, key, text) }
+  delete(early, "Row 1")
+  expect early.count(css(".toast")) == 0
+  for (key, text) in changes(stored(frozen), stored(early)) {
+    frozen.store(:local, key, text, is_heard: false)
+  }
+
+  frozen.store(:local, "entry/opened", none)
+  expect heading(frozen) == "Three Drums" and frozen.texts(css(".toast span")) == [list_is_full]
+  expect titles_after_reload(frozen) == row_titles(49)[1..] + ["Early"]
+}
+
+test "an order that has waited for room never pushes out one that another tab has saved since" {
+  set_time_limit(240s)
+  cramped = open_saved(Progress {}, own: shelf_of(49))
+  other = open_tab("/")
+  cramped.set_storage_full(true)
+  cramped.visit(link_to(row_order("Waiting")))
+  wait(1s)
+  cramped.set_storage_full(false)
+  other.visit(link_to(row_order("Saved")))
+  expect heading(cramped) == "Three Drums" and cramped.texts(css(".toast span")) == [list_is_full]
+  expect heading(other) == "Saved" and titles_after_reload(other) == row_titles(49) + ["Saved"]
 }
 
 test "a link in one tab undoes neither a wrap nor a deletion in another" {
