@@ -1,5 +1,5 @@
-"""Drives the built site in Chromium, for what a page test can't do: fill the real storage, force
-colors, have tabs really run side by side, or press a key thousands of times."""
+"""Drives the built site in Chromium, for what a page test can't do: fill the real storage, have
+tabs really run side by side, or press a key thousands of times."""
 import contextlib
 import functools
 import http.server
@@ -86,7 +86,7 @@ class Browser:
 
 class Tab:
     def __init__(self, browser, context):
-        self.browser = browser
+        self.browser, self.context = browser, context
         target = browser.send(
             "Target.createTarget", url="about:blank", browserContextId=context, newWindow=True)
         self.session = browser.send("Target.attachToTarget", flatten=True, **target)["sessionId"]
