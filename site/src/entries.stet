@@ -43,6 +43,30 @@ pub fn Entry.key(self) -> Text {
   }
 }
 
+// Nothing that's saved of one order is written over another's, or over its own better wrap.
+pub proof fn keys_are_apart(a: Entry, b: Entry) {
+  claim if a.key() == b.key() { a.id == b.id or (a.fact == :opened and b.fact == :opened) }
+  claim if a.key() == b.key() and a.fact is :wrap(spare, _) {
+    b.fact is :wrap(other, _) and other == spare
+  }
+
+  names_its_order(a)
+  names_its_order(b)
+}
+
+proof fn names_its_order(entry: Entry) {
+  spec rest = entry.key()[key_prefix.size..]
+  claim match entry.fact {
+    :opened => rest == "opened"
+    :shelved(_, _) | :turned_away => rest[0] == 'o' and rest[1] == 'r' and rest[6..] == entry.id
+    :titled(_) => rest[0] == 't' and rest[6..] == entry.id
+    :draft(_) => rest[0] == 'd' and rest[6..] == entry.id
+    :wrap(spare, _) =>
+      rest[0] == 'w' and rest[5..].cut('/').0.to_int() == spare and rest[5..].cut('/').1 == entry.id
+    :forgotten => rest[0] == 'f' and rest[10..] == entry.id
+  }
+}
+
 // The entry as it's stored. A new order goes behind all the others, even if the clock was put back.
 pub fn Entry.stamped(self, stored: [Entry], now: Arrival) -> Entry {
   :shelved(code, _) = @fact else return self
@@ -58,6 +82,8 @@ pub fn Entry.stamped(self, stored: [Entry], now: Arrival) -> Entry {
 
 // The entries that go when an order does.
 pub fn to_erase(entries: [Entry], id: Str) -> List<Entry> {
+  claim every entry in result { entry.id == id }
+
   entries.filter(entry => entry.id == id and entry.fact is not (:opened | :forgotten))
 }
 
@@ -79,6 +105,17 @@ fn wraps_of(entries: [Entry], id: Str) -> List<List<Pose>> {
 }
 
 pub fn with_drafts(earlier: Progress, entries: [Entry]) -> Progress {
+  claim identical(result.bests, earlier.bests)
+
+  // An order's draft comes from its own entry, or else from the earlier save.
+  claim every id: Text {
+    if entries.any(entry => entry.id == id and entry.fact is :draft(_)) {
+      result.drafts.get(id) is some(poses) and entries.has(Entry { id, fact: :draft(poses) })
+    } else {
+      result.drafts.get(id) == earlier.drafts.get(id)
+    }
+  }
+
   var saved = copy earlier
   for entry in entries {
     if entry.fact is :draft(poses) { saved.keep_draft(entry.id, poses) }

@@ -75,6 +75,17 @@ pub fn Progress.record(edit self, order: Order, poses: [Pose]) {
 
 // The same for any number of layouts. One that has no rival isn't inspected until it's shown.
 pub fn Progress.record_all(edit self, order: Order, layouts: [List<Pose>]) {
+  spec was = best_earned(old self, order) else -1
+  claim (best_earned(self, order) else -1) >= was
+  claim every poses in layouts {
+    (best_earned(self, order) else -1) >= (earned(order, poses) else -1)
+  }
+
+  claim (best_earned(self, order) else -1) == was
+    or any poses in layouts { best_earned(self, order) == earned(order, poses) }
+  claim every id: Text { id == order.id or @bests.get(id) == (old @bests).get(id) }
+  claim identical(self, Progress { ..old self, bests: @bests })
+
   for poses in layouts {
     if @bests.has(order.id) { @record(order, poses) } else { @bests[order.id] = poses }
   }

@@ -96,7 +96,9 @@ pub fn keep_wrap(order: Order, load: Load) {
   proved require order.inspect(load).has_passed()
 
   spare = order.inspect(load).spare
-  if spare > (@saved.best_score(order) else -1) {
+  var after = copy @saved
+  after.record(order, load.poses())
+  if after != @saved {
     entry_store.put(Entry { id: order.id, fact: :wrap(spare, load.poses()) })
   }
 
@@ -171,7 +173,10 @@ fn read_again() {
   @earlier_titles.read_again()
   entry_store.read_again()
   for id in @added {
-    if not @left_over.has(id) and not entry_store.all.has(Entry { id, fact: :turned_away }) { continue }
+    if not @left_over.has(id) and not entry_store.all.has(Entry { id, fact: :turned_away }) {
+      continue
+    }
+
     @added.retain(other => other != id)
     turn_away(id)
     save_waiting()

@@ -27,21 +27,53 @@ pub fn line_up(earlier: [Order], saved: [Entry]) -> List<Order> {
     every order in result { is_fair(order) }
   }
 
+  // Whatever else has been saved, an order is in line until it's deleted itself.
+  claim every order in earlier {
+    saved.has(Entry { id: order.id, fact: :forgotten }) or result.has(order)
+  }
+
+  claim every entry in saved {
+    if entry.fact is :shelved(code, _) and read(code) is some(order) and order.id == entry.id {
+      result.has(order)
+    }
+  }
+
   var stored = List<(Arrival, Order)>(), waiting = List<Order>()
   for i, order in earlier {
+    invariant every placed in stored { earlier.has(placed.1) }
+    invariant every done in earlier[..i] {
+      saved.has(Entry { id: done.id, fact: :forgotten })
+        or any placed in stored { placed.1 == done }
+    }
+
     if saved.has(Entry { id: order.id, fact: :forgotten }) { continue }
     stored.push((Arrival { earlier_count: i + 1, at: Moment.epoch() }, order))
   }
 
-  for entry in saved {
+  spec kept = stored
+  for i, entry in saved {
+    invariant every placed in kept { stored.has(placed) }
+    invariant every done in saved[..i] {
+      if done.fact is :shelved(code, _) and read(code) is some(order) and order.id == done.id {
+        waiting.has(order) or any placed in stored { placed.1 == order }
+      }
+    }
+
+    invariant every placed in stored { earlier.has(placed.1) or is_fair(placed.1) }
+    invariant every order in waiting { is_fair(order) }
+
     :shelved(code, arrival) = entry.fact else continue
     order = read(code) else continue
     if order.id != entry.id { continue }
     if arrival is some(place) { stored.push((place, order)) } else { waiting.push(order) }
   }
 
+  spec unsorted = stored
   stored.sort_by(((place, order)) => (place.earlier_count, place.at, order.id[..]))
-  stored.map(((_, order)) => order) + waiting
+  line = stored.map(((_, order)) => order) + waiting
+  prove every placed in unsorted { stored.has(placed) }
+  prove every placed in stored { line.has(placed.1) }
+  line
 }
 
 pub fn first_fifty(line: [Order]) -> List<Order> {
@@ -49,6 +81,9 @@ pub fn first_fifty(line: [Order]) -> List<Order> {
   claim every i, order in result {
     every earlier in 0..i { result[earlier].id != order.id }
   }
+
+  // An order is only left out if all fifty places are taken.
+  claim result.size == 50 or every order in line { result.any(other => other.id == order.id) }
 
   var found = List<Order>()
   for order in line {
@@ -60,6 +95,13 @@ pub fn first_fifty(line: [Order]) -> List<Order> {
 
 // The ids of the orders that were shelved behind the first fifty, as tabs that add at once can do.
 pub fn left_over(line: [Order], saved: [Entry]) -> List<Text> {
+  // No order that has a place is turned away, and none is while there's room.
+  claim every id in result {
+    every order in first_fifty(line) { order.id != id }
+  }
+
+  claim result.is_empty() or first_fifty(line).size == 50
+
   placed = first_fifty(line)
   line.map(order => order.id).filter(id => {
     placed.all(order => order.id != id)
