@@ -95,15 +95,24 @@ def wrap_and_delete_beside_links(browser):
     assert titles_after_reload(first, 49) == dozens(48)[1:] + ["Row 1", "Row 2"]
 
 
-def full_storage(browser):
-    [tab] = browser.new_tabs(1, save_with(dozens(2)))
-    tab.run("""for (let size = 1 << 22, i = 0; size > 0;) {
-      try { localStorage.setItem(`filler ${i++}`, 'x'.repeat(size)) } catch { size >>= 1 }
-    }""")
+def fill_storage(tab, room=0):
+    tab.run(f"""for (let size = 1 << 22, i = 0; size > 0;) {{
+      try {{ localStorage.setItem(`filler ${{i++}}`, 'x'.repeat(size)) }} catch {{ size >>= 1 }}
+    }}
+    localStorage['filler 0'] = localStorage['filler 0'].slice({room})""")
+
+
+def follow_and_pack_row(tab):
     tab.run(follow("Row 1"))
     tab.expect(HEADING, "Row 1")
     tab.press("A", "ArrowRight", 10)
     tab.press("C", "ArrowLeft", 10)
+
+
+def full_storage(browser):
+    [tab] = browser.new_tabs(1, save_with(dozens(2)))
+    fill_storage(tab)
+    follow_and_pack_row(tab)
     tab.click("Dismiss")
     tab.expect(TOASTS, [])
     tab.click("Wrap it")
@@ -117,6 +126,21 @@ def full_storage(browser):
     tab.expect("texts('.own .bay > span')", ["Waiting", "★★★ 8.0 in"])
 
 
-for case in [five_links, last_place, wrap_and_delete_beside_links, full_storage]:
+def room_for_a_draft_but_not_its_order(browser):
+    cramped, other = browser.new_tabs(2)
+    fill_storage(cramped, room=380)
+    follow_and_pack_row(cramped)
+    cramped.expect(TOASTS, [UNSAVED])
+    cramped.run("localStorage.removeItem('filler 0')")
+    other.expect("'filler 0' in localStorage", False)
+    other.run(follow("Row 1"))
+    other.expect(HEADING, "Row 1")
+    cramped.expect("Object.keys(localStorage).some(key => key.startsWith('entry/order/'))")
+    cramped.click("Sound")
+    other.expect_place("C", 200, 0)
+
+
+for case in [five_links, last_place, wrap_and_delete_beside_links, full_storage,
+             room_for_a_draft_but_not_its_order]:
     with open_browser() as browser:
         case(browser)

@@ -44,9 +44,17 @@ fn queue(key: Text, change: Entry?) {
 // it's stored, so one that has waited never pushes out another.
 pub fn write_waiting(earlier_count: Int) {
   now = Arrival { earlier_count, at: Clock.now() }
+
+  // Without its order, a draft or a wrap would be taken for a deleted one's, and could be erased.
+  var held_ids = List<Text>()
   for key, unstamped in @waiting {
+    if unstamped is some(entry) and held_ids.has(entry.id) { continue }
     change = unstamped.map(entry => entry.stamped(@stored.values(), now))
-    if not Storage.set(:local, key, change.map(entry => json.encode(entry))) { continue }
+    if not Storage.set(:local, key, change.map(entry => json.encode(entry))) {
+      if change is some(entry) { held_ids.push(entry.id) }
+      continue
+    }
+
     @waiting.retain((other, _) => other != key)
     if change is some(entry) {
       @stored[key] = entry
