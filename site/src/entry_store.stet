@@ -31,6 +31,14 @@ pub fn read_again() {
   @stored = after
 }
 
+// Drops the drafts, wraps and titles that are waiting for any order but these.
+pub fn drop_orphans(ids: [Text]) {
+  @waiting.retain((_, change) => {
+    entry = change else return true
+    ids.has(entry.id) or entry.fact is not (:draft(_) | :wrap(_, _) | :titled(_))
+  })
+}
+
 // These two show at once, and are stored by `write_waiting`.
 pub fn put(entry: Entry) { queue(entry.key(), copy entry) }
 pub fn erase(entry: Entry) { queue(entry.key(), none) }

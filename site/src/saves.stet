@@ -172,6 +172,12 @@ fn read_again() {
   @earlier_shelf.read_again()
   @earlier_titles.read_again()
   entry_store.read_again()
+  entry_store.drop_orphans((order_book.all + @shelved).map(order => order.id))
+  refuse_late_arrivals()
+  game.catch_up()
+}
+
+fn refuse_late_arrivals() {
   for id in @added {
     if not @left_over.has(id) and not entry_store.all.has(Entry { id, fact: :turned_away }) {
       continue
@@ -182,8 +188,6 @@ fn read_again() {
     save_waiting()
     links.refuse(wording.refusal(:shelf_full))
   }
-
-  game.catch_up()
 }
 
 live is_waiting = entry_store.is_waiting or @bench_slot.has_failed or @sound_slot.has_failed

@@ -146,6 +146,18 @@ test "a layout that was waiting gives way to another tab's later one, but a wrap
   }
 }
 
+test "what was waiting goes with its order, if another tab deletes that" {
+  set_time_limit(120s)
+  cramped = open_with_rows("shared")
+  other = open_tab("/", browser: "shared")
+  cramped.set_storage_full(true)
+  for deed in [Deed.wrap, :slide, :rename] { perform(cramped, deed, 1) }
+  cramped.set_storage_full(false)
+  for deed in [Deed.delete, :follow] { perform(other, deed, 1) }
+  cramped.click("Sound")
+  expect survey(other)[2] == "Row 1 Waiting translate(400 0) rotate(0)"
+}
+
 test "an entry that can't be read spoils no other" {
   tab = open_tab("/")
   tab.press_in(piece("Pickles"), "left")
