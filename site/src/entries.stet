@@ -50,8 +50,9 @@ pub proof fn keys_are_apart(a: Entry, b: Entry) {
     b.fact is :wrap(other, _) and other == spare
   }
 
+  // Each key spells out its kind, its id and any score, so equal keys agree on them.
   names_its_order(a)
-  names_its_order(b)
+  names_its_order(b)  // It's the same for the other.
 }
 
 proof fn names_its_order(entry: Entry) {

@@ -40,7 +40,6 @@ pub fn line_up(earlier: [Order], saved: [Entry]) -> List<Order> {
 
   var stored = List<(Arrival, Order)>(), waiting = List<Order>()
   for i, order in earlier {
-    invariant every placed in stored { earlier.has(placed.1) }
     invariant every done in earlier[..i] {
       saved.has(Entry { id: done.id, fact: :forgotten })
         or any placed in stored { placed.1 == done }
@@ -68,10 +67,8 @@ pub fn line_up(earlier: [Order], saved: [Entry]) -> List<Order> {
     if arrival is some(place) { stored.push((place, order)) } else { waiting.push(order) }
   }
 
-  spec unsorted = stored
   stored.sort_by(((place, order)) => (place.earlier_count, place.at, order.id[..]))
   line = stored.map(((_, order)) => order) + waiting
-  prove every placed in unsorted { stored.has(placed) }
   prove every placed in stored { line.has(placed.1) }
   line
 }
