@@ -1,5 +1,7 @@
 # Reviews
 
+The three bugs below have since been fixed, as have the order lost to full storage and the line breaks in a title. README.md says what holds today.
+
 ## 2027-01-08, after Rename
 
 ### Bugs

@@ -1,5 +1,6 @@
-// What's kept between visits. It holds layouts and no scores, so each one is checked again as it's
-// read, and one that breaks a rule counts for nothing.
+// What's kept between visits, as earlier versions saved it and as entries.stet puts it together.
+// It holds layouts and no scores, so each one is checked again as it's read, and one that breaks a
+// rule counts for nothing.
 import json { Json }
 import ./film
 import ./inspection
