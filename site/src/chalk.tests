@@ -5,7 +5,7 @@ import test_tabs { BrowserTab, css, open_tab }
 import ./geometry { Point }
 import ./order_book
 import ./pieces { Pose }
-import ./playing { drag, open_order, piece, place_of }
+import ./playing { choose, drag, open_order, piece, place_of }
 import ./sliding
 
 with test_tabs
@@ -19,8 +19,7 @@ test "each hint chalks one more item, and the next order starts clean" {
   tab.press("h")
   expect tab.texts(css(".chalk-name")) == ["Olive oil", "Molasses", "Pickles"]
   expect tab.is_disabled("Hint")
-  tab.click("Orders")
-  tab.click(css(".bays button", showing: "Closing Time"))
+  choose(tab, "Closing Time")
   expect tab.count(css(".chalk, .chalk-name")) == 0
 
   // The foreman has the desk at (-230, -160), turned three quarters of the way round.

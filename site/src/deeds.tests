@@ -3,7 +3,7 @@
 import json
 import test_tabs { BrowserTab, css, open_blank_tab }
 import ./bench { Bench }
-import ./playing { bays, choose, delete, link_to, piece, place_of, publish_as, rename }
+import ./playing { bays, choose, delete, go_to_bench, link_to, piece, place_of, publish_as, rename }
 import ./progress { Progress }
 import ./samples { row_of_three, row_order, shelf_of }
 
@@ -59,7 +59,7 @@ pub fn perform(tab: BrowserTab, deed: Deed, number: Int) -> ignorable Bool {
 
 // A line for the bench, and one for each of the player's orders, with its title, best and draft.
 pub fn survey(tab: BrowserTab) -> List<Text> {
-  for button in ["Orders", "Write an order"] { tab.click(button) }
+  go_to_bench(tab)
   var lines: List<Text> = ["{tab.value("Title")} {place_of(tab, "B") else ""}"]
   tab.click("Orders")
   for i, bay in bays(tab) {

@@ -1,6 +1,6 @@
 import test_tabs { css, open_tab, wait }
 import ./playing {
-  carry, drag, huddle_drums, near_misses, open_order, open_saved, piece, place_of, point_at,
+  carry, choose, drag, huddle_drums, near_misses, open_order, open_saved, piece, place_of, point_at,
   reading, verdict, wrap_and_wait,
 }
 import ./progress { Progress }
@@ -126,7 +126,6 @@ test "changing orders in the middle of a drag leaves that drag with its own orde
   tab.press("escape")
   tab.pointer_up()
   expect place_of(tab, "Glue") == "translate(350 -500) rotate(0)" and tab.is_disabled("Undo")
-  tab.click("Orders")
-  tab.click(css(".bays button", showing: "Three Drums"))
+  choose(tab, "Three Drums")
   expect place_of(tab, "Pickles") == "translate(300 300) rotate(0)"
 }

@@ -4,7 +4,8 @@ import ./order_book
 import ./own_orders
 import ./pieces { Pose }
 import ./playing {
-  heading, link_to, near_misses, open_saved, own_titles, piece, place_of, reading, save_of,
+  choose, delete, heading, link_to, near_misses, open_saved, own_titles, piece, place_of, reading,
+  save_of,
 }
 import ./progress { Progress }
 import ./samples { row_of_three, row_order, rows, shelf_of }
@@ -36,8 +37,7 @@ test "a link opens the order in a new browser, as it was delivered and with no p
 test "a reload doesn't open the link again" {
   tab = open_tab(link_to(row_order("Row")))
   expect tab.address() == "/" and heading(tab) == "Row"
-  tab.click("Orders")
-  tab.click(css("button.bay", showing: "Spooning"))
+  choose(tab, "Spooning")
   tab.reload()
   expect heading(tab) == "Spooning"
 }
@@ -102,9 +102,7 @@ test "deleting an order sends both its tabs to Three Drums, and its link then st
   first = open_saved(saved, own: shelf_of(1))
   second = open_tab(link_to(order))
   if each(true, false) { second.click("Wrap it") } else { second.press_in(piece("C"), "down") }
-  first.click("Orders")
-  first.click("Delete Row 1")
-  first.click(css(".confirm .danger"))
+  delete(first, "Row 1")
   first.click("Close")
   for tab in [first, second] {
     expect heading(tab) == "Three Drums" and tab.is_disabled("Undo")

@@ -1,7 +1,7 @@
 import test_tabs { css, open_tab, wait }
-import ./order_codes
 import ./playing {
-  heading, open_order, open_saved, piece, place_of, stored_progress, wrap_and_wait,
+  bays, choose, confirm_deletion, heading, link_to, open_order, open_saved, piece, place_of,
+  stored_progress, wrap_and_wait,
 }
 import ./progress { Progress }
 import ./pieces { Pose }
@@ -31,13 +31,11 @@ test "the dock adds up the best wraps" {
 test "each order keeps its own layout, and Undo doesn't reach from one into another" {
   tab = open_tab("/")
   tab.press_in(piece("Pickles"), "left")
-  tab.click("Orders")
-  tab.click(css(".bays button", showing: "Closing Time"))
+  choose(tab, "Closing Time")
   expect tab.count(css(".piece")) == 9 and tab.is_disabled("Undo")
   tab.reload()
   tab.focus(piece("Fern"))
-  tab.click("Orders")
-  tab.click(css(".bays button", showing: "Three Drums"))
+  choose(tab, "Three Drums")
   expect place_of(tab, "Pickles") == "translate(150 410) rotate(0)"
 }
 
@@ -45,8 +43,7 @@ test "leaving in the middle of a spin doesn't wrap the next order" {
   tab = open_order(0, order_book.all[0].foreman)
   tab.click("Wrap it")
   wait(1s)
-  tab.click("Orders")
-  tab.click(css(".bays button", showing: "The Cactus"))
+  choose(tab, "The Cactus")
   wait(5s)
   expect tab.count(css(".score")) == 0 and tab.is_disabled("Wrap it")
 }
@@ -76,8 +73,7 @@ test "the player's orders follow the twelve, with their own bests, and aren't in
 
 test "a player's order keeps its draft, and is still open after a reload" {
   tab = open_saved(Progress {}, own: shelf_of(2))
-  tab.click("Orders")
-  tab.click(css("button.bay", showing: "Row 2"))
+  choose(tab, "Row 2")
   tab.press_in(piece("C"), "left")
   tab.reload()
   expect heading(tab) == "Row 2" and tab.is_visible("Your order 2 of 2")
@@ -124,9 +120,8 @@ test "Delete asks first, and takes just that order's draft and best" {
   tab.click("Delete Row 1")
   tab.click("Cancel")
   expect tab.count(css(".own .bay")) == 2 and stored_progress(tab, [doomed]) == saved
-  tab.click("Delete Row 1")
-  tab.click(css(".confirm .danger"))
-  expect tab.texts(css(".own .bay")) == ["1. Row 2 ★★★ 8.0 in"]
+  confirm_deletion(tab, "Row 1")
+  expect bays(tab) == ["1. Row 2 ★★★ 8.0 in"]
   expect stored_progress(tab, [doomed]) == others
   tab.click("Close")
   expect heading(tab) == "Row 2" and tab.is_visible("Your order 1 of 1")
@@ -136,5 +131,5 @@ test "each of the player's orders has its own link" {
   tab = open_saved(Progress {}, own: shelf_of(2))
   tab.click("Orders")
   tab.click(css(".own [aria-label='Row 2'] button", text: "Copy link"))
-  expect (tab.copied() else "").ends_with("/#order={order_codes.write(row_order("Row 2"))}")
+  expect (tab.copied() else "").ends_with(link_to(row_order("Row 2")))
 }

@@ -104,8 +104,13 @@ pub fn open_bench(load: Load, has_touch: Bool = false, own: Shelf? = none) -> Br
   tab
 }
 
+pub fn go_to_bench(tab: BrowserTab) {
+  for button in ["Orders", "Write an order"] { tab.click(button) }
+}
+
 pub fn start_bench_from(tab: BrowserTab, title: Str) {
-  for button in ["Orders", "Write an order", "Start afresh"] { tab.click(button) }
+  go_to_bench(tab)
+  tab.click("Start afresh")
   tab.click(css("button.bay", text: title))
 }
 
@@ -143,7 +148,13 @@ pub fn rename(tab: BrowserTab, from: Str, to: Str) {
 
 // This leaves Orders open too.
 pub fn delete(tab: BrowserTab, title: Str) {
-  for target in ["Orders", "Delete {title}", css(".confirm .danger")] { tab.click(target) }
+  tab.click("Orders")
+  confirm_deletion(tab, title)
+}
+
+// The same, for a tab that has Orders open already.
+pub fn confirm_deletion(tab: BrowserTab, title: Str) {
+  for target in ["Delete {title}", css(".confirm .danger")] { tab.click(target) }
 }
 
 pub fn choose(tab: BrowserTab, title: Str) {

@@ -8,8 +8,9 @@ import ./order_codes
 import ./own_orders
 import ./pieces { Pose }
 import ./playing {
-  alert, bays, carry, heading, open_bench, open_saved, piece, place_of, point_at, publish_as,
-  reading, rename, save_of, set_out, start_bench_from, store_entry, stored_entries,
+  alert, bays, carry, choose, confirm_deletion, go_to_bench, heading, link_to, open_bench,
+  open_saved, piece, place_of, point_at, publish_as, reading, rename, save_of, set_out,
+  start_bench_from, store_entry, stored_entries,
 }
 import ./progress { Progress }
 import ./samples { crates, row_of_three, row_order, shelf_of }
@@ -89,7 +90,7 @@ test "a title may repeat, and a rename moves nothing, opens nothing and leaves t
   for button in ["Wrap it", "Next order"] { tab.click(button) }
   expect heading(tab) == "Trio" and tab.is_visible("Your order 2 of 3")
   expect tab.is_visible("Your best: 13.8 in")
-  for button in ["Orders", "Write an order"] { tab.click(button) }
+  go_to_bench(tab)
   expect tab.value("Title") == "Pews"
 }
 
@@ -147,8 +148,7 @@ test "a link has the title that the order had when it was copied" {
   rename(tab, "Rwo", title)
   tab.click("Close")
   later = copy_link(tab)
-  tab.click("Orders")
-  tab.click(css("button.bay", showing: "Spooning"))
+  choose(tab, "Spooning")
   tab.visit(later)
   expect heading(tab) == title and tab.is_visible("Your best: 8.0 in")
   expect tab.is_visible("Your order 1 of 1")
@@ -184,8 +184,7 @@ test "an earlier link is a different order, and deleting either leaves the other
     ("Row 1", "1. Line ★★★ 13.8 in", "13.8 in to spare"),
   )
 
-  tab.click("Delete {deleted}")
-  tab.click(css(".confirm .danger"))
+  confirm_deletion(tab, "{deleted}")
   expect bays(tab) == [left]
   tab.click(css(".own .bay"))
   expect reading(tab) == tape
@@ -200,7 +199,7 @@ test "the bench publishes a new order under the old title, and opens the renamed
   expect tab.value("Title") == "Rwo"
   tab.click("Publish")
   expect heading(tab) == "Rwo" and tab.is_visible("Your order 2 of 2")
-  for button in ["Orders", "Write an order"] { tab.click(button) }
+  go_to_bench(tab)
   publish_as(tab, "Row")
   expect heading(tab) == "Row" and tab.is_visible("Your order 1 of 2")
 }
@@ -217,7 +216,7 @@ test "a rename that would make two orders the same is refused, and both are kept
 test "a tab carries on under a title that's given in another, with its layout, chalk and Undo" {
   set_time_limit(120s)
   order = trio()
-  first = open_tab("/#order={order_codes.write(order)}")
+  first = open_tab(link_to(order))
   first.click("Hint")
   delivered = place_of(first, "Pickles")
   first.press_in(piece("Pickles"), "left")
@@ -232,8 +231,7 @@ test "a tab carries on under a title that's given in another, with its layout, c
   wrap_as(first, order.foreman_load())
   first.click("Orders")
   for tab in [first, second] { expect bays(tab) == ["1. Three Tubs ★★★ 11.2 in"] }
-  first.click("Delete Three Tubs")
-  first.click(css(".confirm .danger"))
+  confirm_deletion(first, "Three Tubs")
   for tab in [first, second] {
     tab.reload()
     tab.click("Orders")
@@ -296,7 +294,7 @@ test "a link or a rename goes by a title that the tab hasn't yet heard of" {
   }
 
   if each(true, false) {
-    tab.visit("/#order={order_codes.write(row_order("Line"))}")
+    tab.visit(link_to(row_order("Line")))
     tab.click("Orders")
     expect bays(tab) == ["1. Line ★★★ 13.8 in", "2. Row 2 Waiting"]
   } else {
@@ -311,7 +309,7 @@ test "a title that outlived its order isn't given to that order's link" {
 
   // An earlier version of the page deletes an order without its title.
   tab.store(:local, "orders", json.encode(Shelf {}))
-  tab.visit("/#order={order_codes.write(row_order("Row 1"))}")
+  tab.visit(link_to(row_order("Row 1")))
   expect heading(tab) == "Row 1" and tab.count(css(".best")) == 0
 }
 

@@ -2,7 +2,7 @@ import random
 import test_tabs { BrowserTab, css, open_tab }
 import ./deeds { Deed, open_with_rows, perform, survey }
 import ./playing {
-  bays, carry, choose, close_row, link_to, open_order, piece, place_of, point_at, reading,
+  bays, carry, choose, close_row, heading, link_to, open_order, piece, place_of, point_at, reading,
   stored_entries, verdict,
 }
 import ./samples { row_order }
@@ -168,7 +168,6 @@ test "an entry that can't be read spoils no other" {
 
 type Step = slide_first | slide_last | undo | redo | start_over | change_order | reload
 
-fn title(tab: BrowserTab) -> Text { tab.texts(css(".clipboard h2"))[0] }
 fn names(tab: BrowserTab) -> List<Text> { tab.texts(css(".clipboard .name")) }
 fn layout(tab: BrowserTab) -> List<Text?> { names(tab).map(name => place_of(tab, name)) }
 
@@ -180,9 +179,8 @@ fn take_step(tab: BrowserTab, step: Step) {
     :redo => tab.press("ctrl+shift+z")
     :start_over => if tab.is_enabled("Start over") { tab.click("Start over") }
     :change_order => {
-      next = if title(tab) == "Three Drums" { "Elbow Room" } else { "Three Drums" }
-      tab.click("Orders")
-      tab.click(css(".bays button", showing: next))
+      next = if heading(tab) == "Three Drums" { "Elbow Room" } else { "Three Drums" }
+      choose(tab, next)
     }
     :reload => tab.reload()
   }
@@ -196,9 +194,9 @@ test "two tabs each show an order as it was last left, in whichever tab" {
   for _ in 0..50 {
     (tab, step) = (tabs[dice.below(tabs.size)], Step.all[dice.below(Step.all.size)])
     take_step(tab, step)
-    if step is not (:change_order | :reload) { latest[title(tab)] = layout(tab) }
+    if step is not (:change_order | :reload) { latest[heading(tab)] = layout(tab) }
     for shown in tabs {
-      expect layout(shown) == latest.get_or_insert(title(shown), layout(shown))
+      expect layout(shown) == latest.get_or_insert(heading(shown), layout(shown))
     }
   }
 }

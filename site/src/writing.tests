@@ -4,9 +4,9 @@ import test_tabs { BrowserTab, css, open_blank_tab, open_tab }
 import ./bench { Bench }
 import ./order_book
 import ./playing {
-  alert, carry, drag, heading, listed, open_bench, open_order, open_saved, own_titles, piece,
-  place_of, point_at, publish_as, reading, set_out, start_bench_from, stored_entries, verdict,
-  wrap_and_wait,
+  alert, carry, choose, delete, drag, go_to_bench, heading, listed, open_bench, open_order,
+  open_saved, own_titles, piece, place_of, point_at, publish_as, reading, set_out, start_bench_from,
+  stored_entries, verdict, wrap_and_wait,
 }
 import ./progress { Progress }
 import ./samples { dozen_drums, row_of_three, rows, shelf_of }
@@ -15,8 +15,7 @@ with test_tabs
 
 test "the bench is empty at first, and no key does anything there" {
   tab = open_tab("/")
-  tab.click("Orders")
-  tab.click("Write an order")
+  go_to_bench(tab)
   for key in ["h", "e", "left", "ctrl+z"] { tab.press(key) }
   expect reading(tab) == "0.0 in needed" and tab.count(css(".piece")) == 0
   expect tab.is_visible("0 of 12 items") and tab.is_disabled("Undo")
@@ -33,8 +32,7 @@ test "the bench copies a load as it stands, and its moves don't reach that order
   drag(tab, (150, 410), (0, 300))
   tab.reload()
   expect heading(tab) == "The bench" and place_of(tab, "Pickles") == "translate(0 300) rotate(0)"
-  tab.click("Orders")
-  tab.click(css("button.bay", showing: "Three Drums"))
+  choose(tab, "Three Drums")
   expect place_of(tab, "Pickles") == "translate(150 410) rotate(0)"
 }
 
@@ -123,10 +121,9 @@ test "the foreman's three drums are published as Trio, and play like one of the 
   expect tab.texts(css(".score")) == ["11.2 in left on the roll"]
   expect tab.name_of(css(".shipping-label .stars")) == "3 of 3 stars"
   expect totals(tab) == "0 of 12 shipped · 0 of 36 stars · 0.0 in of film saved"
-  tab.click("Orders")
-  tab.click(css("button.bay", showing: "Three Drums"))
+  choose(tab, "Three Drums")
   expect tab.is_visible("Film: 3 yd 12 in") and reading(tab) == "9.2 in to spare"
-  for button in ["Orders", "Write an order"] { tab.click(button) }
+  go_to_bench(tab)
   expect reading(tab) == "110.8 in needed" and tab.value("Title") == " Trio "
 }
 
@@ -171,7 +168,8 @@ test "at fifty, a new order is refused, and one that's kept opens with its progr
   expect alert(tab).starts_with("Your list of orders is full")
   publish_as(tab, "Row 3")
   tab.press_in(piece("C"), "left")
-  for button in ["Orders", "Write an order", "Publish"] { tab.click(button) }
+  go_to_bench(tab)
+  tab.click("Publish")
   expect tab.is_visible("Your order 3 of 50") and reading(tab) == "30.0 in short"
 }
 
@@ -185,14 +183,13 @@ test "an earlier save is untouched while an order of twelve is published, wrappe
   tab.store(:local, "progress", full_shift.utf8_lossy())
   tab.store(:local, "bench", json.encode(Bench { items: dozen.items(), poses: dozen.poses() }))
   tab.visit("/")
-  for button in ["Orders", "Write an order"] { tab.click(button) }
+  go_to_bench(tab)
   publish_as(tab, "Dozen")
   expect totals(tab) == all_shipped
   set_out(tab, dozen)
   tab.click("Wrap it")
   expect tab.name_of(css(".best .stars")) == "3 of 3 stars" and totals(tab) == all_shipped
-  for button in ["Orders", "Delete Dozen"] { tab.click(button) }
-  tab.click(css(".confirm .danger"))
+  delete(tab, "Dozen")
   expect tab.texts(css(".totals")) == [all_shipped]
   expect tab.stored(:local, "progress") == full_shift.utf8_lossy()
   expect stored_entries(tab).map(entry => entry.fact) == [:opened]
