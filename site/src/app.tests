@@ -1,6 +1,7 @@
 import test_tabs { css, open_tab, role, wait }
 import ./order_book
-import ./playing { drag, listed, open_order, verdict }
+import ./playing { drag, listed, verdict }
+import ./storing { open_order }
 
 with test_tabs
 

@@ -5,8 +5,9 @@ import test_tabs { BrowserTab, css, open_tab }
 import ./geometry { Point }
 import ./order_book
 import ./pieces { Pose }
-import ./playing { choose, drag, open_order, piece, place_of }
+import ./playing { choose, drag, piece, place_of }
 import ./sliding
+import ./storing { open_order }
 
 with test_tabs
 

@@ -1,6 +1,7 @@
 import test_tabs { css, open_tab }
 import ./order_book
-import ./playing { carry, drag, open_order, piece, place_of, point_at, reading }
+import ./playing { carry, drag, piece, place_of, point_at, reading }
+import ./storing { open_order }
 
 with test_tabs
 

@@ -1,24 +1,18 @@
 // Every kind of thing that a player can have saved, and a way to see all that was. They work only
 // through the page, so they don't depend on how it's stored.
-import json
 import test_tabs { BrowserTab, css, open_blank_tab }
-import ./bench { Bench }
+import ./earlier_saves { open_earlier_save }
 import ./playing { bays, choose, delete, go_to_bench, link_to, piece, place_of, publish_as, rename }
-import ./progress { Progress }
-import ./samples { row_of_three, row_order, shelf_of }
+import ./samples { row_of_three, row_order, row_orders }
+import ./storing { Save }
 
 pub type Deed = follow | publish | slide | wrap | rename | delete | rework
 
 // An earlier version saved Row 1 and Row 2, each ready to wrap, and a row on the bench.
-pub fn open_with_rows(browser: Str) -> BrowserTab {
-  row = row_of_three()
-  drafts = Map.of([1, 2], number => (row_order("Row {number}").id, row.poses()))
-  tab = open_blank_tab(browser)
-  tab.store(:local, "progress", json.encode(Progress { drafts }))
-  tab.store(:local, "orders", json.encode(shelf_of(2)))
-  tab.store(:local, "bench", json.encode(Bench { items: row.items(), poses: row.poses() }))
+pub fn open_earlier_rows(browser: Str) -> BrowserTab {
+  drafts = Map.of(row_orders(2), order => (order.id, order.foreman))
+  tab = open_earlier_save(Save { own: row_orders(2), drafts, bench: row_of_three() }, browser)
   tab.store(:local, "sound", "false")
-  tab.visit("/")
   tab
 }
 

@@ -1,9 +1,9 @@
 import test_tabs { css, open_tab, wait }
 import ./playing {
-  carry, choose, drag, huddle_drums, near_misses, open_order, open_saved, piece, place_of, point_at,
-  reading, verdict, wrap_and_wait,
+  carry, choose, drag, huddle_drums, piece, place_of, point_at, reading, verdict, wrap_and_wait,
 }
-import ./progress { Progress }
+import ./samples { near_misses }
+import ./storing { Save, open_order, open_saved }
 
 with test_tabs
 
@@ -80,10 +80,10 @@ test "a wrapped crate can't be picked and turned" {
 }
 
 test "putting the best back unwraps the load that it replaces" {
-  var saved = Progress {}
-  saved.drafts["three-drums"] = [Pose(-200, -100, 0), Pose(180, -100, 0), Pose(0, 254, 0)]
-  saved.bests["three-drums"] = order_book.all[0].foreman
-  tab = open_saved(saved)
+  var save = Save {}
+  save.drafts["three-drums"] = [Pose(-200, -100, 0), Pose(180, -100, 0), Pose(0, 254, 0)]
+  save.bests["three-drums"] = order_book.all[0].foreman
+  tab = open_saved(save)
   tab.set_frame_rate(4)
   tab.click("Wrap it")
   wait(each(1s, 5s))

@@ -3,8 +3,8 @@
 import test_tabs { BrowserTab, css, wait }
 import ./order_book
 import ./pieces { Piece, Pose }
-import ./playing { open_order, open_saved, wrap_and_wait }
-import ./progress { Progress }
+import ./playing { wrap_and_wait }
+import ./storing { Save, open_order, open_saved }
 
 with test_tabs
 
@@ -79,15 +79,15 @@ test "every item is drawn with its own outline, on the pallet and on the packing
 
 test "the dock's picture of an order is its best wrap, or else its load as it was left" {
   order = order_book.all[7]
-  var saved = Progress {}
+  var save = Save {}
   if each(true, false) {
-    saved.bests[order.id] = order.foreman
-    saved.drafts[order.id] = order.delivered
+    save.bests[order.id] = order.foreman
+    save.drafts[order.id] = order.delivered
   } else {
-    saved.drafts[order.id] = order.foreman
+    save.drafts[order.id] = order.foreman
   }
 
-  tab = open_saved(saved)
+  tab = open_saved(save)
   tab.click("Orders")
   for i, piece in order.foreman_load().pieces {
     expect_drawn_as(tab, ".bays button:nth-child(8) svg > g:nth-child({i + 1})", piece)

@@ -3,8 +3,9 @@ import test_tabs { BrowserTab, css, open_tab }
 import ./bench { Bench }
 import ./load { Load }
 import ./order_book
-import ./playing { add_item, alert, listed, open_bench, piece, place_of, reading }
+import ./playing { add_item, alert, listed, piece, place_of, reading }
 import ./samples { dozen_drums, row_of_three, rows }
+import ./storing { Save, open_bench }
 
 with test_tabs
 

@@ -4,10 +4,9 @@ import test_tabs { BoundingBox, BrowserTab, css, open_blank_tab }
 import ./load { Load }
 import ./order_book
 import ./order_codes
-import ./playing {
-  alert, heading, is_inside, listed, open_bench, open_order, reading, verdict, wrap_and_wait,
-}
-import ./samples { dozen_drums, shelf_of }
+import ./playing { alert, heading, is_inside, listed, reading, verdict, wrap_and_wait }
+import ./samples { dozen_drums, row_orders }
+import ./storing { Save, open_bench, open_order }
 
 with test_tabs
 
@@ -151,7 +150,7 @@ const first_link: [u8] = embed "golden/first_link.txt"
 // This is written as the version before Rename saved it. The seventh of its fifty orders is the
 // first version's link, with the foreman's layout as its best.
 fn open_full_shelf() -> BrowserTab {
-  var codes = shelf_of(49).codes
+  var codes = row_orders(49).map(order => order_codes.write(order))
   codes.insert(6, first_link.utf8_lossy().trim())
   id = "own-fQAHImWeA3ymjawcF9ea2ZdkWb30MSyqvZuhnbBH0wg"
   best = json.encode(order_book.all[7].foreman)

@@ -1,25 +1,21 @@
-import json
 import test_tabs { css, open_tab }
+import ./earlier_saves { open_in_each_version, store_earlier_orders }
 import ./order_book
 import ./own_orders
 import ./pieces { Pose }
-import ./playing {
-  choose, delete, heading, link_to, near_misses, open_saved, own_titles, piece, place_of, reading,
-  save_of,
-}
-import ./progress { Progress }
-import ./samples { row_of_three, row_order, rows, shelf_of }
-import ./shelf { Shelf }
+import ./playing { choose, delete, heading, link_to, own_titles, piece, place_of, reading }
+import ./samples { near_misses, row_of_three, row_order, row_orders, rows }
+import ./storing { Save, stored }
 
 with test_tabs
 
 test "a link opens the order in a new browser, as it was delivered and with no progress" {
   set_time_limit(120s)
   order = own_orders.publish("Zoë & <b>#1</b> 100%?", row_of_three())
-  var saved = Progress {}
-  saved.keep_draft(order.id, order.foreman)
-  saved.record(order, order.foreman)
-  author = open_saved(saved, own: Shelf { codes: [order_codes.write(order)] })
+  var save = Save { own: [order] }
+  save.leave_at(order, order.foreman)
+  save.bests[order.id] = order.foreman
+  author = open_in_each_version(save)
   expect author.is_visible("Your best: 8.0 in")
   author.click("Copy link")
   address = author.copied() else panic("nothing was copied")
@@ -43,9 +39,9 @@ test "a reload doesn't open the link again" {
 }
 
 test "a link to an order that's kept opens that one, with its progress and its delivery" {
-  var saved = Progress {}
-  saved.record(row_order("Row 1"), [Pose(-200, 0, 0), Pose(0, 0, 0), Pose(0, 200, 0)])
-  tab = open_saved(saved, own: shelf_of(1))
+  var save = Save { own: row_orders(1) }
+  save.bests[row_order("Row 1").id] = [Pose(-200, 0, 0), Pose(0, 0, 0), Pose(0, 200, 0)]
+  tab = open_in_each_version(save)
   tab.click("Orders")
   tab.visit(link_to(Order { ..row_order("Row 1"), delivered: rows(1, 10, 30).poses() }))
   expect tab.is_visible("Your best: 13.8 in") and reading(tab) == "32.0 in short"
@@ -54,7 +50,7 @@ test "a link to an order that's kept opens that one, with its progress and its d
 
 test "a link finds an order that the tab hasn't yet heard of" {
   tab = open_tab("/")
-  tab.store(:local, "orders", json.encode(shelf_of(1)), is_heard: false)
+  store_earlier_orders(tab, row_orders(1), is_heard: false)
   tab.visit(link_to(row_order("Row 1")))
   expect heading(tab) == "Row 1"
 }
@@ -73,10 +69,10 @@ fn bad_links() -> List<Text> {
 
 test "a bad link says so, leaves the save as it was, and play goes on" {
   set_time_limit(120s)
-  tab = open_saved(Progress { current: "elbow-room" }, own: shelf_of(1))
-  before = save_of(tab)
+  tab = open_in_each_version(Save { open_id: "elbow-room", own: row_orders(1) })
+  before = stored(tab)
   tab.visit(bad_links()[each(0..7)])
-  expect tab.is_visible("This order can't be opened") and save_of(tab) == before
+  expect tab.is_visible("This order can't be opened") and stored(tab) == before
   tab.press_in(piece("Glue"), "down")
   expect place_of(tab, "Glue") == "translate(350 -480) rotate(0)"
   tab.reload()
@@ -85,10 +81,10 @@ test "a bad link says so, leaves the save as it was, and play goes on" {
 
 test "at fifty, a link to a new order is refused, and a link to one of them opens it" {
   set_time_limit(120s)
-  tab = open_saved(Progress {}, own: shelf_of(50))
-  before = save_of(tab)
+  tab = open_in_each_version(Save { own: row_orders(50) })
+  before = stored(tab)
   tab.visit(link_to(row_order("Row 51")))
-  expect tab.has_text(css(".toast"), "Your list of orders is full") and save_of(tab) == before
+  expect tab.has_text(css(".toast"), "Your list of orders is full") and stored(tab) == before
   tab.visit(link_to(row_order("Row 7")))
   expect heading(tab) == "Row 7" and tab.is_visible("Your order 7 of 50")
 }
@@ -96,10 +92,10 @@ test "at fifty, a link to a new order is refused, and a link to one of them open
 test "deleting an order sends both its tabs to Three Drums, and its link then starts it afresh" {
   set_time_limit(120s)
   order = row_order("Row 1")
-  var saved = Progress {}
-  saved.keep_draft(order.id, order.foreman)
-  saved.record(order, order.foreman)
-  first = open_saved(saved, own: shelf_of(1))
+  var save = Save { own: row_orders(1) }
+  save.leave_at(order, order.foreman)
+  save.bests[order.id] = order.foreman
+  first = open_in_each_version(save)
   second = open_tab(link_to(order))
   if each(true, false) { second.click("Wrap it") } else { second.press_in(piece("C"), "down") }
   delete(first, "Row 1")

@@ -1,6 +1,7 @@
 import test_tabs { BrowserTab, css }
 import ./pieces { Pose }
-import ./playing { listed, open_order, verdict }
+import ./playing { listed, verdict }
+import ./storing { open_order }
 
 with test_tabs
 

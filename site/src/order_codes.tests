@@ -1,7 +1,6 @@
 import random
 import ./order_book
-import ./playing { near_misses }
-import ./samples { dozen_drums, row_order }
+import ./samples { dozen_drums, near_misses, row_order }
 
 test "an order reads back from its code" {
   order = own_orders.publish(`Zoë & <b>#1</b> "100%"?`, order_book.all[each(0..12)].foreman_load())

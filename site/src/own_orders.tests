@@ -2,8 +2,7 @@ import random
 import ./bench
 import ./items { Item, Shape }
 import ./order_book
-import ./playing { near_misses }
-import ./samples { crates, row_of_three, rows }
+import ./samples { crates, near_misses, row_of_three, rows }
 
 test "the foreman's three drums get a roll of 122 inches, and set the stars" {
   order = publish("Trio", order_book.all[0].foreman_load())

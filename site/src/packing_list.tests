@@ -1,16 +1,15 @@
 import test_tabs { BrowserTab, css }
-import ./playing { open_saved }
-import ./progress { Progress }
+import ./storing { Save, open_saved }
 
 with test_tabs
 
 // The clipboard is at its fullest once an order has a best.
 fn open_shipped(index: Int) -> BrowserTab {
   order = order_book.all[index]
-  var saved = Progress { current: order.id }
-  saved.drafts[order.id] = order.foreman
-  saved.record(order, order.foreman)
-  open_saved(saved)
+  var save = Save { open_id: order.id }
+  save.drafts[order.id] = order.foreman
+  save.bests[order.id] = order.foreman
+  open_saved(save)
 }
 
 test "the packing list is there on a large phone that's held sideways" {

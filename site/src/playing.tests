@@ -1,15 +1,7 @@
-// Steps that the page's tests share. Positions are in ticks, as the stage's are.
-import json
-import test_tabs { BoundingBox, BrowserTab, css, open_blank_tab, wait }
-import ./bench { Bench }
-import ./entries { Entry }
-import ./load { Load }
-import ./order_book
+// What a player does on the page, and reads from it. Positions are in ticks, as the stage's are.
+import test_tabs { BoundingBox, BrowserTab, css, wait }
 import ./order_codes
 import ./orders { Order }
-import ./pieces { Pose }
-import ./progress { Progress }
-import ./shelf { Shelf }
 
 pub fn stage() -> Text { css("#stage") }
 pub fn piece(name: Str) -> Text { css(".piece[aria-label='{name}']") }
@@ -62,46 +54,10 @@ pub fn huddle_drums(tab: BrowserTab) {
   drag(tab, (170, 410), (0, 209))
 }
 
-// A layout that fits on the pallet, and breaks just one of the rules for wrapping.
-pub data NearMiss { order_index: Int, poses: List<Pose>, fault: Text }
-
-pub fn near_misses() -> List<NearMiss> {
-  // The wobbly candles change places with the polish, which stands between the pews.
-  var swapped = copy order_book.all[4].foreman
-  swapped.swap(2, 3)
-
-  // The square crate of nails is turned half round, so that it points outward.
-  var turned = copy order_book.all[2].foreman
-  turned[0] = turned[0].turned(12)
-
-  // These drums need a tenth of an inch more than there is.
-  spread: List<Pose> = [Pose(-200, -100, 0), Pose(180, -100, 0), Pose(0, 304, 0)]
-
-  [
-    NearMiss { order_index: 4, poses: swapped, fault: "1 item is loose" },
-    NearMiss { order_index: 2, poses: turned, fault: "2 corners are bare" },
-    NearMiss { order_index: 0, poses: spread, fault: "the film won't reach" },
-  ]
-}
-
 pub fn wrap_and_wait(tab: BrowserTab) {
   tab.set_frame_rate(4)
   tab.click("Wrap it")
   wait(5s)
-}
-
-// Opens the page as if it had been left at this order, with its items in these poses.
-pub fn open_order(index: Int, poses: [Pose], has_touch: Bool = false) -> BrowserTab {
-  var saved = Progress { current: order_book.all[index].id }
-  saved.drafts[saved.current] = poses
-  open_saved(saved, has_touch)
-}
-
-// Opens the page as if it had been left at the bench.
-pub fn open_bench(load: Load, has_touch: Bool = false, own: Shelf? = none) -> BrowserTab {
-  tab = open_saved(Progress { current: "bench" }, has_touch, own)
-  tab.store(:local, "bench", json.encode(Bench { items: load.items(), poses: load.poses() }))
-  tab
 }
 
 pub fn go_to_bench(tab: BrowserTab) {
@@ -124,15 +80,6 @@ pub fn add_item(tab: BrowserTab, name: Str, kind: Str, sizes: [Str]) {
 }
 
 pub fn alert(tab: BrowserTab) -> Text { tab.texts(css("[role=alert]")).join("") }
-
-pub fn open_saved(saved: Progress, has_touch: Bool = false, own: Shelf? = none) -> BrowserTab {
-  tab = open_blank_tab()
-  if has_touch { tab.add_touch_screen() }
-  tab.store(:local, "progress", json.encode(saved))
-  if own is some(shelf) { tab.store(:local, "orders", json.encode(shelf)) }
-  tab.visit("/")
-  tab
-}
 
 pub fn publish_as(tab: BrowserTab, title: Str) {
   tab.type("Title", title)
@@ -168,29 +115,4 @@ pub fn close_row(tab: BrowserTab) {
     tab.press_in(piece("A"), "right")
     tab.press_in(piece("C"), "left")
   }
-}
-
-// Packs the order that's open, as another tab might.
-pub fn set_out(tab: BrowserTab, load: Load) {
-  store_entry(tab, Entry { id: stored_progress(tab, []).current, fact: :draft(load.poses()) })
-}
-
-pub fn store_entry(tab: BrowserTab, entry: Entry, is_heard: Bool = true) {
-  tab.store(:local, entry.key(), json.encode(entry), is_heard: is_heard)
-}
-
-pub fn stored_entries(tab: BrowserTab) -> List<Entry> {
-  keys = tab.stored_keys(:local).filter(key => key.starts_with(entries.key_prefix))
-  keys.map(key => json.decode<Entry>(tab.stored(:local, key) else ""))
-}
-
-// The progress that a reload would find for these orders.
-pub fn stored_progress(tab: BrowserTab, known: [Order]) -> Progress {
-  earlier = json.decode<Progress>(tab.stored(:local, "progress") else "\{}")
-  found = stored_entries(tab)
-  entries.with_drafts(entries.with_bests(earlier, found, known), found)
-}
-
-pub fn save_of(tab: BrowserTab) -> List<Text?> {
-  tab.stored_keys(:local).sorted().map(key => tab.stored(:local, key))
 }

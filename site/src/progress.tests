@@ -1,8 +1,9 @@
 import test_tabs { css, open_blank_tab, open_tab }
+import ./earlier_saves { open_in_each_version }
 import ./order_book
-import ./playing {
-  drag, huddle_drums, listed, near_misses, open_order, open_saved, place_of, reading, wrap_and_wait,
-}
+import ./playing { drag, huddle_drums, listed, place_of, reading, wrap_and_wait }
+import ./samples { near_misses }
+import ./storing { Save, open_order }
 
 test "a layout that breaks a rule is never a best" {
   order = order_book.all[0]
@@ -28,10 +29,10 @@ test "a saved best that breaks just one rule counts for nothing, until a wrap re
     with test_tabs {
   miss = near_misses()[each(0..3)]
   order = order_book.all[miss.order_index]
-  var saved = Progress { current: order.id }
-  saved.drafts[order.id] = order.foreman
-  saved.bests[order.id] = miss.poses
-  tab = open_saved(saved)
+  var save = Save { open_id: order.id }
+  save.drafts[order.id] = order.foreman
+  save.bests[order.id] = miss.poses
+  tab = open_in_each_version(save)
   expect tab.count(css(".best")) == 0
   tab.click("Orders")
   expect tab.texts(css(".totals")) == ["0 of 12 shipped · 0 of 36 stars · 0.0 in of film saved"]
@@ -58,7 +59,7 @@ test "a reload keeps the layout, and a score whose spin it cut short" with test_
 
 test "a worse wrap leaves the best, which can be put back on the pallet" with test_tabs {
   set_time_limit(120s)
-  tab = open_order(0, order_book.all[0].foreman)
+  tab = open_in_each_version(drums_at(order_book.all[0].foreman))
   wrap_and_wait(tab)
   tab.reload()
   tab.click("Start over")
@@ -71,10 +72,10 @@ test "a worse wrap leaves the best, which can be put back on the pallet" with te
 }
 
 test "the best keeps its own stars, whatever is on the pallet" with test_tabs {
-  var saved = Progress {}
-  saved.drafts["three-drums"] = order_book.all[0].foreman
-  saved.bests["three-drums"] = [Pose(-200, -100, 0), Pose(180, -100, 0), Pose(0, 254, 0)]
-  tab = open_saved(saved)
+  var save = Save {}
+  save.drafts["three-drums"] = order_book.all[0].foreman
+  save.bests["three-drums"] = [Pose(-200, -100, 0), Pose(180, -100, 0), Pose(0, 254, 0)]
+  tab = open_in_each_version(save)
   expect tab.is_visible("Your best: 4.2 in") and tab.name_of(css(".best .stars")) == "1 of 3 stars"
 }
 
@@ -95,13 +96,19 @@ test "a redo is saved too" with test_tabs {
   expect place_of(tab, "Pickles") == "translate(300 300) rotate(0)"
 }
 
+fn drums_at(poses: [Pose]) -> Save {
+  var save = Save {}
+  save.leave_at(order_book.all[0], poses)
+  save
+}
+
 test "a saved layout with an overlap or a missing item is set aside" with test_tabs {
-  tab = open_order(0, List.filled(each(1, 3), Pose(0, 0, 0)))
+  tab = open_in_each_version(drums_at(List.filled(each(1, 3), Pose(0, 0, 0))))
   expect reading(tab) == "55.3 in short"
 }
 
 test "a saved layout that's far off the pallet is set aside" with test_tabs {
-  tab = open_order(0, [Pose(10_000, 0, 0), Pose(0, -10_000, 0), Pose(0, 0, 0)])
+  tab = open_in_each_version(drums_at([Pose(10_000, 0, 0), Pose(0, -10_000, 0), Pose(0, 0, 0)]))
   expect reading(tab) == "55.3 in short"
 }
 

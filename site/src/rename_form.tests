@@ -1,20 +1,18 @@
 // Renaming an order, through the page.
 import json
 import test_tabs { BrowserTab, css, open_tab, wait }
+import ./earlier_saves { open_earlier_save, open_in_each_version, store_earlier_orders }
 import ./entries { Entry }
 import ./load { Load }
 import ./order_book
-import ./order_codes
 import ./own_orders
 import ./pieces { Pose }
 import ./playing {
-  alert, bays, carry, choose, confirm_deletion, go_to_bench, heading, link_to, open_bench,
-  open_saved, piece, place_of, point_at, publish_as, reading, rename, save_of, set_out,
-  start_bench_from, store_entry, stored_entries,
+  alert, bays, carry, choose, confirm_deletion, go_to_bench, heading, link_to, piece, place_of,
+  point_at, publish_as, reading, rename, start_bench_from,
 }
-import ./progress { Progress }
-import ./samples { crates, row_of_three, row_order, shelf_of }
-import ./shelf { Shelf }
+import ./samples { crates, row_of_three, row_order, row_orders }
+import ./storing { Save, open_bench, set_out, store_entry, stored, stored_entries }
 import ./titles { Titles }
 
 with test_tabs
@@ -32,7 +30,7 @@ fn wrap_as(tab: BrowserTab, load: Load) {
 fn trio() -> Order { own_orders.publish("Trio", order_book.all[0].foreman_load()) }
 
 fn open_form_for_trio() -> BrowserTab {
-  tab = open_saved(Progress {}, own: Shelf { codes: [order_codes.write(trio())] })
+  tab = open_in_each_version(Save { own: [trio()] })
   for button in ["Orders", "Rename Trio"] { tab.click(button) }
   tab
 }
@@ -66,19 +64,19 @@ test "a renamed order keeps its roll, draft, best, stars and delivery, also afte
 test "a title may repeat, and a rename moves nothing, opens nothing and leaves the bench alone" {
   set_time_limit(120s)
   (drums, spooning) = (order_book.all[0], order_book.all[4])
-  var saved = Progress {}, own = Shelf {}
+  var save = Save {}
   for (title, packed, best) in [
     ("Trio", drums.foreman_load(), drums.foreman),
     ("Rwo", row_of_three(), three_quarters().poses()),
   ] {
     order = own_orders.publish(title, packed)
-    own.codes.push(order_codes.write(order))
-    saved.keep_draft(order.id, best)
-    saved.record(order, best)
+    save.own.push(order)
+    save.leave_at(order, best)
+    save.bests[order.id] = best
   }
 
-  saved.keep_draft(spooning.id, spooning.foreman)
-  tab = open_saved(saved, own: own)
+  save.leave_at(spooning, spooning.foreman)
+  tab = open_in_each_version(save)
   start_bench_from(tab, "Spooning")
   publish_as(tab, "Pews")
   rename(tab, "Rwo", "Trio")
@@ -97,26 +95,26 @@ test "a title may repeat, and a rename moves nothing, opens nothing and leaves t
 test "a refusal says why in the form, until the title is changed, and saves nothing" {
   set_time_limit(120s)
   tab = open_form_for_trio()
-  before = save_of(tab)
+  before = stored(tab)
   for title in ["   ", "x".repeat(25)] {
     tab.type(field(), title)
     expect alert(tab) == ""
     tab.click("Save")
     expect tab.texts(css(".rename-form [role=alert]"))
       == ["An order needs a title of 1 to 24 characters."]
-    expect tab.value(field()) == title and tab.is_focused(field()) and save_of(tab) == before
+    expect tab.value(field()) == title and tab.is_focused(field()) and stored(tab) == before
   }
 }
 
 test "Escape, Cancel or saving the same title goes back to Orders, and saves nothing" {
   set_time_limit(120s)
   tab = open_form_for_trio()
-  before = save_of(tab)
+  before = stored(tab)
   for (title, way_out) in [("Duo", "Escape"), ("Duo", "Cancel"), (" Trio ", "Save")] {
     expect tab.value(field()) == "Trio" and tab.is_focused(field())
     tab.type(field(), title)
     if way_out == "Escape" { tab.press("escape") } else { tab.click(way_out) }
-    expect tab.count(field()) == 0 and bays(tab) == ["1. Trio Waiting"] and save_of(tab) == before
+    expect tab.count(field()) == 0 and bays(tab) == ["1. Trio Waiting"] and stored(tab) == before
     expect tab.is_focused("Rename Trio")
     tab.press("enter")
   }
@@ -159,17 +157,17 @@ test "a link has the title that the order had when it was copied" {
   }
 }
 
-// The page is at Row 1, which is packed as three quarters of a square, and has that as its best.
-fn open_wrapped_row(order_count: Int) -> BrowserTab {
-  var saved = Progress {}
-  saved.keep_draft(row_order("Row 1").id, three_quarters().poses())
-  saved.record(row_order("Row 1"), three_quarters().poses())
-  open_saved(saved, own: shelf_of(order_count))
+// Row 1 is open, and is packed as three quarters of a square, which is also its best.
+fn wrapped_row(order_count: Int) -> Save {
+  var save = Save { own: row_orders(order_count) }
+  save.leave_at(row_order("Row 1"), three_quarters().poses())
+  save.bests[row_order("Row 1").id] = three_quarters().poses()
+  save
 }
 
 test "an earlier link is a different order, and deleting either leaves the other as it was" {
   set_time_limit(120s)
-  tab = open_wrapped_row(1)
+  tab = open_in_each_version(wrapped_row(1))
   earlier = copy_link(tab)
   rename(tab, "Row 1", "Line")
   tab.visit(earlier)
@@ -206,7 +204,7 @@ test "the bench publishes a new order under the old title, and opens the renamed
 
 test "a rename that would make two orders the same is refused, and both are kept" {
   set_time_limit(120s)
-  tab = open_wrapped_row(2)
+  tab = open_in_each_version(wrapped_row(2))
   rename(tab, "Row 1", "Row 2")
   expect alert(tab) == "You already have this same order under that title. Choose another."
   tab.click("Cancel")
@@ -243,7 +241,7 @@ test "a tab carries on under a title that's given in another, with its layout, c
 
 test "the tab that renames the order it's playing keeps its chalk and Undo too" {
   set_time_limit(120s)
-  tab = open_wrapped_row(1)
+  tab = open_in_each_version(wrapped_row(1))
   tab.click("Hint")
   tab.press_in(piece("A"), "left")
   rename(tab, "Row 1", "Line")
@@ -254,7 +252,7 @@ test "the tab that renames the order it's playing keeps its chalk and Undo too" 
 
 test "another tab's rename doesn't end a drag or a spin" {
   set_time_limit(120s)
-  first = open_wrapped_row(1)
+  first = open_in_each_version(wrapped_row(1))
   second = open_tab("/")
   carry(first, (0, 200), (0, 400))
   rename(second, "Row 1", "Line")
@@ -274,7 +272,10 @@ test "a form whose order is deleted in another tab closes, and brings nothing ba
   is_heard = each(true, false)
   tab = open_form_for_trio()
   tab.type(field(), "Duo")
+
+  // Today's order is erased, and an earlier save's is marked as forgotten.
   deletion = Entry { id: trio().id, fact: :forgotten }
+  for entry in stored_entries(tab) { tab.store(:local, entry.key(), none, is_heard: is_heard) }
   store_entry(tab, deletion, is_heard)
   if not is_heard { tab.click("Save") }
   expect tab.count(field()) == 0 and bays(tab) == [] and stored_entries(tab) == [deletion]
@@ -282,7 +283,7 @@ test "a form whose order is deleted in another tab closes, and brings nothing ba
 
 test "a link or a rename goes by a title that the tab hasn't yet heard of" {
   set_time_limit(120s)
-  tab = open_wrapped_row(2)
+  tab = open_in_each_version(wrapped_row(2))
   var renamed = Titles {}
   renamed.by_id[row_order("Row 1").id] = "Line"
 
@@ -304,18 +305,18 @@ test "a link or a rename goes by a title that the tab hasn't yet heard of" {
 }
 
 test "a title that outlived its order isn't given to that order's link" {
-  tab = open_wrapped_row(1)
+  tab = open_earlier_save(wrapped_row(1))
   rename(tab, "Row 1", "Line")
 
   // An earlier version of the page deletes an order without its title.
-  tab.store(:local, "orders", json.encode(Shelf {}))
+  store_earlier_orders(tab, [])
   tab.visit(link_to(row_order("Row 1")))
   expect heading(tab) == "Row 1" and tab.count(css(".best")) == 0
 }
 
 test "a title that couldn't be saved is kept, and is saved once there's room" {
   set_time_limit(120s)
-  tab = open_wrapped_row(2)
+  tab = open_in_each_version(wrapped_row(2))
   tab.set_storage_full(true)
   rename(tab, "Row 1", "Line")
   tab.click("Close")

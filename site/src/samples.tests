@@ -1,11 +1,10 @@
-// Loads that the tests of players' orders share. Positions are in ticks.
+// Loads and orders that the tests share. Positions are in ticks.
 import ./items { Item }
 import ./load { Load }
-import ./order_codes
+import ./order_book
 import ./orders { Order }
 import ./own_orders
 import ./pieces { Pose }
-import ./shelf { Shelf }
 
 // Square crates that are named A, B, C and so on.
 pub fn crates(inches: Int, poses: [Pose]) -> Load {
@@ -36,9 +35,9 @@ pub fn row_order(title: Str) -> Order {
   )
 }
 
-// Its orders are called Row 1, Row 2 and so on.
-pub fn shelf_of(count: Int) -> Shelf {
-  Shelf { codes: List.filled_by(count, i => order_codes.write(row_order("Row {i + 1}"))) }
+// These are called Row 1, Row 2 and so on.
+pub fn row_orders(count: Int) -> List<Order> {
+  List.filled_by(count, i => row_order("Row {i + 1}"))
 }
 
 // Twelve steady drums that touch, in three rows of four.
@@ -46,4 +45,26 @@ pub fn dozen_drums(inches: Int) -> Load {
   packing_list = List.filled_by(12, i => Item { name: "Long name {i + 10}", shape: :drum(inches) })
   poses = List.filled_by(12, i => Pose((i % 4 * 2 - 3) * inches * 10, (i / 4 - 1) * inches * 20, 0))
   Load.of(packing_list, poses) else panic("the drums don't fit")
+}
+
+// A layout that fits on the pallet, and breaks just one of the rules for wrapping.
+pub data NearMiss { order_index: Int, poses: List<Pose>, fault: Text }
+
+pub fn near_misses() -> List<NearMiss> {
+  // The wobbly candles change places with the polish, which stands between the pews.
+  var swapped = copy order_book.all[4].foreman
+  swapped.swap(2, 3)
+
+  // The square crate of nails is turned half round, so that it points outward.
+  var turned = copy order_book.all[2].foreman
+  turned[0] = turned[0].turned(12)
+
+  // These drums need a tenth of an inch more than there is.
+  spread: List<Pose> = [Pose(-200, -100, 0), Pose(180, -100, 0), Pose(0, 304, 0)]
+
+  [
+    NearMiss { order_index: 4, poses: swapped, fault: "1 item is loose" },
+    NearMiss { order_index: 2, poses: turned, fault: "2 corners are bare" },
+    NearMiss { order_index: 0, poses: spread, fault: "the film won't reach" },
+  ]
 }

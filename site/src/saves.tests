@@ -1,11 +1,11 @@
 import random
 import test_tabs { BrowserTab, css, open_tab }
-import ./deeds { Deed, open_with_rows, perform, survey }
+import ./deeds { Deed, open_earlier_rows, perform, survey }
 import ./playing {
-  bays, carry, choose, close_row, heading, link_to, open_order, piece, place_of, point_at, reading,
-  stored_entries, verdict,
+  bays, carry, choose, close_row, heading, link_to, piece, place_of, point_at, reading, verdict,
 }
 import ./samples { row_order }
+import ./storing { open_order, stored_entries }
 
 with test_tabs
 
@@ -88,7 +88,7 @@ test "whatever waited for room is saved with the next change, as if there had al
   set_time_limit(120s)
   last = each(Deed.all)
   var dice = random.new(Int(last) + 10 * each(0..2))
-  (cramped, roomy) = (open_with_rows("cramped"), open_with_rows("roomy"))
+  (cramped, roomy) = (open_earlier_rows("cramped"), open_earlier_rows("roomy"))
   for tab in [cramped, roomy] { perform(tab, :follow, 3) }
   cramped.set_storage_full(true)
   for _ in 0..8 {
@@ -106,7 +106,7 @@ test "whatever waited for room is saved with the next change, as if there had al
 test "each wrap, Publish, rename or link that can't be saved warns, whatever was dismissed before" {
   set_time_limit(120s)
   (deed, number) = each((Deed.wrap, 1), (Deed.publish, 3), (Deed.rename, 1), (Deed.follow, 3))
-  tab = open_with_rows("cramped")
+  tab = open_earlier_rows("cramped")
   tab.set_storage_full(true)
   for next in [number, number + 1] {
     expect perform(tab, deed, next) and tab.count(css("button", text: "Dismiss")) == 1
@@ -148,7 +148,7 @@ test "a layout that was waiting gives way to another tab's later one, but a wrap
 
 test "what was waiting goes with its order, if another tab deletes that" {
   set_time_limit(120s)
-  cramped = open_with_rows("shared")
+  cramped = open_earlier_rows("shared")
   other = open_tab("/", browser: "shared")
   cramped.set_storage_full(true)
   for deed in [Deed.wrap, :slide, :rename] { perform(cramped, deed, 1) }

@@ -1,6 +1,7 @@
 import test_tabs { BrowserTab, css, wait }
 import ./order_book
-import ./playing { is_inside, open_order, stage }
+import ./playing { is_inside, stage }
+import ./storing { open_order }
 
 with test_tabs
 

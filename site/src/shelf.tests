@@ -1,4 +1,4 @@
-import ./samples { row_order, rows, shelf_of }
+import ./samples { row_order, row_orders, rows }
 
 // An earlier version's orders, and the entries since. The clock stands still.
 data Kept { earlier: List<Order> = [], saved: List<Entry> = [] }
@@ -20,7 +20,7 @@ fn Kept.remove(edit self, id: Str) {
 }
 
 test "orders stay oldest first, as others come and go" {
-  var shelf = Kept { earlier: shelf_of(3).orders() }
+  var shelf = Kept { earlier: row_orders(3) }
   shelf.remove(row_order("Row 1").id)
   expect shelf.add(row_order("New")) == row_order("New").id
   expect shelf.titles() == ["Row 2", "Row 3", "New"]
@@ -29,28 +29,29 @@ test "orders stay oldest first, as others come and go" {
 }
 
 test "an order that's waiting for room, or that an earlier version adds late, goes behind the rest" {
-  var shelf = Kept { earlier: shelf_of(1).orders() }
+  var shelf = Kept { earlier: row_orders(1) }
   shelf.saved.push(admit(shelf.orders(), Titles {}, row_order("Waiting")) else panic("it's new"))
   _ = shelf.add(row_order("New"))
-  shelf.earlier = shelf_of(2).orders()
+  shelf.earlier = row_orders(2)
   expect shelf.titles() == ["Row 1", "New", "Row 2", "Waiting"]
 }
 
 test "an order that's kept isn't added again or changed, even at fifty" {
   redelivered = Order { ..row_order("Row 1"), delivered: rows(1, 10, 30).poses() }
-  expect admit(shelf_of(each(1, 50)).orders(), Titles {}, redelivered) is none
+  expect admit(row_orders(each(1, 50)), Titles {}, redelivered) is none
 }
 
 test "a fiftieth order is kept, and one more is refused" {
-  var shelf = Kept { earlier: shelf_of(49).orders() }
+  var shelf = Kept { earlier: row_orders(49) }
   expect shelf.add(row_order("Row 50")) == row_order("Row 50").id
   expect shelf.add(row_order("Row 51")) fails Refusal.shelf_full
-  expect shelf.orders() == shelf_of(50).orders()
+  expect shelf.orders() == row_orders(50)
 }
 
 test "a saved order that's damaged, unfair or doubled is passed over" {
   unfair = Order { ..row_order("Easy"), delivered: row_order("Easy").foreman }
-  codes: List<Text> = ["?", order_codes.write(unfair)] + shelf_of(1).codes + shelf_of(2).codes
+  codes: List<Text> = ["?", order_codes.write(unfair)]
+    + (row_orders(1) + row_orders(2)).map(order => order_codes.write(order))
   var shelf = Kept { earlier: Shelf { codes }.orders() }
   for (id, code) in [
     (unfair.id, codes[0]),
@@ -66,7 +67,7 @@ test "a saved order that's damaged, unfair or doubled is passed over" {
 }
 
 test "a renamed order is known by its new title, and its old one is a different order" {
-  var shelf = Kept { earlier: shelf_of(1).orders() }, renamed = Titles {}
+  var shelf = Kept { earlier: row_orders(1) }, renamed = Titles {}
   renamed.rename(shelf.orders(), row_order("Row 1").id, "Line")
   expect shelf.add(row_order("Line"), titles: renamed) is none
   id = shelf.add(row_order("Row 1"), titles: renamed) else panic("it's a new order")

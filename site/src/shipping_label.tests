@@ -1,8 +1,9 @@
 import test_tabs { BrowserTab, css }
+import ./load { Load }
 import ./order_book
-import ./playing { open_order, open_saved, piece, wrap_and_wait }
-import ./progress { Progress }
-import ./samples { row_order, shelf_of }
+import ./playing { piece, wrap_and_wait }
+import ./samples { row_order, row_orders }
+import ./storing { Save, open_order, open_saved }
 
 with test_tabs
 
@@ -29,7 +30,7 @@ fn star_count(tab: BrowserTab, selector: Str, star: Str) -> Int {
 test "whatever the score, the page has just as many solid and hollow stars as its scores call for" {
   set_time_limit(120s)
   order = each(order_book.all[0], row_order("Row 1"))
-  var saved = Progress { current: order.id }
+  var save = Save { open_id: order.id, own: row_orders(1) }
   var poses = copy order.foreman
 
   // These leave three stars, two and one.
@@ -39,11 +40,11 @@ test "whatever the score, the page has just as many solid and hollow stars as it
     poses[2].at.y += 40 * each(0..3)
   }
 
-  saved.drafts[order.id] = poses
-  tab = open_saved(saved, own: shelf_of(1))
+  save.drafts[order.id] = poses
+  tab = open_saved(save)
   wrap_and_wait(tab)
   tab.click("Orders")
-  earned = order.stars_for(order.inspect(saved.draft(order)).spare)
+  earned = order.stars_for(order.inspect(Load.of(order.items, poses) else panic("it fits")).spare)
   rows = tab.count(css("[aria-label='{earned} of 3 stars']"))
   expect rows >= 3 and star_count(tab, "body", "☆") == rows * (3 - earned)
   expect star_count(tab, "body", "★") - star_count(tab, ".tape", "★") == rows * earned

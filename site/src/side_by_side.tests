@@ -1,23 +1,14 @@
 // Tabs that save at once, which means that none has yet heard of the others' saves. Each is in a
 // browser of its own, and `at_once` carries what it stored to the rest.
 import test_tabs { BrowserTab, css, open_blank_tab, open_tab, wait }
-import ./deeds { Deed, open_with_rows, perform, survey }
+import ./deeds { Deed, open_earlier_rows, perform, survey }
+import ./earlier_saves { open_in_each_version }
 import ./order_book
-import ./playing { choose, delete, heading, link_to, open_saved, own_titles }
-import ./progress { Progress }
-import ./samples { row_order, shelf_of }
+import ./playing { choose, delete, heading, link_to, own_titles }
+import ./samples { row_order, row_orders }
+import ./storing { Save, changes, stored }
 
 with test_tabs
-
-fn stored(tab: BrowserTab) -> Map<Text, Text> {
-  Map.of(tab.stored_keys(:local), key => (key, tab.stored(:local, key) else ""))
-}
-
-fn changes(before: Map<Text, Text>, after: Map<Text, Text>) -> List<(Text, Text?)> {
-  (before.keys() + after.keys().filter(key => not before.has(key)))
-    .filter(key => before.get(key) != after.get(key))
-    .map(key => (key, after.get(key)))
-}
 
 // Returns this tab, and others that have the same storage.
 fn with_others(first: BrowserTab, count: Int) -> List<BrowserTab> {
@@ -63,7 +54,7 @@ fn row_titles(count: Int) -> List<Text> { List.filled_by(count, i => "Row {i + 1
 
 test "five links at once are all kept, each tab plays its own, and all list them alike" {
   set_time_limit(120s)
-  tabs = with_others(open_saved(Progress {}), 4)
+  tabs = with_others(open_tab("/"), 4)
   follow_at_once(tabs, row_titles(5))
   expect tabs.map(tab => heading(tab)) == row_titles(5)
   lists = tabs.map(tab => titles_after_reload(tab))
@@ -72,7 +63,7 @@ test "five links at once are all kept, each tab plays its own, and all list them
 
 test "one link in two tabs at once is played in both and listed once, even with two deliveries" {
   set_time_limit(120s)
-  tabs = with_others(open_saved(Progress {}), 1)
+  tabs = with_others(open_tab("/"), 1)
   var second = row_order("Row 1")
   second.delivered[0].at.y = each(0, 100)
   at_once(tabs, () => {
@@ -89,7 +80,7 @@ const list_is_full = "Your list of orders is full, at fifty. Delete one to make 
 
 test "of two links at once for the last place, one is played, and the other is refused for good" {
   set_time_limit(240s)
-  tabs = with_others(open_saved(Progress {}, own: shelf_of(49)), 1)
+  tabs = with_others(open_in_each_version(Save { own: row_orders(49) }), 1)
   follow_at_once(tabs, ["New 0", "New 1"])
   winner = if heading(tabs[0]) == "New 0" { 0 } else { 1 }
   (kept, refused) = (tabs[winner], tabs[1 - winner])
@@ -102,7 +93,7 @@ test "of two links at once for the last place, one is played, and the other is r
 
 test "an order that found no place stays out, even if its tab only hears of that after a deletion" {
   set_time_limit(240s)
-  tabs = with_others(open_saved(Progress {}, own: shelf_of(49)), 1)
+  tabs = with_others(open_in_each_version(Save { own: row_orders(49) }), 1)
   (early, frozen) = (tabs[0], tabs[1])
   early.visit(link_to(row_order("Early")))
   wait(1s)
@@ -121,7 +112,7 @@ test "an order that found no place stays out, even if its tab only hears of that
 
 test "an order that has waited for room never pushes out one that another tab has saved since" {
   set_time_limit(240s)
-  cramped = open_saved(Progress {}, own: shelf_of(49))
+  cramped = open_in_each_version(Save { own: row_orders(49) })
   other = open_tab("/")
   cramped.set_storage_full(true)
   cramped.visit(link_to(row_order("Waiting")))
@@ -134,9 +125,9 @@ test "an order that has waited for room never pushes out one that another tab ha
 
 test "a link in one tab undoes neither a wrap nor a deletion in another" {
   set_time_limit(240s)
-  var saved = Progress {}
-  saved.keep_draft("three-drums", order_book.all[0].foreman)
-  tabs = with_others(open_saved(saved, own: shelf_of(48)), 1)
+  var save = Save { own: row_orders(48) }
+  save.leave_at(order_book.all[0], order_book.all[0].foreman)
+  tabs = with_others(open_in_each_version(save), 1)
   at_once(tabs, () => {
     tabs[0].click("Wrap it")
     tabs[1].visit(link_to(row_order("Row 49")))
@@ -164,12 +155,12 @@ test "any two things done to different orders at once end just as if the tabs ha
 
   // Each pair is tried once. There's only one bench, so two changes to that don't both stand.
   if Int(pair[0]) > Int(pair[1]) or pair.all(deed => deed is :publish | :rework) { return }
-  tabs = with_others(open_with_rows("first"), 1)
+  tabs = with_others(open_earlier_rows("first"), 1)
   at_once(tabs, () => {
     for i, deed in pair { expect perform(tabs[i], deed, number_for(deed, i)) }
   })
 
-  alone = open_with_rows("alone")
+  alone = open_earlier_rows("alone")
   for i, deed in pair { perform(alone, deed, number_for(deed, i)) }
   tabs[0].reload()
   expect survey(tabs[0]).sorted() == survey(alone).sorted()
@@ -178,7 +169,7 @@ test "any two things done to different orders at once end just as if the tabs ha
 test "a wrap counts, whatever another tab does to the same order at once, short of deleting it" {
   set_time_limit(120s)
   (deed, wrapper) = (each(Deed.follow, Deed.slide, Deed.wrap, Deed.rename), each(0, 1))
-  tabs = with_others(open_with_rows("first"), 1)
+  tabs = with_others(open_earlier_rows("first"), 1)
   at_once(tabs, () => {
     expect perform(tabs[wrapper], :wrap, 1)
 

@@ -1,6 +1,7 @@
 import test_tabs { open_tab }
-import ./playing { open_order, piece, wrap_and_wait }
 import ./order_book
+import ./playing { piece, wrap_and_wait }
+import ./storing { open_order }
 
 test "the sound stays off once it's been turned off" with test_tabs {
   tab = open_tab("/")

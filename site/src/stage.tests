@@ -1,9 +1,10 @@
 import random
 import test_tabs { BrowserTab, css, open_tab, role, wait }
 import ./pieces { Pose }
-import ./playing { carry, drag, listed, open_order, piece, place_of, point_at, stage, verdict }
 import ./order_book
 import ./compass
+import ./playing { carry, drag, listed, piece, place_of, point_at, stage, verdict }
+import ./storing { open_order }
 
 with test_tabs
 

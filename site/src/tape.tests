@@ -1,7 +1,8 @@
 import test_tabs { css, open_tab, role, wait }
 import ./order_book
 import ./pieces { Pose }
-import ./playing { huddle_drums, open_order, piece, reading, verdict }
+import ./playing { huddle_drums, piece, reading, verdict }
+import ./storing { open_order }
 
 with test_tabs
 

@@ -1,14 +1,13 @@
 import test_tabs { BoundingBox, BrowserTab, css, open_tab }
+import ./earlier_saves { open_in_each_version }
 import ./items { Item }
 import ./load { Load }
-import ./order_codes
 import ./orders { Order }
 import ./own_orders
 import ./pieces { Pose }
-import ./playing { is_inside, link_to, open_saved, own_titles, save_of, start_bench_from }
-import ./progress { Progress }
+import ./playing { is_inside, link_to, own_titles, start_bench_from }
 import ./samples { row_order }
-import ./shelf { Shelf }
+import ./storing { Save, stored }
 
 test "the verdict blames the film only if it won't reach" {
   // The crate is 40 inches round.
@@ -43,9 +42,9 @@ test "a title of 22 line breaks takes the room of 22 spaces, and leaves the list
 
 test "a saved order with line breaks keeps its best, and its link adds nothing" with test_tabs {
   order = row_order("a{"\n".repeat(22)}b")
-  var saved = Progress {}
-  saved.record(order, order.foreman)
-  tab = open_saved(saved, own: Shelf { codes: [order_codes.write(order)] })
+  var save = Save { own: [order] }
+  save.bests[order.id] = order.foreman
+  tab = open_in_each_version(save)
   tab.visit(link_to(order))
   expect tab.is_visible("Your best: 8.0 in") and own_titles(tab) == ["1. a b"]
 }
@@ -98,11 +97,11 @@ test "a form that's saved as it was shown leaves the line breaks alone" with tes
   set_time_limit(120s)
   tab = open_tab(link_to(row_with("\n")))
   start_bench_from(tab, "a b")
-  before = save_of(tab)
+  before = stored(tab)
   tab.click(css("[aria-label^='Change c']"))
   expect tab.value("Name") == "c    d"
   for target in ["Save", "Orders", css("[aria-label^=Rename]")] { tab.click(target) }
   expect tab.value(css(".rename-form input")) == "a    b"
   tab.click("Save")
-  expect save_of(tab) == before
+  expect stored(tab) == before
 }

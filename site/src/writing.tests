@@ -2,14 +2,14 @@
 import json
 import test_tabs { BrowserTab, css, open_blank_tab, open_tab }
 import ./bench { Bench }
+import ./earlier_saves { open_in_each_version }
 import ./order_book
 import ./playing {
-  alert, carry, choose, delete, drag, go_to_bench, heading, listed, open_bench, open_order,
-  open_saved, own_titles, piece, place_of, point_at, publish_as, reading, set_out, start_bench_from,
-  stored_entries, verdict, wrap_and_wait,
+  alert, carry, choose, delete, drag, go_to_bench, heading, listed, own_titles, piece, place_of,
+  point_at, publish_as, reading, start_bench_from, verdict, wrap_and_wait,
 }
-import ./progress { Progress }
-import ./samples { dozen_drums, row_of_three, rows, shelf_of }
+import ./samples { dozen_drums, row_of_three, row_orders, rows }
+import ./storing { Save, open_bench, open_order, set_out, stored_entries }
 
 with test_tabs
 
@@ -37,13 +37,13 @@ test "the bench copies a load as it stands, and its moves don't reach that order
 }
 
 test "the bench can copy one of the player's own orders" {
-  tab = open_saved(Progress {}, own: shelf_of(1))
+  tab = open_in_each_version(Save { own: row_orders(1) })
   start_bench_from(tab, "Row 1")
   expect reading(tab) == "120.0 in needed" and tab.is_visible("Film: 3 yd 24 in")
 }
 
 test "the bench marks loose items and bare corners as play does" {
-  tab = open_saved(Progress { current: "closing-time" })
+  tab = open_in_each_version(Save { open_id: "closing-time" })
   marks = (listed(tab), tab.count(css(".markers .loose")), tab.count(css(".markers .bare")))
   expect marks.1 > 0 and marks.2 > 0
   start_bench_from(tab, "Closing Time")
@@ -163,7 +163,7 @@ test "Publish asks for a title, and typing one doesn't work the pallet's keys" {
 
 test "at fifty, a new order is refused, and one that's kept opens with its progress" {
   set_time_limit(120s)
-  tab = open_bench(row_of_three(), own: shelf_of(50))
+  tab = open_in_each_version(Save { open_id: "bench", own: row_orders(50), bench: row_of_three() })
   publish_as(tab, "Row 51")
   expect alert(tab).starts_with("Your list of orders is full")
   publish_as(tab, "Row 3")
@@ -197,5 +197,5 @@ test "an earlier save is untouched while an order of twelve is published, wrappe
 
 test "the bench survives a player who presses things at random" {
   set_time_limit(120s)
-  open_bench(order_book.all[2].foreman_load(), own: shelf_of(2)).run_random_steps(40)
+  open_bench(order_book.all[2].foreman_load(), own: row_orders(2)).run_random_steps(40)
 }
