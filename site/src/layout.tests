@@ -1,11 +1,12 @@
 // What has to be in view together on a small screen. A touch screen gets larger buttons.
 import json
 import test_tabs { BoundingBox, BrowserTab, css, open_blank_tab }
+import ./earlier_saves { open_earlier_full_shelf }
 import ./load { Load }
 import ./order_book
 import ./order_codes
 import ./playing { alert, heading, is_inside, listed, reading, verdict, wrap_and_wait }
-import ./samples { dozen_drums, row_orders }
+import ./samples { dozen_drums }
 import ./storing { Save, open_bench, open_order }
 
 with test_tabs
@@ -145,28 +146,11 @@ test "on a phone, a finger can spike each corner of the thinnest plank, and a re
   expect listed(tab) == ["Oar 4 bare corners"]
 }
 
-const first_link: [u8] = embed "golden/first_link.txt"
-
-// This is written as the version before Rename saved it. The seventh of its fifty orders is the
-// first version's link, with the foreman's layout as its best.
-fn open_full_shelf() -> BrowserTab {
-  var codes = row_orders(49).map(order => order_codes.write(order))
-  codes.insert(6, first_link.utf8_lossy().trim())
-  id = "own-fQAHImWeA3ymjawcF9ea2ZdkWb30MSyqvZuhnbBH0wg"
-  best = json.encode(order_book.all[7].foreman)
-  tab = open_blank_tab()
-  tab.add_touch_screen()
-  tab.store(:local, "orders", `{"codes":` + json.encode(codes) + "}")
-  tab.store(:local, "progress", `{"current":"","drafts":{},"bests":{"` + id + `":` + best + "}}")
-  tab.visit("/")
-  tab
-}
-
 test "on a phone held either way, a finger renames the seventh of an earlier save's fifty orders" {
   set_time_limit(120s)
   size = each((390, 800), (667, 375))
   seventh = ".own [role=group]:nth-child(7)"
-  tab = open_full_shelf()
+  tab = open_earlier_full_shelf()
   tab.resize(size.0, size.1)
   tab.set_reduced_motion(true)
   tab.tap("Orders")

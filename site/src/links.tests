@@ -1,5 +1,5 @@
 import test_tabs { css, open_tab }
-import ./earlier_saves { open_in_each_version, store_earlier_orders }
+import ./earlier_saves { open_in_each_version }
 import ./order_book
 import ./own_orders
 import ./pieces { Pose }
@@ -46,13 +46,6 @@ test "a link to an order that's kept opens that one, with its progress and its d
   tab.visit(link_to(Order { ..row_order("Row 1"), delivered: rows(1, 10, 30).poses() }))
   expect tab.is_visible("Your best: 13.8 in") and reading(tab) == "32.0 in short"
   expect own_titles(tab) == ["1. Row 1"]
-}
-
-test "a link finds an order that the tab hasn't yet heard of" {
-  tab = open_tab("/")
-  store_earlier_orders(tab, row_orders(1), is_heard: false)
-  tab.visit(link_to(row_order("Row 1")))
-  expect heading(tab) == "Row 1"
 }
 
 fn bad_links() -> List<Text> {

@@ -116,3 +116,10 @@ pub fn close_row(tab: BrowserTab) {
     tab.press_in(piece("C"), "left")
   }
 }
+
+pub fn totals(tab: BrowserTab) -> Text {
+  tab.click("Orders")
+  shown = tab.texts(css(".totals"))[0]
+  tab.click("Close")
+  shown
+}

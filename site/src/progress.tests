@@ -1,7 +1,7 @@
 import test_tabs { css, open_blank_tab, open_tab }
 import ./earlier_saves { open_in_each_version }
 import ./order_book
-import ./playing { drag, huddle_drums, listed, place_of, reading, wrap_and_wait }
+import ./playing { drag, huddle_drums, place_of, reading, wrap_and_wait }
 import ./samples { near_misses }
 import ./storing { Save, open_order }
 
@@ -112,13 +112,6 @@ test "a saved layout that's far off the pallet is set aside" with test_tabs {
   expect reading(tab) == "55.3 in short"
 }
 
-test "a save that can't be read starts the first order" with test_tabs {
-  tab = open_blank_tab()
-  tab.store(:local, "progress", "not json")
-  tab.visit("/")
-  expect tab.is_visible("Three Drums")
-}
-
 test "a worse wrap in a second tab doesn't replace the first tab's best" with test_tabs {
   first = open_order(0, order_book.all[0].foreman)
   second = open_tab("/")
@@ -128,23 +121,4 @@ test "a worse wrap in a second tab doesn't replace the first tab's best" with te
   second.click("Wrap it")
   first.reload()
   expect first.is_visible("Your best: 9.2 in")
-}
-
-// The page wrote this in January 2027, after each order was wrapped in the foreman's layout. It
-// stands for the saves that players have, so it's never written again.
-const full_shift: [u8] = embed "golden/full_shift.json"
-
-test "a save from an earlier version keeps its scores and its stars" with test_tabs {
-  set_time_limit(120s)
-  tab = open_blank_tab()
-  tab.store(:local, "progress", full_shift.utf8_lossy())
-  tab.visit("/")
-  tab.click("Orders")
-  scores = "9.2 11.0 11.3 14.1 13.8 13.6 14.8 17.5 17.6 18.7 19.3 22.0".words().list()
-  expect tab.texts(css(".bays button > span")) == scores.map(inches => "★★★ {inches} in")
-  expect tab.texts(css(".totals")) == ["12 of 12 shipped · 36 of 36 stars · 182.9 in of film saved"]
-  tab.click(css(".bays button", showing: "Three Elbows"))
-  tab.click("Start over")
-  tab.click("Put it back")
-  expect listed(tab).has("Solder Held")
 }

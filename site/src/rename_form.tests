@@ -1,26 +1,18 @@
 // Renaming an order, through the page.
-import json
 import test_tabs { BrowserTab, css, open_tab, wait }
-import ./earlier_saves { open_earlier_save, open_in_each_version, store_earlier_orders }
+import ./earlier_saves { open_in_each_version }
 import ./entries { Entry }
 import ./load { Load }
 import ./order_book
 import ./own_orders
-import ./pieces { Pose }
 import ./playing {
   alert, bays, carry, choose, confirm_deletion, go_to_bench, heading, link_to, piece, place_of,
   point_at, publish_as, reading, rename, start_bench_from,
 }
-import ./samples { crates, row_of_three, row_order, row_orders }
-import ./storing { Save, open_bench, set_out, store_entry, stored, stored_entries }
-import ./titles { Titles }
+import ./samples { row_of_three, three_quarters }
+import ./storing { Save, open_bench, set_out, store_entry, stored, stored_entries, wrapped_row }
 
 with test_tabs
-
-// The row's crates as three quarters of a square, which leaves 13.8 inches.
-fn three_quarters() -> Load {
-  crates(10, [Pose(-200, 0, 0), Pose(0, 0, 0), Pose(0, 200, 0)])
-}
 
 fn wrap_as(tab: BrowserTab, load: Load) {
   set_out(tab, load)
@@ -157,14 +149,6 @@ test "a link has the title that the order had when it was copied" {
   }
 }
 
-// Row 1 is open, and is packed as three quarters of a square, which is also its best.
-fn wrapped_row(order_count: Int) -> Save {
-  var save = Save { own: row_orders(order_count) }
-  save.leave_at(row_order("Row 1"), three_quarters().poses())
-  save.bests[row_order("Row 1").id] = three_quarters().poses()
-  save
-}
-
 test "an earlier link is a different order, and deleting either leaves the other as it was" {
   set_time_limit(120s)
   tab = open_in_each_version(wrapped_row(1))
@@ -279,50 +263,4 @@ test "a form whose order is deleted in another tab closes, and brings nothing ba
   store_entry(tab, deletion, is_heard)
   if not is_heard { tab.click("Save") }
   expect tab.count(field()) == 0 and bays(tab) == [] and stored_entries(tab) == [deletion]
-}
-
-test "a link or a rename goes by a title that the tab hasn't yet heard of" {
-  set_time_limit(120s)
-  tab = open_in_each_version(wrapped_row(2))
-  var renamed = Titles {}
-  renamed.by_id[row_order("Row 1").id] = "Line"
-
-  // The other tab may have an earlier version of the page.
-  if each(true, false) {
-    tab.store(:local, "titles", json.encode(renamed), is_heard: false)
-  } else {
-    store_entry(tab, Entry { id: row_order("Row 1").id, fact: :titled("Line") }, is_heard: false)
-  }
-
-  if each(true, false) {
-    tab.visit(link_to(row_order("Line")))
-    tab.click("Orders")
-    expect bays(tab) == ["1. Line ★★★ 13.8 in", "2. Row 2 Waiting"]
-  } else {
-    rename(tab, "Row 2", "Other")
-    expect bays(tab) == ["1. Line ★★★ 13.8 in", "2. Other Waiting"]
-  }
-}
-
-test "a title that outlived its order isn't given to that order's link" {
-  tab = open_earlier_save(wrapped_row(1))
-  rename(tab, "Row 1", "Line")
-
-  // An earlier version of the page deletes an order without its title.
-  store_earlier_orders(tab, [])
-  tab.visit(link_to(row_order("Row 1")))
-  expect heading(tab) == "Row 1" and tab.count(css(".best")) == 0
-}
-
-test "a title that couldn't be saved is kept, and is saved once there's room" {
-  set_time_limit(120s)
-  tab = open_in_each_version(wrapped_row(2))
-  tab.set_storage_full(true)
-  rename(tab, "Row 1", "Line")
-  tab.click("Close")
-  tab.set_storage_full(false)
-  rename(tab, "Row 2", "Other")
-  tab.reload()
-  tab.click("Orders")
-  expect bays(tab) == ["1. Line ★★★ 13.8 in", "2. Other Waiting"]
 }

@@ -68,3 +68,8 @@ pub fn near_misses() -> List<NearMiss> {
     NearMiss { order_index: 0, poses: spread, fault: "the film won't reach" },
   ]
 }
+
+// The row's crates as three quarters of a square, which leaves 13.8 inches.
+pub fn three_quarters() -> Load {
+  crates(10, [Pose(-200, 0, 0), Pose(0, 0, 0), Pose(0, 200, 0)])
+}

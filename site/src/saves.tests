@@ -1,11 +1,12 @@
 import random
 import test_tabs { BrowserTab, css, open_tab }
 import ./deeds { Deed, open_earlier_rows, perform, survey }
+import ./earlier_saves { open_in_each_version, store_earlier_title }
 import ./playing {
   bays, carry, choose, close_row, heading, link_to, piece, place_of, point_at, reading, verdict,
 }
 import ./samples { row_order }
-import ./storing { open_order, stored_entries }
+import ./storing { open_order, store_entry, stored_entries, wrapped_row }
 
 with test_tabs
 
@@ -164,6 +165,40 @@ test "an entry that can't be read spoils no other" {
   tab.store(:local, "entry/draft/elbow-room", "not json")
   tab.reload()
   expect place_of(tab, "Pickles") == "translate(150 410) rotate(0)"
+}
+
+test "a title that couldn't be saved is kept, and is saved once there's room" {
+  set_time_limit(120s)
+  tab = open_in_each_version(wrapped_row(2))
+  tab.set_storage_full(true)
+  playing.rename(tab, "Row 1", "Line")
+  tab.click("Close")
+  tab.set_storage_full(false)
+  playing.rename(tab, "Row 2", "Other")
+  tab.reload()
+  tab.click("Orders")
+  expect bays(tab) == ["1. Line ★★★ 13.8 in", "2. Other Waiting"]
+}
+
+test "a link or a rename goes by a title that the tab hasn't yet heard of" {
+  set_time_limit(120s)
+  tab = open_in_each_version(wrapped_row(2))
+
+  // The other tab may have an earlier version of the page.
+  if each(true, false) {
+    store_earlier_title(tab, row_order("Row 1"), "Line", is_heard: false)
+  } else {
+    store_entry(tab, Entry { id: row_order("Row 1").id, fact: :titled("Line") }, is_heard: false)
+  }
+
+  if each(true, false) {
+    tab.visit(link_to(row_order("Line")))
+    tab.click("Orders")
+    expect bays(tab) == ["1. Line ★★★ 13.8 in", "2. Row 2 Waiting"]
+  } else {
+    playing.rename(tab, "Row 2", "Other")
+    expect bays(tab) == ["1. Line ★★★ 13.8 in", "2. Other Waiting"]
+  }
 }
 
 type Step = slide_first | slide_last | undo | redo | start_over | change_order | reload

@@ -9,6 +9,7 @@ import ./order_book
 import ./order_codes
 import ./orders { Order }
 import ./pieces { Pose }
+import ./samples { row_order, row_orders, three_quarters }
 
 // What a player has left behind, whichever version saved it. The maps' keys are the ids of orders.
 pub data Save {
@@ -23,6 +24,14 @@ pub data Save {
 pub fn Save.leave_at(edit self, order: Order, poses: [Pose]) {
   @open_id = order.id
   @drafts[order.id] = poses
+}
+
+// Row 1 is open, and is packed as three quarters of a square, which is also its best.
+pub fn wrapped_row(order_count: Int) -> Save {
+  var save = Save { own: row_orders(order_count) }
+  save.leave_at(row_order("Row 1"), three_quarters().poses())
+  save.bests[row_order("Row 1").id] = three_quarters().poses()
+  save
 }
 
 fn Save.as_entries(self) -> List<Entry> {

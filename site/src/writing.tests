@@ -1,15 +1,13 @@
 // Writing an order at the bench, through the page.
-import json
 import test_tabs { BrowserTab, css, open_blank_tab, open_tab }
-import ./bench { Bench }
 import ./earlier_saves { open_in_each_version }
 import ./order_book
 import ./playing {
-  alert, carry, choose, delete, drag, go_to_bench, heading, listed, own_titles, piece, place_of,
-  point_at, publish_as, reading, start_bench_from, verdict, wrap_and_wait,
+  alert, carry, choose, drag, go_to_bench, heading, listed, own_titles, piece, place_of, point_at,
+  publish_as, reading, start_bench_from, totals, verdict, wrap_and_wait,
 }
-import ./samples { dozen_drums, row_of_three, row_orders, rows }
-import ./storing { Save, open_bench, open_order, set_out, stored_entries }
+import ./samples { row_of_three, row_orders, rows }
+import ./storing { Save, open_bench, open_order, set_out }
 
 with test_tabs
 
@@ -89,13 +87,6 @@ test "two tabs share one bench, even if one removes what the other is dragging" 
   expect place_of(other, "A") == "translate(-200 -20) rotate(0)"
 }
 
-fn totals(tab: BrowserTab) -> Text {
-  tab.click("Orders")
-  shown = tab.texts(css(".totals"))[0]
-  tab.click("Close")
-  shown
-}
-
 test "the foreman's three drums are published as Trio, and play like one of the twelve" {
   set_time_limit(120s)
   drums = order_book.all[0]
@@ -171,28 +162,6 @@ test "at fifty, a new order is refused, and one that's kept opens with its progr
   go_to_bench(tab)
   tab.click("Publish")
   expect tab.is_visible("Your order 3 of 50") and reading(tab) == "30.0 in short"
-}
-
-const full_shift: [u8] = embed "golden/full_shift.json"
-
-test "an earlier save is untouched while an order of twelve is published, wrapped and deleted" {
-  set_time_limit(120s)
-  all_shipped = "12 of 12 shipped · 36 of 36 stars · 182.9 in of film saved"
-  dozen = dozen_drums(10)
-  tab = open_blank_tab()
-  tab.store(:local, "progress", full_shift.utf8_lossy())
-  tab.store(:local, "bench", json.encode(Bench { items: dozen.items(), poses: dozen.poses() }))
-  tab.visit("/")
-  go_to_bench(tab)
-  publish_as(tab, "Dozen")
-  expect totals(tab) == all_shipped
-  set_out(tab, dozen)
-  tab.click("Wrap it")
-  expect tab.name_of(css(".best .stars")) == "3 of 3 stars" and totals(tab) == all_shipped
-  delete(tab, "Dozen")
-  expect tab.texts(css(".totals")) == [all_shipped]
-  expect tab.stored(:local, "progress") == full_shift.utf8_lossy()
-  expect stored_entries(tab).map(entry => entry.fact) == [:opened]
 }
 
 test "the bench survives a player who presses things at random" {
