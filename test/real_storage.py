@@ -1,10 +1,10 @@
 #!/usr/bin/env -S python3 -B
 """Tabs that really run side by side, with the largest orders, and a storage that's really full."""
-import base64
 import json
 import time
 
 from support.chromium import Tab, open_browser
+from support.links import dozen, row
 
 FOREMANS_DRUMS = json.load(open("site/src/golden/full_shift.json"))["bests"]["three-drums"]
 READY = {"current": "three-drums", "drafts": {"three-drums": FOREMANS_DRUMS}}
@@ -12,22 +12,6 @@ FULL = "Your list of orders is full, at fifty. Delete one to make room."
 UNSAVED = "Your changes couldn't be saved on this device."
 HEADING = "texts('.clipboard h2')[0]"
 TOASTS = "texts('.toast span')"
-
-
-def code(title, lines):
-    return base64.urlsafe_b64encode(json.dumps([title, lines]).encode()).decode().rstrip("=")
-
-
-def row(title):
-    return code(title, [[name, {"crate": [10, 10]}, False, [], [200 * x, 0, 0], [400 * x, 0, 0]]
-                        for name, x in [("A", -1), ("B", 0), ("C", 1)]])
-
-
-def dozen(title):
-    places = [(2 * x - 3, 2 * y - 2) for x in range(4) for y in range(3)]
-    return code(title, [
-        [f"Drum {i}", {"drum": 10}, False, [], [100 * x, 100 * y, 0], [180 * x, 180 * y, 0]]
-        for i, (x, y) in enumerate(places)])
 
 
 def dozens(count):

@@ -1,4 +1,4 @@
-import test_tabs { css, open_tab }
+import test_tabs { css, open_tab, wait }
 import ./earlier_saves { open_in_each_version }
 import ./order_book
 import ./own_orders
@@ -70,6 +70,17 @@ test "a bad link says so, leaves the save as it was, and play goes on" {
   expect place_of(tab, "Glue") == "translate(350 -480) rotate(0)"
   tab.reload()
   expect not tab.is_visible("This order can't be opened")
+}
+
+test "a bad link's message goes by itself, unless it came while the tab was hidden" {
+  is_hidden = each(false, true)
+  tab = open_tab("/")
+  if is_hidden { tab.hide() }
+  tab.visit("/#order=unreadable")
+  if is_hidden { tab.show() }
+  expect tab.is_visible("This order can't be opened")
+  wait(if is_hidden { 15s } else { 11s })
+  expect tab.is_visible("This order can't be opened") == is_hidden
 }
 
 test "at fifty, a link to a new order is refused, and a link to one of them opens it" {

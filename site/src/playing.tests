@@ -109,12 +109,10 @@ pub fn choose(tab: BrowserTab, title: Str) {
   tab.click(css("button.bay", showing: title))
 }
 
-// Slides a row's outer crates in from where they were delivered.
-pub fn close_row(tab: BrowserTab) {
-  for _ in 0..10 {
-    tab.press_in(piece("A"), "right")
-    tab.press_in(piece("C"), "left")
-  }
+// Slides a row's outer crates in from where they were delivered, and leaves C this many inches out.
+pub fn close_row(tab: BrowserTab, gap: Int = 0) {
+  for _ in 0..10 { tab.press_in(piece("A"), "right") }
+  for _ in gap..10 { tab.press_in(piece("C"), "left") }
 }
 
 pub fn totals(tab: BrowserTab) -> Text {

@@ -1,12 +1,14 @@
+import json
 import random
 import test_tabs { BrowserTab, css, open_tab }
 import ./deeds { Deed, open_earlier_rows, perform, survey }
 import ./earlier_saves { open_in_each_version, store_earlier_title }
 import ./playing {
-  bays, carry, choose, close_row, heading, link_to, piece, place_of, point_at, reading, verdict,
+  bays, carry, choose, close_row, confirm_deletion, heading, link_to, own_titles, piece, place_of,
+  point_at, reading, verdict,
 }
-import ./samples { row_order }
-import ./storing { open_order, store_entry, stored_entries, wrapped_row }
+import ./samples { row_order, row_orders }
+import ./storing { open_empty_browser, open_order, store_entry, stored_entries, wrapped_row }
 
 with test_tabs
 
@@ -199,6 +201,91 @@ test "a link or a rename goes by a title that the tab hasn't yet heard of" {
     playing.rename(tab, "Row 2", "Other")
     expect bays(tab) == ["1. Line ★★★ 13.8 in", "2. Other Waiting"]
   }
+}
+
+// Leaves First and Second wrapped, and Row open with a move made. All three came from one link.
+fn rename_two_rows(tab: BrowserTab) {
+  for (gap, title) in [(0, "First"), (2, "Second")] {
+    tab.visit(link_to(row_order("Row")))
+    close_row(tab, gap: gap)
+    tab.click("Wrap it")
+    playing.rename(tab, "Row", title)
+    tab.click("Close")
+  }
+
+  tab.visit(link_to(row_order("Row")))
+  tab.press_in(piece("C"), "left")
+}
+
+// The page stored this in January 2027, after `rename_two_rows`. It stands for the saves that
+// players have, so it's never written again.
+const renamed_rows: [u8] = embed "golden/renamed_rows.json"
+
+test "three orders from one link each keep their own title, draft, best and place" {
+  set_time_limit(120s)
+  tab = open_empty_browser()
+  if each("golden", "played") == "golden" {
+    for key, text in json.decode<Map<Text, Text>>(renamed_rows.utf8_lossy()) {
+      tab.store(:local, key, text)
+    }
+  } else {
+    rename_two_rows(tab)
+  }
+
+  tab.visit("/")
+  expect heading(tab) == "Row" and reading(tab) == "30.0 in short"
+  tab.click("Orders")
+  expect bays(tab) == ["1. First ★★★ 8.0 in", "2. Second ★★☆ 4.0 in", "3. Row Waiting"]
+  confirm_deletion(tab, "First")
+  tab.click("Close")
+  playing.rename(tab, "Row", "Third")
+  tab.visit(link_to(row_order("Row")))
+  tab.reload()
+  expect heading(tab) == "Row" and reading(tab) == "32.0 in short" and tab.count(css(".best")) == 0
+  tab.click("Orders")
+  expect bays(tab) == ["1. Second ★★☆ 4.0 in", "2. Third Waiting", "3. Row Waiting"]
+}
+
+test "deleting an order that's waiting for room warns again, and leaves the other to be saved" {
+  set_time_limit(120s)
+  tab = open_tab("/")
+  tab.set_storage_full(true)
+  for order in row_orders(2) { tab.visit(link_to(order)) }
+  tab.click("Dismiss")
+  expect not tab.is_visible(warning)
+  playing.delete(tab, "Row 1")
+  expect tab.is_visible(warning)
+  tab.click("Close")
+  tab.set_storage_full(false)
+  tab.press_in(piece("C"), "left")
+  expect not tab.is_visible(warning)
+  tab.reload()
+  expect own_titles(tab) == ["1. Row 2"] and heading(tab) == "Row 2"
+  expect reading(tab) == "30.0 in short"
+}
+
+test "the sound's switch waits for room too, and is saved with the next move" {
+  tab = open_tab("/")
+  tab.set_storage_full(true)
+  tab.click("Sound")
+  expect tab.is_visible(warning)
+  tab.click("Dismiss")
+  tab.set_storage_full(false)
+  tab.press_in(piece("Pickles"), "left")
+  tab.reload()
+  expect tab.attribute("Sound", "aria-pressed") == "false" and not tab.is_visible(warning)
+  expect place_of(tab, "Pickles") == "translate(150 410) rotate(0)"
+}
+
+test "a tab whose storage is cleared goes to Three Drums, and its link then starts afresh" {
+  set_time_limit(120s)
+  tab = open_tab(link_to(row_order("Row")))
+  close_row(tab)
+  tab.click("Wrap it")
+  for key in tab.stored_keys(:local) { tab.store(:local, key, none) }
+  expect heading(tab) == "Three Drums" and reading(tab) == "55.3 in short" and own_titles(tab) == []
+  tab.visit(link_to(row_order("Row")))
+  expect reading(tab) == "32.0 in short" and tab.count(css(".best")) == 0
 }
 
 type Step = slide_first | slide_last | undo | redo | start_over | change_order | reload
