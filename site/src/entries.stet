@@ -132,9 +132,5 @@ pub fn with_titles(earlier: Titles, entries: [Entry]) -> Titles {
     if entry.fact == :forgotten { renamed.forget(entry.id) }
   }
 
-  for entry in entries {
-    if entry.fact is :titled(title) { renamed.by_id[entry.id] = title }
-  }
-
-  renamed
+  renamed.with_renames(entries)
 }

@@ -2,6 +2,7 @@
 // It holds layouts and no scores, so each one is checked again as it's read, and one that breaks a
 // rule counts for nothing.
 import json { Json }
+import ./entries { Entry }
 import ./film
 import ./inspection
 import ./load { Load, is_complete }
@@ -62,6 +63,24 @@ pub fn Progress.totals(self, book: [Order]) -> Totals {
   totals
 }
 
+// Returns the entry that saves a wrapped layout, or none unless it's the best so far.
+pub fn Progress.entry_for_wrap(self, order: Order, poses: [Pose]) -> Entry? {
+  claim (result is none) == ((earned(order, poses) else -1) <= (best_earned(self, order) else -1))
+  claim if result is some(entry) {
+    entry.id == order.id
+      and entry.fact is :wrap(spare, kept)
+      and spare == earned(order, poses)
+      and kept == poses
+  }
+
+  Entry { id: order.id, fact: :wrap(try @winning_score(order, poses), poses) }
+}
+
+fn Progress.winning_score(self, order: Order, poses: [Pose]) -> Int? {
+  spare = try score(order, poses)
+  if spare > (@best_score(order) else -1) { spare } else { none }
+}
+
 // Keeps a wrapped layout if it's the best so far.
 pub fn Progress.record(edit self, order: Order, poses: [Pose]) {
   claim (best_earned(self, order) else -1)
@@ -70,8 +89,7 @@ pub fn Progress.record(edit self, order: Order, poses: [Pose]) {
   claim every id: Text { id == order.id or @bests.get(id) == (old @bests).get(id) }
   claim identical(self, Progress { ..old self, bests: @bests })
 
-  spare = score(order, poses) else return
-  if spare > (@best_score(order) else -1) { @bests[order.id] = poses }
+  if @winning_score(order, poses) is not none { @bests[order.id] = poses }
 }
 
 // The same for any number of layouts. One that has no rival isn't inspected until it's shown.

@@ -42,6 +42,17 @@ test "a saved best that breaks just one rule counts for nothing, until a wrap re
   expect tab.name_of(css(".best .stars")) == "3 of 3 stars"
 }
 
+test "a wrap has an entry only if it beats the best" {
+  order = order_book.all[0]
+  loose: List<Pose> = [Pose(-200, -100, 0), Pose(180, -100, 0), Pose(0, 254, 0)]
+  var saved = Progress {}
+  expect saved.entry_for_wrap(order, order.delivered) is none
+  saved.record(order, loose)
+  expect saved.entry_for_wrap(order, loose) is none
+  expect saved.entry_for_wrap(order, order.foreman)
+    == Entry { id: order.id, fact: :wrap(92, order.foreman) }
+}
+
 test "a wrap that uses the whole roll is still a best" {
   order = order_book.all[0]
   var saved = Progress {}

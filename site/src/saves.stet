@@ -95,17 +95,12 @@ pub fn keep_sound(is_on: Bool) {
 pub fn keep_wrap(order: Order, load: Load) {
   proved require order.inspect(load).has_passed()
 
-  spare = order.inspect(load).spare
-  var after = copy @saved
-  after.record(order, load.poses())
-  if after != @saved {
-    entry_store.put(Entry { id: order.id, fact: :wrap(spare, load.poses()) })
-  }
-
+  if @saved.entry_for_wrap(order, load.poses()) is some(entry) { entry_store.put(entry) }
   save_or_warn()
 
   // The wraps that it beats are only erased once it's safely stored.
   if entry_store.is_waiting { return }
+  spare = order.inspect(load).spare
   for entry in entry_store.all {
     if entry.id == order.id and entry.fact is :wrap(other, _) and other < spare {
       entry_store.erase(entry)
@@ -134,12 +129,7 @@ pub fn shelve(order: Order) -> Order {
 pub fn rename(id: Str, typed: Str) {
   // Another tab may just have deleted this order, or made the one that it would double.
   read_again()
-  var after = copy @renamed
-  after.rename(@shelved, id, typed)
-  if after != @renamed {
-    entry_store.put(Entry { id, fact: :titled(after.by_id[id]) })
-  }
-
+  if @renamed.entry_for_rename(@shelved, id, typed) is some(entry) { entry_store.put(entry) }
   save_or_warn()
 }
 

@@ -1,4 +1,5 @@
 import ./samples { row_order, row_orders, rows }
+import ./titles { rename }
 
 // An earlier version's orders, and the entries since. The clock stands still.
 data Kept { earlier: List<Order> = [], saved: List<Entry> = [] }
@@ -68,7 +69,7 @@ test "a saved order that's damaged, unfair or doubled is passed over" {
 
 test "a renamed order is known by its new title, and its old one is a different order" {
   var shelf = Kept { earlier: row_orders(1) }, renamed = Titles {}
-  renamed.rename(shelf.orders(), row_order("Row 1").id, "Line")
+  rename(edit renamed, shelf.orders(), row_order("Row 1").id, "Line")
   expect shelf.add(row_order("Line"), titles: renamed) is none
   id = shelf.add(row_order("Row 1"), titles: renamed) else panic("it's a new order")
   expect id != row_order("Row 1").id and shelf.add(row_order("Row 1"), titles: renamed) is none
@@ -99,9 +100,9 @@ test "adding, renaming and removing match a plain list of titles and ids" (steps
       :rename(place, name) => {
         id = ids.get(place) else continue
         if names[place] != name.name and names.has(name.name) {
-          expect renamed.rename(shelf.orders(), id, name.name) fails Refusal.order_doubled
+          expect rename(edit renamed, shelf.orders(), id, name.name) fails Refusal.order_doubled
         } else {
-          renamed.rename(shelf.orders(), id, name.name)
+          rename(edit renamed, shelf.orders(), id, name.name)
           names[place] = name.name
         }
       }

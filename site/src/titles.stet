@@ -1,6 +1,7 @@
 // The titles that the player has given their orders since they were shelved. They're kept apart
 // from the orders, so renaming one can't change its id, or anything that's saved under that.
 import json { Json }
+import ./entries { Entry }
 import ./item_rules
 import ./orders { Order }
 import ./own_orders
@@ -28,38 +29,62 @@ pub fn Titles.title_of(self, order: Order) -> Text {
   if item_rules.is_label(title, own_orders.max_title_length) { title } else { order.title }
 }
 
-pub fn Titles.rename(edit self, shelved: [Order], id: Str, typed: Str) {
+// These titles, with those that the entries give in their place.
+pub fn Titles.with_renames(self, saved: [Entry]) -> Titles {
+  claim every id: Text {
+    if saved.any(entry => entry.id == id and entry.fact is :titled(_)) {
+      result.by_id.get(id) is some(title) and saved.has(Entry { id, fact: :titled(title) })
+    } else {
+      result.by_id.get(id) == @by_id.get(id)
+    }
+  }
+
+  var renamed = copy self
+  for entry in saved {
+    if entry.fact is :titled(title) { renamed.by_id[entry.id] = title }
+  }
+
+  renamed
+}
+
+// Returns the entry that renames the order, or none if it has that title already.
+pub fn Titles.entry_for_rename(self, shelved: [Order], id: Str, typed: Str) -> Entry? {
   spec wanted = item_rules.tidied(typed)
   spec target = shelved.first_where(other => other.id == id)
   claim if target is none { fails }
-  claim if fails { identical(self, old self) }
   claim if target is some(order) {
-    if wanted == item_rules.tidied(old @title_of(order)) {
-      succeeds and identical(self, old self)
+    if wanted == item_rules.tidied(@title_of(order)) {
+      succeeds and result is none
     } else {
-      succeeds == (item_rules.is_label(wanted, 24) and not (old self).has(shelved, wanted, order))
-        and (fails or @title_of(order) == wanted)
+      succeeds == (item_rules.is_label(wanted, 24) and not @has(shelved, wanted, order))
+        and (fails or (result is some(entry) and @with_renames([entry]).title_of(order) == wanted))
     }
   }
 
   // No other order's title changes.
-  claim every other: Order { other.id == id or @title_of(other) == old @title_of(other) }
+  claim if succeeds and result is some(entry) {
+    every other: Order {
+      other.id == id or @with_renames([entry]).title_of(other) == @title_of(other)
+    }
+  }
 
   // If every order could be told from the rest, it still can, so no order's link opens another.
-  claim if are_apart(old self, shelved) { are_apart(self, shelved) }
+  claim if succeeds and result is some(entry) and are_apart(self, shelved) {
+    are_apart(@with_renames([entry]), shelved)
+  }
 
   kept = @apply(shelved)
   order = kept.first_where(other => other.id == id) else fail Refusal.order_gone
   title = item_rules.tidied(typed)
 
   // A title that came by link may not have had its accents joined.
-  if title == item_rules.tidied(order.title) { return }
+  if title == item_rules.tidied(order.title) { return none }
   if not item_rules.is_label(title, own_orders.max_title_length) { fail Refusal.title_length }
   if own_orders.find_same(kept, title, order.items, order.foreman) is not none {
     fail Refusal.order_doubled
   }
 
-  @by_id[id] = title
+  Entry { id, fact: :titled(title) }
 }
 
 pub fn Titles.forget(edit self, id: Str) {
