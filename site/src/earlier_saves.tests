@@ -1,12 +1,10 @@
 // Only these helpers write an earlier version's save, so a test is about one just if it's in this
 // file or calls one of them.
-import json
 import test_tabs { BrowserTab, css, open_blank_tab, open_tab }
 import ./order_book
 import ./order_codes
-import ./orders { Order }
 import ./playing { delete, go_to_bench, heading, link_to, listed, publish_as, rename, totals }
-import ./samples { dozen_drums, row_order, row_orders }
+import ./samples { dozen_drums, row_order, row_orders, slid_drums }
 import ./storing {
   Save, open_empty_browser, open_saved, set_out, store_bench, stored_entries, wrapped_row,
 }
@@ -43,6 +41,11 @@ pub fn store_earlier_orders(tab: BrowserTab, own: [Order], is_heard: Bool = true
 pub fn store_earlier_title(tab: BrowserTab, order: Order, title: Str, is_heard: Bool = true) {
   by_id = json.encode(Map.of([order.id], id => (id, Text(title))))
   tab.store(:local, "titles", `{"by_id":` + by_id + "}", is_heard: is_heard)
+}
+
+// An earlier save that has the orders with these codes, for tests that have no page.
+pub fn earlier_save_of(codes: [Text]) -> EarlierSave {
+  EarlierSave { places: StoredOrders { codes }.places() }
 }
 
 const first_link: [u8] = embed "golden/first_link.txt"
@@ -123,4 +126,23 @@ test "a title that outlived its order isn't given to that order's link" {
   store_earlier_orders(tab, [])
   tab.visit(link_to(row_order("Row 1")))
   expect heading(tab) == "Row 1" and tab.count(css(".best")) == 0
+}
+
+test "an order that's forgotten loses its earlier draft and best, and keeps its later ones" {
+  (drums, row) = (order_book.all[0], row_order("Row"))
+  var earlier = EarlierSave {}
+  for order in [drums, row] {
+    earlier.progress.drafts[order.id] = order.foreman
+    earlier.progress.bests[order.id] = order.foreman
+  }
+
+  found: List<Entry> = [
+    Entry { id: drums.id, fact: :wrap(76, slid_drums(1)) },
+    Entry { id: drums.id, fact: :forgotten },
+  ]
+
+  saved =
+    earlier.without_forgotten(found).progress.with_wraps(found, [drums, row]).with_drafts(found)
+  expect saved.best_score(drums) == 76 and saved.draft(drums) == drums.as_delivered()
+  expect saved.best_score(row) == 80 and saved.draft(row) == row.foreman_load()
 }

@@ -1,10 +1,7 @@
 // What's saved, as entries that each have their own key in the browser's storage. A browser has no
 // lock there, so two tabs can save at once only if they write different keys.
 import json { Json }
-import ./orders { Order }
 import ./pieces { Pose }
-import ./progress { Progress }
-import ./titles { Titles }
 
 pub const key_prefix = "entry/"
 
@@ -23,12 +20,12 @@ pub type Fact =
   | draft(poses: List<Pose>)
   // `spare` only picks the key, so that no wrap replaces a better one. The layout is scored afresh.
   | wrap(spare: Int, poses: List<Pose>)
-  // What earlier versions of the page saved of it no longer counts.
+  // What earlier versions saved of it no longer counts. Only earlier_saves.stet uses this.
   | forgotten
 
 pub Fact is Json
 
-// An order's place in line. It's behind this many of those that earlier versions saved.
+// When an order joined the line, which was behind this many of those in earlier_saves.stet.
 pub data Arrival { earlier_count: Int, at: Moment }
 pub Arrival is Json
 
@@ -88,49 +85,8 @@ pub fn to_erase(entries: [Entry], id: Str) -> List<Entry> {
   entries.filter(entry => entry.id == id and entry.fact is not (:opened | :forgotten))
 }
 
-// An earlier version's progress, without the orders that have gone since, and with the wraps.
-pub fn with_bests(earlier: Progress, entries: [Entry], known: [Order]) -> Progress {
-  var saved = copy earlier
-  for entry in entries {
-    if entry.fact == :forgotten { saved.forget(entry.id) }
-  }
-
-  for order in known { saved.record_all(order, wraps_of(entries, order.id)) }
-  saved
-}
-
-fn wraps_of(entries: [Entry], id: Str) -> List<List<Pose>> {
+pub fn wraps_of(entries: [Entry], id: Str) -> List<List<Pose>> {
   entries.filter_map(entry => {
     if entry.id == id and entry.fact is :wrap(_, poses) { some(poses) } else { none }
   })
-}
-
-pub fn with_drafts(earlier: Progress, entries: [Entry]) -> Progress {
-  claim identical(result.bests, earlier.bests)
-
-  // An order's draft comes from its own entry, or else from the earlier save.
-  claim every id: Text {
-    if entries.any(entry => entry.id == id and entry.fact is :draft(_)) {
-      result.drafts.get(id) is some(poses) and entries.has(Entry { id, fact: :draft(poses) })
-    } else {
-      result.drafts.get(id) == earlier.drafts.get(id)
-    }
-  }
-
-  var saved = copy earlier
-  for entry in entries {
-    if entry.fact is :draft(poses) { saved.keep_draft(entry.id, poses) }
-  }
-
-  saved.current = entries.first_where(entry => entry.fact == :opened)?.id else earlier.current
-  saved
-}
-
-pub fn with_titles(earlier: Titles, entries: [Entry]) -> Titles {
-  var renamed = copy earlier
-  for entry in entries {
-    if entry.fact == :forgotten { renamed.forget(entry.id) }
-  }
-
-  renamed.with_renames(entries)
 }

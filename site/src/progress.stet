@@ -1,7 +1,5 @@
-// What's kept between visits, as earlier versions saved it and as entries.stet puts it together.
-// It holds layouts and no scores, so each one is checked again as it's read, and one that breaks a
-// rule counts for nothing.
-import json { Json }
+// Each order's draft and best. They're layouts and not scores, so each one is checked again as it's
+// read, and one that breaks a rule counts for nothing.
 import ./entries { Entry }
 import ./film
 import ./inspection
@@ -9,14 +7,34 @@ import ./load { Load, is_complete }
 import ./orders { Order }
 import ./pieces { Pose }
 
-// The maps' keys, and `current`, are the ids of orders.
-pub data Progress {
-  current: Text = "",
-  drafts: Map<Text, List<Pose>> = Map(),
-  bests: Map<Text, List<Pose>> = Map(),
+// The maps' keys are the ids of orders.
+pub data Progress { drafts: Map<Text, List<Pose>> = Map(), bests: Map<Text, List<Pose>> = Map() }
+
+// This progress, with the drafts that the entries have in place of its own.
+pub fn Progress.with_drafts(self, saved: [Entry]) -> Progress {
+  claim identical(result.bests, @bests)
+  claim every id: Text {
+    if saved.any(entry => entry.id == id and entry.fact is :draft(_)) {
+      result.drafts.get(id) is some(poses) and saved.has(Entry { id, fact: :draft(poses) })
+    } else {
+      result.drafts.get(id) == @drafts.get(id)
+    }
+  }
+
+  var updated = copy self
+  for entry in saved {
+    if entry.fact is :draft(poses) { updated.drafts[entry.id] = poses }
+  }
+
+  updated
 }
 
-pub Progress is Json
+// This progress, with any better wraps that the entries have for these orders.
+pub fn Progress.with_wraps(self, saved: [Entry], known: [Order]) -> Progress {
+  var updated = copy self
+  for order in known { updated.record_all(order, entries.wraps_of(saved, order.id)) }
+  updated
+}
 
 // The load as the player left it.
 pub fn Progress.draft(self, order: Order) -> Load {
@@ -82,7 +100,7 @@ fn Progress.winning_score(self, order: Order, poses: [Pose]) -> Int? {
 }
 
 // Keeps a wrapped layout if it's the best so far.
-pub fn Progress.record(edit self, order: Order, poses: [Pose]) {
+fn Progress.record(edit self, order: Order, poses: [Pose]) {
   claim (best_earned(self, order) else -1)
     == max(best_earned(old self, order) else -1, earned(order, poses) else -1)
   claim if earned(order, poses) is none { identical(self, old self) }
@@ -93,7 +111,7 @@ pub fn Progress.record(edit self, order: Order, poses: [Pose]) {
 }
 
 // The same for any number of layouts. One that has no rival isn't inspected until it's shown.
-pub fn Progress.record_all(edit self, order: Order, layouts: [List<Pose>]) {
+fn Progress.record_all(edit self, order: Order, layouts: [List<Pose>]) {
   spec was = best_earned(old self, order) else -1
   claim (best_earned(self, order) else -1) >= was
   claim every poses in layouts {
@@ -108,30 +126,6 @@ pub fn Progress.record_all(edit self, order: Order, layouts: [List<Pose>]) {
   for poses in layouts {
     if @bests.has(order.id) { @record(order, poses) } else { @bests[order.id] = poses }
   }
-}
-
-pub fn Progress.keep_draft(edit self, id: Str, poses: [Pose]) {
-  claim @drafts.get(id) == poses and identical(@bests, old @bests)
-  claim every other: Text {
-    other == id or @drafts.get(other) == (old @drafts).get(other)
-  }
-
-  @current = id
-  @drafts[id] = poses
-}
-
-// Drops an order's draft and its best.
-pub fn Progress.forget(edit self, id: Str) {
-  claim not @drafts.has(id) and not @bests.has(id)
-  claim every other: Text {
-    other == id
-      or (@drafts.get(other) == (old @drafts).get(other)
-        and @bests.get(other) == (old @bests).get(other))
-  }
-
-  _ = @drafts.swap_remove(id)
-  _ = @bests.swap_remove(id)
-  if @current == id { @current = "" }
 }
 
 // The film that a layout leaves, or none if it breaks a rule.

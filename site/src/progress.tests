@@ -2,7 +2,7 @@ import test_tabs { css, open_blank_tab, open_tab }
 import ./earlier_saves { open_in_each_version }
 import ./order_book
 import ./playing { drag, huddle_drums, place_of, reading, wrap_and_wait }
-import ./samples { near_misses }
+import ./samples { near_misses, slid_drums }
 import ./storing { Save, open_order }
 
 test "a layout that breaks a rule is never a best" {
@@ -51,6 +51,19 @@ test "a wrap has an entry only if it beats the best" {
   expect saved.entry_for_wrap(order, loose) is none
   expect saved.entry_for_wrap(order, order.foreman)
     == Entry { id: order.id, fact: :wrap(92, order.foreman) }
+}
+
+test "the best is the best of the earlier save's and every wrap's, whatever their keys say" {
+  drums = order_book.all[0]
+  (first, second, third) = each((0, 1, 9), (1, 0, 9), (9, 1, 0), (9, 0, 2))
+  var earlier = Progress {}
+  earlier.bests[drums.id] = slid_drums(first)
+  wraps: List<Entry> = [
+    Entry { id: drums.id, fact: :wrap(1, slid_drums(second)) },
+    Entry { id: drums.id, fact: :wrap(999, slid_drums(third)) },
+  ]
+
+  expect earlier.with_wraps(wraps, [drums]).best_score(drums) == 92
 }
 
 test "a wrap that uses the whole roll is still a best" {

@@ -73,3 +73,10 @@ pub fn near_misses() -> List<NearMiss> {
 pub fn three_quarters() -> Load {
   crates(10, [Pose(-200, 0, 0), Pose(0, 0, 0), Pose(0, 200, 0)])
 }
+
+// The foreman's three drums, with Pickles slid down this many inches. It wraps up to 5.
+pub fn slid_drums(inches: Int) -> List<Pose> {
+  var poses = copy order_book.all[0].foreman
+  poses[2].at.y += 20 * inches
+  poses
+}

@@ -3,6 +3,7 @@
 import storage
 import widgets/toasts
 import ./bench { Bench }
+import ./earlier_saves
 import ./entries { Entry }
 import ./entry_store
 import ./game
@@ -11,18 +12,11 @@ import ./load { Load }
 import ./order_book
 import ./orders { Order }
 import ./own_orders
-import ./progress { Progress }
-import ./shelf { Shelf }
-import ./titles { Titles }
+import ./shelf
 import ./wording
 
-// Progress has this as its current order while the player is at the bench.
+// This is the id that's saved as open while the player is at the bench.
 const bench_id = "bench"
-
-// Earlier versions wrote these three. They're only read now, and the entries are laid over them.
-live earlier_progress = storage.slot("progress", Progress {}, on.outside_change: game.catch_up())
-live earlier_shelf = storage.slot("orders", Shelf {}, on.outside_change: game.catch_up())
-live earlier_titles = storage.slot("titles", Titles {}, on.outside_change: game.catch_up())
 
 live bench_slot =
   storage.slot("bench", Bench {}, shows_notice: false, on.outside_change: game.catch_up())
@@ -36,26 +30,29 @@ var added = List<Text>()
 var reminders = 0
 
 // A move changes none of these entries, so the orders and bests aren't worked out again for it.
-live shelf_entries = entry_store.all.filter(entry => entry.fact is :shelved(_, _) | :forgotten)
-live best_entries = entry_store.all.filter(entry => entry.fact is :wrap(_, _) | :forgotten)
+live shelf_entries = entry_store.all.filter(entry => entry.fact is :shelved(_, _))
+live wrap_entries = entry_store.all.filter(entry => entry.fact is :wrap(_, _))
+live earlier_places = earlier_saves.remaining.places
 
-live earlier_orders = @earlier_shelf.value.orders()
-live line = shelf.line_up(@earlier_orders, @shelf_entries)
+live line = shelf.line_up(@earlier_places, @shelf_entries)
 live shelved = shelf.first_fifty(@line)
 live left_over = shelf.left_over(@line, @shelf_entries)
-live renamed = entries.with_titles(@earlier_titles.value, entry_store.all)
-live bests = entries.with_bests(@earlier_progress.value, @best_entries, order_book.all + @shelved)
+live renamed = earlier_saves.remaining.titles.with_renames(entry_store.all)
+live bests = earlier_saves.remaining.progress.with_wraps(@wrap_entries, order_book.all + @shelved)
 
-pub live saved = entries.with_drafts(@bests, entry_store.all)
+live open_id = entry_store.all.first_where(entry => entry.fact == :opened)?.id
+  else earlier_saves.remaining.open_id
+
+pub live saved = @bests.with_drafts(entry_store.all)
 pub live own = @renamed.apply(@shelved)
 pub live bench_title = @bench_slot.value.title
 pub live is_sound_on = @sound_slot.value
 
 // Here and below, an order that's none stands for the bench.
-pub live last_order = if @saved.current == bench_id {
-  none
-} else {
-  some(find(@saved.current) else order_book.all[0])
+pub live last_order = match @open_id {
+  some(id) if id == bench_id => none
+  some(id) if find(id) is some(order) => some(order)
+  else => some(order_book.all[0])
 }
 
 pub fn find(id: Str) -> Order? {
@@ -144,11 +141,7 @@ pub fn delete(id: Str) {
 
 fn forget(id: Str) {
   for entry in entries.to_erase(entry_store.all, id) { entry_store.erase(entry) }
-  is_in_earlier_save = @earlier_orders.any(order => order.id == id)
-    or @earlier_progress.value.drafts.has(id)
-    or @earlier_progress.value.bests.has(id)
-    or @earlier_titles.value.by_id.has(id)
-  if is_in_earlier_save { entry_store.put(Entry { id, fact: :forgotten }) }
+  earlier_saves.forget(id)
 }
 
 fn turn_away(id: Str) {
@@ -158,9 +151,7 @@ fn turn_away(id: Str) {
 
 // Takes in what other tabs have saved, whether or not this one has been told.
 fn read_again() {
-  @earlier_progress.read_again()
-  @earlier_shelf.read_again()
-  @earlier_titles.read_again()
+  earlier_saves.read_again()
   entry_store.read_again()
   entry_store.drop_orphans((order_book.all + @shelved).map(order => order.id))
   refuse_late_arrivals()
@@ -184,7 +175,7 @@ live is_waiting = entry_store.is_waiting or @bench_slot.has_failed or @sound_slo
 
 // Every change takes along those that storage had no room for.
 fn save_waiting() {
-  entry_store.write_waiting(@earlier_orders.size)
+  entry_store.write_waiting(earlier_saves.order_count)
   if @bench_slot.has_failed { @bench_slot.set(@bench_slot.value) }
   if @sound_slot.has_failed { @sound_slot.set(@sound_slot.value) }
 }

@@ -1,6 +1,5 @@
 // The player's own orders, oldest first. Each is kept as its link's code, and is checked again as
 // it's read. One that breaks a rule is passed over, and doesn't spoil the rest.
-import json { Json }
 import ./entries { Arrival, Entry }
 import ./order_codes
 import ./orders { Order }
@@ -10,66 +9,49 @@ import ./titles { Titles }
 
 pub const max_orders = 50
 
-// The orders that earlier versions of the page saved.
-pub data Shelf { codes: List<Text> = [] }
-pub Shelf is Json
+pub data PlaceInLine { arrival: Arrival, order: Order }
 
-pub fn Shelf.orders(self) -> List<Order> {
-  claim every order in result { is_fair(order) }
-
-  first_fifty(@codes.filter_map(code => read(code)))
-}
-
-// All the orders that want a place, oldest first, with the titles that they were shelved with. Ids
-// settle a tie, so the line is the same in every tab.
-pub fn line_up(earlier: [Order], saved: [Entry]) -> List<Order> {
-  claim if earlier.all(order => is_fair(order)) {
+// All the orders that want a place, oldest first, with the titles that they were shelved with. They
+// are those in `placed`, and those that the entries shelve. Ids settle a tie, so the line is the
+// same in every tab.
+pub fn line_up(placed: [PlaceInLine], saved: [Entry]) -> List<Order> {
+  claim if placed.all(place => is_fair(place.order)) {
     every order in result { is_fair(order) }
   }
 
   // Whatever else has been saved, an order is in line until it's deleted itself.
-  claim every order in earlier {
-    saved.has(Entry { id: order.id, fact: :forgotten }) or result.has(order)
-  }
-
+  claim every place in placed { result.has(place.order) }
   claim every entry in saved {
     if entry.fact is :shelved(code, _) and read(code) is some(order) and order.id == entry.id {
       result.has(order)
     }
   }
 
-  var stored = List<(Arrival, Order)>(), waiting = List<Order>()
-  for i, order in earlier {
-    invariant every done in earlier[..i] {
-      saved.has(Entry { id: done.id, fact: :forgotten })
-        or any placed in stored { placed.1 == done }
-    }
-
-    if saved.has(Entry { id: order.id, fact: :forgotten }) { continue }
-    stored.push((Arrival { earlier_count: i + 1, at: Moment.epoch() }, order))
-  }
-
-  spec kept = stored
+  var stored: List<PlaceInLine> = placed, waiting = List<Order>()
   for i, entry in saved {
-    invariant every placed in kept { stored.has(placed) }
+    invariant every place in placed { stored.has(place) }
     invariant every done in saved[..i] {
       if done.fact is :shelved(code, _) and read(code) is some(order) and order.id == done.id {
-        waiting.has(order) or any placed in stored { placed.1 == order }
+        waiting.has(order) or any place in stored { place.order == order }
       }
     }
 
-    invariant every placed in stored { earlier.has(placed.1) or is_fair(placed.1) }
+    invariant every place in stored { placed.has(place) or is_fair(place.order) }
     invariant every order in waiting { is_fair(order) }
 
-    :shelved(code, arrival) = entry.fact else continue
+    :shelved(code, stamp) = entry.fact else continue
     order = read(code) else continue
     if order.id != entry.id { continue }
-    if arrival is some(place) { stored.push((place, order)) } else { waiting.push(order) }
+    if stamp is some(arrival) {
+      stored.push(PlaceInLine { arrival, order })
+    } else {
+      waiting.push(order)
+    }
   }
 
-  stored.sort_by(((place, order)) => (place.earlier_count, place.at, order.id[..]))
-  line = stored.map(((_, order)) => order) + waiting
-  prove every placed in stored { line.has(placed.1) }
+  stored.sort_by(place => (place.arrival.earlier_count, place.arrival.at, place.order.id[..]))
+  line = stored.map(place => place.order) + waiting
+  prove every place in stored { line.has(place.order) }
   line
 }
 
@@ -139,7 +121,7 @@ fn spare_suffix(shelved: [Order], id: Str) -> Text {
   suffix
 }
 
-fn read(code: Str) -> Order? {
+pub fn read(code: Str) -> Order? {
   claim if result is some(order) { is_fair(order) }
 
   suffix_at = code.find('.') else code.size

@@ -1,15 +1,23 @@
+import ./earlier_saves { EarlierSave, earlier_save_of }
 import ./samples { row_order, row_orders, rows }
 import ./titles { rename }
 
 // An earlier version's orders, and the entries since. The clock stands still.
-data Kept { earlier: List<Order> = [], saved: List<Entry> = [] }
+data Kept { earlier: EarlierSave = EarlierSave {}, saved: List<Entry> = [] }
 
-fn Kept.orders(self) -> List<Order> { first_fifty(line_up(@earlier, @saved)) }
+fn earlier_rows(count: Int) -> EarlierSave {
+  earlier_save_of(row_orders(count).map(order => order_codes.write(order)))
+}
+
+fn Kept.orders(self) -> List<Order> {
+  first_fifty(line_up(@earlier.without_forgotten(@saved).places, @saved))
+}
+
 fn Kept.titles(self) -> List<Text> { @orders().map(order => order.title) }
 
 fn Kept.add(edit self, order: Order, titles: Titles = Titles {}) -> Text? {
   entry = try admit(@orders(), titles, order)
-  now = Arrival { earlier_count: @earlier.size, at: Moment.from_ms(1000) }
+  now = Arrival { earlier_count: @earlier.places.size, at: Moment.from_ms(1000) }
   @saved.insert(0, entry.stamped(@saved, now))
   entry.id
 }
@@ -17,11 +25,11 @@ fn Kept.add(edit self, order: Order, titles: Titles = Titles {}) -> Text? {
 fn Kept.remove(edit self, id: Str) {
   erased = entries.to_erase(@saved, id)
   @saved.retain(entry => not erased.has(entry))
-  @saved.push(Entry { id, fact: :forgotten })
+  if @earlier.entry_to_forget(id) is some(entry) { @saved.push(entry) }
 }
 
 test "orders stay oldest first, as others come and go" {
-  var shelf = Kept { earlier: row_orders(3) }
+  var shelf = Kept { earlier: earlier_rows(3) }
   shelf.remove(row_order("Row 1").id)
   expect shelf.add(row_order("New")) == row_order("New").id
   expect shelf.titles() == ["Row 2", "Row 3", "New"]
@@ -30,10 +38,10 @@ test "orders stay oldest first, as others come and go" {
 }
 
 test "an order that's waiting for room, or that an earlier version adds late, goes behind the rest" {
-  var shelf = Kept { earlier: row_orders(1) }
+  var shelf = Kept { earlier: earlier_rows(1) }
   shelf.saved.push(admit(shelf.orders(), Titles {}, row_order("Waiting")) else panic("it's new"))
   _ = shelf.add(row_order("New"))
-  shelf.earlier = row_orders(2)
+  shelf.earlier = earlier_rows(2)
   expect shelf.titles() == ["Row 1", "New", "Row 2", "Waiting"]
 }
 
@@ -43,7 +51,7 @@ test "an order that's kept isn't added again or changed, even at fifty" {
 }
 
 test "a fiftieth order is kept, and one more is refused" {
-  var shelf = Kept { earlier: row_orders(49) }
+  var shelf = Kept { earlier: earlier_rows(49) }
   expect shelf.add(row_order("Row 50")) == row_order("Row 50").id
   expect shelf.add(row_order("Row 51")) fails Refusal.shelf_full
   expect shelf.orders() == row_orders(50)
@@ -53,7 +61,7 @@ test "a saved order that's damaged, unfair or doubled is passed over" {
   unfair = Order { ..row_order("Easy"), delivered: row_order("Easy").foreman }
   codes: List<Text> = ["?", order_codes.write(unfair)]
     + (row_orders(1) + row_orders(2)).map(order => order_codes.write(order))
-  var shelf = Kept { earlier: Shelf { codes }.orders() }
+  var shelf = Kept { earlier: earlier_save_of(codes) }
   for (id, code) in [
     (unfair.id, codes[0]),
     (unfair.id, codes[1]),
@@ -68,7 +76,7 @@ test "a saved order that's damaged, unfair or doubled is passed over" {
 }
 
 test "a renamed order is known by its new title, and its old one is a different order" {
-  var shelf = Kept { earlier: row_orders(1) }, renamed = Titles {}
+  var shelf = Kept { earlier: earlier_rows(1) }, renamed = Titles {}
   rename(edit renamed, shelf.orders(), row_order("Row 1").id, "Line")
   expect shelf.add(row_order("Line"), titles: renamed) is none
   id = shelf.add(row_order("Row 1"), titles: renamed) else panic("it's a new order")
@@ -109,7 +117,7 @@ test "adding, renaming and removing match a plain list of titles and ids" (steps
       :remove(place) => {
         if place >= ids.size { continue }
         shelf.remove(ids[place])
-        renamed.forget(ids.remove(place))
+        _ = renamed.by_id.swap_remove(ids.remove(place))
         _ = names.remove(place)
       }
     }

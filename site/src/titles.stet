@@ -1,6 +1,5 @@
 // The titles that the player has given their orders since they were shelved. They're kept apart
 // from the orders, so renaming one can't change its id, or anything that's saved under that.
-import json { Json }
 import ./entries { Entry }
 import ./item_rules
 import ./orders { Order }
@@ -9,7 +8,6 @@ import ./progress { Progress }
 import ./refusals { Refusal }
 
 pub data Titles { by_id: Map<Text, Text> = Map() }
-pub Titles is Json
 
 // The orders as the player knows them.
 pub fn Titles.apply(self, shelved: [Order]) -> List<Order> {
@@ -85,13 +83,6 @@ pub fn Titles.entry_for_rename(self, shelved: [Order], id: Str, typed: Str) -> E
   }
 
   Entry { id, fact: :titled(title) }
-}
-
-pub fn Titles.forget(edit self, id: Str) {
-  claim not @by_id.has(id)
-  claim every other: Text { other == id or @by_id.get(other) == (old @by_id).get(other) }
-
-  _ = @by_id.swap_remove(id)
 }
 
 // Whatever titles are saved, and whatever progress, an order's draft, best and stars are the same.
