@@ -65,12 +65,12 @@ footer {
   padding-block: 0.5rem 1rem;
   background: var(--popover);
 }
-footer p { flex: 1 1 100%; margin: 0; color: #ff8a7e; font-weight: 700; line-height: 1.2 }
+.refused { flex: 1 1 100%; margin: 0; color: #ff8a7e; font-weight: 700; line-height: 1.2 }
 input, .switch { scroll-margin-bottom: 5rem }
 
 @media (min-width: 35rem) {
   form { grid-template-columns: minmax(0, 1fr) auto }
-  footer p { flex-basis: 0 }
+  .refused { flex-basis: 0 }
 }
 
 @media (max-height: 33rem) {

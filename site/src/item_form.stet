@@ -1,10 +1,10 @@
 // The form that adds an item to the bench, or changes one.
 import widgets/dialog { Dialog }
+import ./alerts { RefusalAlert, form_alert }
 import ./item_art { ItemArt }
 import ./item_rules
 import ./items { Item, Kind, Shape }
 import ./markers { Spike }
-import ./refusals { Refusal }
 import ./wording
 import ./writing
 
@@ -29,9 +29,8 @@ pub view ItemForm(original: Item?, index: Int, on.close) {
   var sizes = typed_sizes(original?.shape else usual_shape(:crate))
   var is_wobbly = original?.is_wobbly else false
   var spikes: List<Int> = original?.sharp_corners else []
-  var refusal: Refusal? = none
-  var attempts = 0
 
+  live alert = form_alert()
   live heading = if original is none { "New item" } else { "Change item" }
   live shape = read_shape(@kind, @sizes)
 
@@ -48,7 +47,7 @@ pub view ItemForm(original: Item?, index: Int, on.close) {
     @kind = chosen
     @sizes = typed_sizes(usual_shape(chosen))
     @spikes = []
-    @refusal = none
+    @alert.clear()
   }
 
   fn toggle(corner: Int) {
@@ -56,18 +55,13 @@ pub view ItemForm(original: Item?, index: Int, on.close) {
   }
 
   fn submit() {
-    @attempts += 1
-    @refusal = if @shape is none {
-      :wrong_size(@kind)
-    } else {
-      writing.keep_item(original?.name, @item)
-    }
-
-    if @refusal is none { on.close() }
+    if @shape is none { return @alert.show(:wrong_size(@kind)) }
+    writing.keep_item(original?.name, @item) catch refusal { return @alert.show(refusal) }
+    on.close()
   }
 
   <Dialog class="item-form" aria-label={@heading} on.close={on.close()}>
-    <form on.submit={submit()} on.input={@refusal = none}>
+    <form on.submit={submit()} on.input={@alert.clear()}>
       <div class="fields">
         <h2>{@heading}</h2>
         <label>"Name" <input autofocus autocomplete="off" value={edit @name}/></label>
@@ -98,9 +92,7 @@ pub view ItemForm(original: Item?, index: Int, on.close) {
         <label><input type="checkbox" checked={edit @is_wobbly}/>"Wobbly"</label>
       </div>
       <footer>
-        if @refusal is some(refusal) {
-          <p role="alert" key={@attempts}>{wording.refusal(refusal)}</p>
-        }
+        <RefusalAlert class="refused" alert={@alert}/>
         <button type="button" on.click={on.close()}>"Cancel"</button>
         <button class="primary">
           if original is none { "Add" } else { "Save" }

@@ -4,11 +4,12 @@ import icons { Icon }
 import router
 import widgets/dialog { Dialog }
 import widgets/toasts
+import ./alerts
 import ./game
 import ./order_codes
 import ./orders { Order }
+import ./refusals { Refusal }
 import ./saves
-import ./wording
 
 const marker = "order="
 
@@ -19,18 +20,17 @@ pub fn follow() -> Bool {
 
   // With the link out of the address, a reload doesn't open it again.
   if Href.on_this_site(router.url.cut('#').0) is some(plain) { router.replace(plain) }
-  order = order_codes.read(code) else return refuse("This order can't be opened")
-  kept = saves.shelve(order) catch refusal { return refuse(wording.refusal(refusal)) }
+  kept = saves.shelve(order_in(code)) catch refusal {
+    alerts.toast(refusal)
+    return false
+  }
+
   game.open(kept)
   saves.save_or_warn()
   true
 }
 
-// In a tab that's opened in the background, this stays until it's dismissed.
-pub fn refuse(reason: Str) -> ignorable Bool {
-  toasts.show(reason, kind: :error, duration: if Window.is_visible() { 10s } else { 0s })
-  false
-}
+fn order_in(code: Str) -> Order { order_codes.read(code) else fail Refusal.bad_link }
 
 pub view CopyLink(order: Order, ...button) {
   var uncopied: Text? = none

@@ -1,5 +1,6 @@
 // The clipboard, with the order and how each of its items stands.
 import icons { Icon }
+import ./alerts { RefusalAlert, form_alert }
 import ./game
 import ./help { Rules }
 import ./item_art { ItemArt }
@@ -9,7 +10,6 @@ import ./order_book
 import ./orders { Order }
 import ./own_orders
 import ./pieces { Piece }
-import ./refusals { Refusal }
 import ./saves
 import ./shipping_label { StarRow }
 import ./wording
@@ -105,28 +105,28 @@ pub view BenchList(on.start_afresh, on.write_item: Int) {
 
 // A refusal takes the verdict's place, until the bench is changed.
 view Publishing() {
-  var refusal: Refusal? = none
-  var attempts = 0
+  live alert = form_alert()
 
-  task forget_refusal {
+  task clear_alert {
     restart on game.load, saves.bench_title, saves.own.size
 
-    @refusal = none
+    @alert.clear()
   }
 
+  // On a phone, the title or the tape may be a scroll away.
   fn publish() {
-    @attempts += 1
-    @refusal = writing.publish()
+    writing.publish() catch refusal {
+      @alert.show(refusal)
+      if refusal == :title_length { Window.focus("order-title") }
+      return
+    }
 
-    // On a phone, the title or the tape may be a scroll away.
-    if @refusal == :title_length { Window.focus("order-title") }
-    if @refusal is none { Window.scroll_into_view("sign") }
+    Window.scroll_into_view("sign")
   }
 
   <footer>
-    if @refusal is some(refusal) {
-      <p class="verdict refused" role="alert" key={@attempts}>{wording.refusal(refusal)}</p>
-    } else {
+    <RefusalAlert class="verdict refused" alert={@alert}/>
+    if @alert.refusal is none {
       <p class="verdict" role="status">
         {wording.bench_verdict(game.load.pieces.size, game.report)}
       </p>

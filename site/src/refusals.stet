@@ -1,4 +1,4 @@
-// Why an item or an order is turned away.
+// Why an item or an order is turned away. Whatever refuses something fails with one of these.
 import ./items { Kind }
 
 pub type Refusal =
@@ -13,6 +13,7 @@ pub type Refusal =
   | unsafe(loose: Int, bare: Int)
   | film_reaches
   | title_length
+  | bad_link
   | shelf_full
   | order_gone
   | order_doubled

@@ -2,5 +2,5 @@
 
 form { display: grid; grid-template-columns: minmax(0, 1fr); gap: 0.6rem }
 h2 { margin: 0; color: var(--hazard); font-size: 1.5rem }
-p { margin: 0; color: #ff8a7e; font-weight: 700; line-height: 1.2 }
+.refused { margin: 0; color: #ff8a7e; font-weight: 700; line-height: 1.2 }
 footer { display: flex; justify-content: end; gap: 0.5rem; margin: 0 }

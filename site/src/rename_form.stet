@@ -1,19 +1,17 @@
 // The form that gives one of the player's orders a new title.
 import widgets/dialog { Dialog }
+import ./alerts { RefusalAlert, form_alert }
 import ./game
 import ./orders { Order }
-import ./refusals { Refusal }
 import ./wording
 
 pub view RenameForm(order: Order, on.close) {
   var title = wording.one_line(order.title)
-  var refusal: Refusal? = none
-  var attempts = 0
+  live alert = form_alert()
 
   fn submit() {
-    @attempts += 1
     game.rename(order.id, wording.as_edited(order.title, @title)) catch refusal {
-      @refusal = refusal
+      @alert.show(refusal)
       Window.focus("new-title")
       return
     }
@@ -22,14 +20,12 @@ pub view RenameForm(order: Order, on.close) {
   }
 
   <Dialog class="rename-form" aria-label="Rename order" on.close={on.close()}>
-    <form on.submit={submit()} on.input={@refusal = none}>
+    <form on.submit={submit()} on.input={@alert.clear()}>
       <h2>"Rename order"</h2>
       <label>
         "Title" <input id="new-title" autofocus autocomplete="off" value={edit @title}/>
       </label>
-      if @refusal is some(refusal) {
-        <p role="alert" key={@attempts}>{wording.refusal(refusal)}</p>
-      }
+      <RefusalAlert class="refused" alert={@alert}/>
       <footer>
         <button type="button" on.click={on.close()}>"Cancel"</button>
         <button class="primary">"Save"</button>

@@ -2,18 +2,17 @@
 // tab's work on one order can write over another tab's on a different one.
 import storage
 import widgets/toasts
+import ./alerts
 import ./bench { Bench }
 import ./earlier_saves
 import ./entries { Entry }
 import ./entry_store
 import ./game
-import ./links
 import ./load { Load }
 import ./order_book
 import ./orders { Order }
 import ./own_orders
 import ./shelf
-import ./wording
 
 // This is the id that's saved as open while the player is at the bench.
 const bench_id = "bench"
@@ -167,7 +166,7 @@ fn refuse_late_arrivals() {
     @added.retain(other => other != id)
     turn_away(id)
     save_waiting()
-    links.refuse(wording.refusal(:shelf_full))
+    alerts.toast(:shelf_full)
   }
 }
 

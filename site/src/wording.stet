@@ -75,6 +75,7 @@ pub fn refusal(reason: Refusal) -> Text {
     :unsafe(loose, bare) => "It can't be published: {listed_faults(false, loose, bare)}."
     :film_reaches => "No way was found to deliver it short of film. Pack it tighter."
     :title_length => "An order needs a title of 1 to 24 characters."
+    :bad_link => "This order can't be opened"
     :shelf_full => "Your list of orders is full, at fifty. Delete one to make room."
     :order_gone => "That order has been deleted."
     :order_doubled => "You already have this same order under that title. Choose another."

@@ -9,11 +9,10 @@ import ./own_orders
 import ./refusals { Refusal }
 import ./saves
 
-// Adds an item, or puts it in place of the one called `replaced`. Returns the refusal, if any.
-pub fn keep_item(replaced: Text?, item: Item) -> Refusal? {
-  game.rework(with_item(replaced, item) catch refusal { return refusal })
+// Adds an item, or puts it in place of the one called `replaced`.
+pub fn keep_item(replaced: Text?, item: Item) {
+  game.rework(with_item(replaced, item))
   game.select(index_of(item.name))
-  none
 }
 
 fn with_item(replaced: Text?, item: Item) -> Load {
@@ -27,11 +26,10 @@ fn index_of(name: Str) -> Int? {
   game.load.pieces.find_where(piece => piece.item.name == name)
 }
 
-// Makes the bench an order, and opens that. Returns the refusal, if any.
-pub fn publish() -> Refusal? {
-  game.open(published() catch refusal { return refusal })
+// Makes the bench an order, and opens that.
+pub fn publish() {
+  game.open(published())
   saves.save_or_warn()
-  none
 }
 
 fn published() -> Order {
