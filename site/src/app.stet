@@ -12,6 +12,7 @@ import ./items { Item }
 import ./links { Copier, SystemClipboard }
 import ./loading_dock { FreshStart, LoadingDock }
 import ./packing_list { BenchList, PackingList }
+import ./save_warning { SaveWarning }
 import ./shipping_label { ShippingLabel }
 import ./sounds { SoundSwitch, Speaker, WebAudio }
 import ./stage { Stage }
@@ -89,6 +90,7 @@ view Page() {
       }
     }
     <ConfirmDialog/>
+    <SaveWarning/>
     <ToastList/>
     <Tooltips/>
   </main>

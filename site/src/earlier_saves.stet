@@ -5,7 +5,6 @@ import json { Json }
 import storage
 import ./entries { Arrival, Entry }
 import ./entry_store
-import ./game
 import ./orders { Order }
 import ./own_orders { is_fair }
 import ./pieces { Pose }
@@ -83,10 +82,12 @@ pub fn EarlierSave.without_forgotten(self, saved: [Entry]) -> EarlierSave {
 
 fn is_forgotten(saved: [Entry], id: Str) -> Bool { saved.has(Entry { id, fact: :forgotten }) }
 
-// A tab that still has an earlier version may write to these.
-live progress_slot = storage.slot("progress", StoredProgress {}, on.outside_change: game.catch_up())
-live orders_slot = storage.slot("orders", StoredOrders {}, on.outside_change: game.catch_up())
-live titles_slot = storage.slot("titles", StoredTitles {}, on.outside_change: game.catch_up())
+// How often a tab that still has an earlier version has written to these.
+pub var changes = 0
+
+live progress_slot = storage.slot("progress", StoredProgress {}, on.outside_change: @changes += 1)
+live orders_slot = storage.slot("orders", StoredOrders {}, on.outside_change: @changes += 1)
+live titles_slot = storage.slot("titles", StoredTitles {}, on.outside_change: @changes += 1)
 
 // These two are apart, so that they're only worked out again when they change themselves.
 live stored_places = @orders_slot.value.places()

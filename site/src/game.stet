@@ -3,6 +3,7 @@ import extra/undo { History }
 import ./geometry { Point }
 import ./grips { Grip, Hold }
 import ./inspection
+import ./ledger
 import ./load { Load }
 import ./order_book
 import ./orders { Order }
@@ -51,7 +52,7 @@ tested claim if @order is some(order) { @load.items() == order.items }
 tested claim (@grip?.before else @load) == saves.draft(@order)
 
 // A deleted order is never left in play.
-tested claim if @order is some(order) { saves.find(order.id) == order }
+tested claim if @order is some(order) { ledger.find(order.id) == order }
 
 // A refusal always has an item to be shown beside.
 tested claim if @is_turn_refused { @selected is not none }
@@ -87,7 +88,7 @@ fn show(take chosen: Order?) {
 pub fn catch_up() {
   // A deleted order is left without saving, which could bring back what's being deleted with it.
   if @order is some(order) {
-    @order = saves.find(order.id) else return show(order_book.all[0])
+    @order = ledger.find(order.id) else return show(order_book.all[0])
   }
 
   newest = saves.draft(@order)
@@ -97,16 +98,6 @@ pub fn catch_up() {
   @phase = :packing
   forget_refusal()
   @history.clear()
-}
-
-pub fn rename(id: Str, typed: Str) {
-  saves.rename(id, typed)
-  catch_up()
-}
-
-pub fn delete(id: Str) {
-  saves.delete(id)
-  catch_up()
 }
 
 pub fn select(index: Int?) {
@@ -188,7 +179,7 @@ pub fn start_over() {
 }
 
 pub fn restore_best() {
-  if @order is some(order) and saves.saved.best_load(order) is some(best) { set_out(best) }
+  if @order is some(order) and ledger.progress.best_load(order) is some(best) { set_out(best) }
 }
 
 // Changes the bench's items, as one step.

@@ -5,11 +5,10 @@ import router
 import widgets/dialog { Dialog }
 import widgets/toasts
 import ./alerts
-import ./game
 import ./order_codes
 import ./orders { Order }
 import ./refusals { Refusal }
-import ./saves
+import ./shelving
 
 const marker = "order="
 
@@ -20,13 +19,11 @@ pub fn follow() -> Bool {
 
   // With the link out of the address, a reload doesn't open it again.
   if Href.on_this_site(router.url.cut('#').0) is some(plain) { router.replace(plain) }
-  kept = saves.shelve(order_in(code)) catch refusal {
+  shelving.receive(order_in(code)) catch refusal {
     alerts.toast(refusal)
     return false
   }
 
-  game.open(kept)
-  saves.save_or_warn()
   true
 }
 

@@ -4,19 +4,20 @@ import widgets/dialog { Dialog }
 import ./drawing
 import ./game
 import ./item_art { ItemArt }
+import ./ledger
 import ./links { CopyLink }
 import ./load { Load }
 import ./order_book
 import ./orders { Order }
 import ./rename_form { RenameForm }
-import ./saves
 import ./scenery
 import ./shelf
+import ./shelving
 import ./shipping_label { StarRow }
 import ./wording
 
 pub view LoadingDock(on.close) {
-  live totals = saves.saved.totals(order_book.all)
+  live totals = ledger.progress.totals(order_book.all)
   live count = order_book.all.size
 
   fn choose(order: Order) {
@@ -51,12 +52,12 @@ pub view LoadingDock(on.close) {
       }
     </div>
     <section class="own" aria-label="Your orders" tabindex="-1">
-      <h2>"Your orders " <small>"{saves.own.size} of {shelf.max_orders}"</small></h2>
-      if saves.own.is_empty() {
+      <h2>"Your orders " <small>"{ledger.own.size} of {shelf.max_orders}"</small></h2>
+      if ledger.own.is_empty() {
         <p class="muted">"Orders that you write, or open from a friend's link, are kept here."</p>
       }
       <div class="bays">
-        for index, order in saves.own {
+        for index, order in ledger.own {
           <div role="group" aria-label={wording.one_line(order.title)}>
             <Bay order={order} number={index + 1} on.choose={choose(order)}/>
             <OwnActions order={order}/>
@@ -87,9 +88,9 @@ pub view FreshStart(on.close) {
         <svg viewBox="-900 -900 1800 1800" aria-hidden="true"><scenery.Pallet/></svg>
         <strong>"Empty pallet"</strong>
       </button>
-      for order in order_book.all + saves.own {
-        <button class="plain bay" on.click={choose(saves.saved.draft(order))}>
-          <Thumbnail order={order} load={saves.saved.draft(order)} is_wrapped={false}/>
+      for order in order_book.all + ledger.own {
+        <button class="plain bay" on.click={choose(ledger.progress.draft(order))}>
+          <Thumbnail order={order} load={ledger.progress.draft(order)} is_wrapped={false}/>
           <strong>{wording.one_line(order.title)}</strong>
         </button>
       }
@@ -98,16 +99,16 @@ pub view FreshStart(on.close) {
 }
 
 view Bay(order: Order, number: Int, on.choose) {
-  live best = saves.saved.best_load(order)
+  live best = ledger.progress.best_load(order)
 
   <button class="plain bay" aria-current={order == game.order} on.click={on.choose()}>
     <Thumbnail
       order={order}
-      load={@best else saves.saved.draft(order)}
+      load={@best else ledger.progress.draft(order)}
       is_wrapped={@best is not none}
     />
     <strong>"{number}. {wording.one_line(order.title)} "</strong>
-    if saves.saved.best_score(order) is some(spare) {
+    if ledger.progress.best_score(order) is some(spare) {
       <span><StarRow stars={order.stars_for(spare)}/>" {wording.inches(spare)}"</span>
     } else {
       <span class="muted">"Waiting"</span>
@@ -126,7 +127,7 @@ view OwnActions(order: Order) {
       accept: "Delete",
       is_destructive: true,
     )
-    if is_sure { game.delete(order.id) }
+    if is_sure { shelving.delete(order.id) }
   }
 
   <div class="own-actions">

@@ -5,6 +5,7 @@ import ./game
 import ./help { Rules }
 import ./item_art { ItemArt }
 import ./item_rules
+import ./ledger
 import ./links { CopyLink }
 import ./order_book
 import ./orders { Order }
@@ -21,7 +22,7 @@ const teaching_orders = 3
 pub view PackingList(order: Order, on.clock_out) {
   // The twelve are one series, and the player's own orders are another.
   live is_own = not order_book.all.has(order)
-  live series = if @is_own { saves.own } else { order_book.all }
+  live series = if @is_own { ledger.own } else { order_book.all }
 
   place = @series.find(order) else return
 
@@ -42,7 +43,7 @@ pub view PackingList(order: Order, on.clock_out) {
       }
     </ul>
     if not @is_own and place < teaching_orders { <aside><Rules/></aside> }
-    if saves.saved.best_score(order) is some(spare) { <Best order={order} spare={spare}/> }
+    if ledger.progress.best_score(order) is some(spare) { <Best order={order} spare={spare}/> }
     <footer>
       <p class="verdict" role="status">
         match game.phase {
@@ -108,7 +109,7 @@ view Publishing() {
   live alert = form_alert()
 
   task clear_alert {
-    restart on game.load, saves.bench_title, saves.own.size
+    restart on game.load, saves.bench_title, ledger.own.size
 
     @alert.clear()
   }

@@ -1,8 +1,8 @@
 // The form that gives one of the player's orders a new title.
 import widgets/dialog { Dialog }
 import ./alerts { RefusalAlert, form_alert }
-import ./game
 import ./orders { Order }
+import ./shelving
 import ./wording
 
 pub view RenameForm(order: Order, on.close) {
@@ -10,7 +10,7 @@ pub view RenameForm(order: Order, on.close) {
   live alert = form_alert()
 
   fn submit() {
-    game.rename(order.id, wording.as_edited(order.title, @title)) catch refusal {
+    shelving.rename(order.id, wording.as_edited(order.title, @title)) catch refusal {
       @alert.show(refusal)
       Window.focus("new-title")
       return

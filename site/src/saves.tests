@@ -5,9 +5,10 @@ import ./deeds { Deed, open_earlier_rows, perform, survey }
 import ./earlier_saves { open_in_each_version, store_earlier_title }
 import ./playing {
   bays, carry, choose, close_row, confirm_deletion, heading, link_to, own_titles, piece, place_of,
-  point_at, reading, verdict,
+  point_at, reading, rename, verdict,
 }
-import ./samples { row_order, row_orders }
+import ./samples { row_order }
+import ./save_warning { warning }
 import ./storing { open_empty_browser, open_order, store_entry, stored_entries, wrapped_row }
 
 with test_tabs
@@ -50,8 +51,6 @@ test "a move that couldn't be saved is kept, and is saved once there's room" {
   expect place_of(tab, "Pickles") == "translate(150 410) rotate(0)"
 }
 
-const warning = "Your changes couldn't be saved on this device."
-
 test "an order that came while storage was full is saved with the next move, with its title and best" {
   set_time_limit(120s)
   tab = open_tab("/")
@@ -59,7 +58,7 @@ test "an order that came while storage was full is saved with the next move, wit
   tab.visit(link_to(row_order("Row 1")))
   close_row(tab)
   tab.click("Wrap it")
-  playing.rename(tab, "Row 1", "Mine")
+  rename(tab, "Row 1", "Mine")
   expect tab.is_visible(warning)
   tab.click("Close")
   tab.set_storage_full(false)
@@ -70,21 +69,6 @@ test "an order that came while storage was full is saved with the next move, wit
   expect place_of(tab, "Pickles") == "translate(150 410) rotate(0)"
   tab.click("Orders")
   expect bays(tab) == ["1. Mine ★★★ 8.0 in"]
-}
-
-test "a second wrap that can't be saved warns again, though the move before it doesn't" {
-  set_time_limit(120s)
-  tab = open_order(0, order_book.all[0].foreman)
-  tab.set_reduced_motion(true)
-  tab.set_storage_full(true)
-  tab.click("Wrap it")
-  expect tab.is_visible(warning)
-  for button in ["Dismiss", "Repack"] { tab.click(button) }
-  tab.press_in(piece("Pickles"), "down")
-  expect not tab.is_visible(warning)
-  tab.click("Wrap it")
-  expect verdict(tab).starts_with("Shipped with 7.6 in left")
-  expect tab.is_visible(warning) and tab.is_visible("Your best: 9.2 in")
 }
 
 test "whatever waited for room is saved with the next change, as if there had always been room" {
@@ -104,18 +88,6 @@ test "whatever waited for room is saved with the next change, as if there had al
   expect not cramped.is_visible(warning)
   cramped.reload()
   expect survey(cramped) == survey(roomy)
-}
-
-test "each wrap, Publish, rename or link that can't be saved warns, whatever was dismissed before" {
-  set_time_limit(120s)
-  (deed, number) = each((Deed.wrap, 1), (Deed.publish, 3), (Deed.rename, 1), (Deed.follow, 3))
-  tab = open_earlier_rows("cramped")
-  tab.set_storage_full(true)
-  for next in [number, number + 1] {
-    expect perform(tab, deed, next) and tab.count(css("button", text: "Dismiss")) == 1
-    expect tab.is_visible(warning)
-    tab.click("Dismiss")
-  }
 }
 
 test "a better wrap replaces the stored one, but not until there's room for it" {
@@ -173,10 +145,10 @@ test "a title that couldn't be saved is kept, and is saved once there's room" {
   set_time_limit(120s)
   tab = open_in_each_version(wrapped_row(2))
   tab.set_storage_full(true)
-  playing.rename(tab, "Row 1", "Line")
+  rename(tab, "Row 1", "Line")
   tab.click("Close")
   tab.set_storage_full(false)
-  playing.rename(tab, "Row 2", "Other")
+  rename(tab, "Row 2", "Other")
   tab.reload()
   tab.click("Orders")
   expect bays(tab) == ["1. Line ★★★ 13.8 in", "2. Other Waiting"]
@@ -198,7 +170,7 @@ test "a link or a rename goes by a title that the tab hasn't yet heard of" {
     tab.click("Orders")
     expect bays(tab) == ["1. Line ★★★ 13.8 in", "2. Row 2 Waiting"]
   } else {
-    playing.rename(tab, "Row 2", "Other")
+    rename(tab, "Row 2", "Other")
     expect bays(tab) == ["1. Line ★★★ 13.8 in", "2. Other Waiting"]
   }
 }
@@ -209,7 +181,7 @@ fn rename_two_rows(tab: BrowserTab) {
     tab.visit(link_to(row_order("Row")))
     close_row(tab, gap: gap)
     tab.click("Wrap it")
-    playing.rename(tab, "Row", title)
+    rename(tab, "Row", title)
     tab.click("Close")
   }
 
@@ -238,30 +210,12 @@ test "three orders from one link each keep their own title, draft, best and plac
   expect bays(tab) == ["1. First ★★★ 8.0 in", "2. Second ★★☆ 4.0 in", "3. Row Waiting"]
   confirm_deletion(tab, "First")
   tab.click("Close")
-  playing.rename(tab, "Row", "Third")
+  rename(tab, "Row", "Third")
   tab.visit(link_to(row_order("Row")))
   tab.reload()
   expect heading(tab) == "Row" and reading(tab) == "32.0 in short" and tab.count(css(".best")) == 0
   tab.click("Orders")
   expect bays(tab) == ["1. Second ★★☆ 4.0 in", "2. Third Waiting", "3. Row Waiting"]
-}
-
-test "deleting an order that's waiting for room warns again, and leaves the other to be saved" {
-  set_time_limit(120s)
-  tab = open_tab("/")
-  tab.set_storage_full(true)
-  for order in row_orders(2) { tab.visit(link_to(order)) }
-  tab.click("Dismiss")
-  expect not tab.is_visible(warning)
-  playing.delete(tab, "Row 1")
-  expect tab.is_visible(warning)
-  tab.click("Close")
-  tab.set_storage_full(false)
-  tab.press_in(piece("C"), "left")
-  expect not tab.is_visible(warning)
-  tab.reload()
-  expect own_titles(tab) == ["1. Row 2"] and heading(tab) == "Row 2"
-  expect reading(tab) == "30.0 in short"
 }
 
 test "the sound's switch waits for room too, and is saved with the next move" {

@@ -4,10 +4,9 @@ import ./game
 import ./item_rules
 import ./items { Item }
 import ./load { Load }
-import ./orders { Order }
-import ./own_orders
 import ./refusals { Refusal }
 import ./saves
+import ./shelving
 
 // Adds an item, or puts it in place of the one called `replaced`.
 pub fn keep_item(replaced: Text?, item: Item) {
@@ -26,16 +25,6 @@ fn index_of(name: Str) -> Int? {
   game.load.pieces.find_where(piece => piece.item.name == name)
 }
 
-// Makes the bench an order, and opens that.
 pub fn publish() {
-  game.open(published())
-  saves.save_or_warn()
-}
-
-fn published() -> Order {
-  title = item_rules.tidied(saves.bench_title)
-
-  // An order that's kept has its delivery already, even one that the search would miss.
-  own_orders.find_same(saves.own, title, game.load.items(), game.load.poses())
-    else saves.shelve(own_orders.publish(title, game.load))
+  shelving.publish(item_rules.tidied(saves.bench_title), game.load)
 }
