@@ -4,6 +4,7 @@ import widgets/dialog { ConfirmDialog }
 import widgets/shortcuts
 import widgets/toasts { ToastList }
 import widgets/tooltips { Tooltips }
+import ./bench_list { BenchList }
 import ./commands
 import ./game
 import ./help { Help }
@@ -11,7 +12,7 @@ import ./item_form { ItemForm }
 import ./items { Item }
 import ./links { Copier, SystemClipboard }
 import ./loading_dock { FreshStart, LoadingDock }
-import ./packing_list { BenchList, PackingList }
+import ./packing_list { PackingList }
 import ./save_warning { SaveWarning }
 import ./shipping_label { ShippingLabel }
 import ./sounds { SoundSwitch, Speaker, WebAudio }
