@@ -6,12 +6,13 @@ import widgets/toasts { ToastList }
 import widgets/tooltips { Tooltips }
 import ./bench_list { BenchList }
 import ./commands
+import ./fresh_start { FreshStart }
 import ./game
 import ./help { Help }
 import ./item_form { ItemForm }
 import ./items { Item }
 import ./links { Copier, SystemClipboard }
-import ./loading_dock { FreshStart, LoadingDock }
+import ./loading_dock { LoadingDock }
 import ./packing_list { PackingList }
 import ./save_warning { SaveWarning }
 import ./shipping_label { ShippingLabel }
