@@ -33,7 +33,8 @@ h1 small { display: block; color: var(--film); font-size: 0.5em; letter-spacing:
 .bay { grid-area: bay; position: relative }
 
 /* On a sideways phone or in a small, wide window, the tools stand beside the pallet, which needs
-   the height. */
+   the height. clipboard.css and toolbar.css have this same condition, and the three must agree. A
+   browser can't share one between style sheets, so layout.tests compares them. */
 @media (max-height: 33rem) and (min-width: 35rem),
   (35rem <= width <= 56rem) and (orientation: landscape) {
   main { grid-template-columns: minmax(0, 1fr) clamp(16rem, 40vw, 25rem) }
@@ -43,7 +44,7 @@ h1 small { display: block; color: var(--film); font-size: 0.5em; letter-spacing:
   .floor { grid-template: "tape tape" auto "tools bay" minmax(0, 1fr) / auto minmax(0, 1fr) }
 }
 
-/* On an upright one, the clipboard goes under the floor. */
+/* On an upright one, the clipboard goes under the floor. clipboard.css must agree with this too. */
 @media (max-width: 56rem) and (height > 33rem) and (orientation: portrait), (width < 35rem) {
   main {
     grid-template: "sign" auto "floor" auto "desk" 1fr / minmax(0, 1fr);

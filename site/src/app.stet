@@ -43,9 +43,9 @@ view Page() {
 
   <main
     class="dark"
-    on.pointerdown={game.forget_refusal()}
+    on.pointerdown={game.forget_refused_turn()}
     on.keydown={
-      game.forget_refusal()
+      game.forget_refused_turn()
       if @keys.press(event, commands.available) is some(id) { commands.run(id) }
     }
   >

@@ -108,7 +108,8 @@ footer :global(.verdict) {
   .picture { width: 1.5rem; height: 1.5rem }
 }
 
-/* With no room left for the list to scroll in, the whole sheet scrolls under its verdict. */
+/* With no room left for the list to scroll in, the whole sheet scrolls under its verdict. This is
+   app.css's condition for a sideways phone, and must agree with it. */
 @media (max-height: 33rem) and (min-width: 35rem),
   (35rem <= width <= 56rem) and (orientation: landscape) {
   .clipboard {
@@ -135,6 +136,7 @@ footer :global(.verdict) {
   .actions :global(button) { height: 2.75rem; padding-inline: 0.25rem; font-size: 1.1rem }
 }
 
+/* This is app.css's condition for an upright phone, and must agree with it. */
 @media (max-width: 56rem) and (height > 33rem) and (orientation: portrait), (width < 35rem) {
   .clipboard { margin: 1.25rem 0.75rem 7.5rem }
   ul, .clipboard > :global(:is(aside, .best)) { order: 1; margin-top: 0.5rem }

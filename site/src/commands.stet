@@ -52,7 +52,7 @@ pub fn can_run(chosen: Action) -> Bool {
 }
 
 pub fn run(chosen: Action) {
-  game.forget_refusal()
+  game.forget_refused_turn()
   match chosen {
     :slide(step) => game.slide(step)
     :nudge(step) => game.nudge(step)

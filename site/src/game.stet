@@ -30,7 +30,7 @@ pub var history = History<Load>.new(max_steps: Size.largest())
 // Whether the player's last action was a turn that had no room. The count tells one such turn from
 // the next, so that each is announced.
 pub var is_turn_refused = false
-pub var refusal_count = 0
+pub var refused_turn_count = 0
 
 pub live roll = @order?.roll() else inspection.ample_roll
 pub live report = inspection.inspect(@load, @roll)
@@ -54,7 +54,7 @@ tested claim (@grip?.before else @load) == saves.draft(@order)
 // A deleted order is never left in play.
 tested claim if @order is some(order) { ledger.find(order.id) == order }
 
-// A refusal always has an item to be shown beside.
+// A refused turn always has an item to be shown beside.
 tested claim if @is_turn_refused { @selected is not none }
 
 // The selected piece, unless it's a drum, which is the same whichever way it faces.
@@ -96,14 +96,14 @@ pub fn catch_up() {
   swap_in(newest)
   @grip = none
   @phase = :packing
-  forget_refusal()
+  forget_refused_turn()
   @history.clear()
 }
 
 pub fn select(index: Int?) {
   if @grip is not none or @phase != :packing or index == @selected { return }
   @selected = index
-  forget_refusal()
+  forget_refused_turn()
 }
 
 // There's one hand on the load at a time, so a second finger is ignored.
@@ -160,17 +160,17 @@ pub fn turn(notches: Int) {
 }
 
 fn refuse_turn() {
-  if not @is_turn_refused { @refusal_count += 1 }
+  if not @is_turn_refused { @refused_turn_count += 1 }
   @is_turn_refused = true
 }
 
-pub fn forget_refusal() { @is_turn_refused = false }
+pub fn forget_refused_turn() { @is_turn_refused = false }
 
 // A move that's made during a drag is part of that drag's step.
 fn move(index: Int, pose: Pose) {
   before = copy @load
   @load.move(index, pose)
-  forget_refusal()
+  forget_refused_turn()
   if @grip is none { finish_step(before) }
 }
 
@@ -191,7 +191,7 @@ pub fn rework(layout: Load) {
 fn set_out(layout: Load) {
   let_go()
   @phase = :packing
-  forget_refusal()
+  forget_refused_turn()
   before = copy @load
   swap_in(layout)
   finish_step(before)

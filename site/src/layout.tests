@@ -173,3 +173,20 @@ test "on a phone held either way, a finger renames the seventh of an earlier sav
   tab.tap(css("{seventh} button", text: "Copy link"))
   expect order_codes.read((tab.copied() else "").cut('=').1 else "")?.title == "W".repeat(24)
 }
+
+const app_styles: [u8] = embed "app.css"
+const clipboard_styles: [u8] = embed "clipboard.css"
+const toolbar_styles: [u8] = embed "toolbar.css"
+
+// The condition of the sheet's first media rule that names this orientation.
+fn condition_for(orientation: Str, styles: [u8]) -> Text {
+  rules = styles.utf8_lossy().split_text("@media").list().map(rule => Text(rule.cut('{').0))
+  rules.first_where(rule => rule.contains("orientation: {orientation}")) else panic("it has none")
+}
+
+test "the style sheets agree on when a phone is sideways, and when it's upright" {
+  sideways = condition_for("landscape", app_styles)
+  expect condition_for("landscape", clipboard_styles) == sideways
+  expect condition_for("landscape", toolbar_styles) == sideways
+  expect condition_for("portrait", clipboard_styles) == condition_for("portrait", app_styles)
+}

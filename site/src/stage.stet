@@ -48,11 +48,11 @@ pub view Stage() {
   >
     <Machine/>
   </svg>
-  if game.is_turn_refused { <Refusal key={game.refusal_count}/> }
+  if game.is_turn_refused { <NoRoomToTurn key={game.refused_turn_count}/> }
 }
 
 // It stands above the item, where a finger won't hide it.
-view Refusal() {
+view NoRoomToTurn() {
   <floating.Panel
     id="refusal"
     anchor={:element("#stage .selection")}

@@ -23,6 +23,7 @@ button { touch-action: manipulation; white-space: nowrap }
   button :global(svg) { width: 1.25rem; height: 1.25rem }
 }
 
+/* This is app.css's condition for a sideways phone, and must agree with it. */
 @media (max-height: 33rem) and (min-width: 35rem),
   (35rem <= width <= 56rem) and (orientation: landscape) {
   .tools { flex-direction: column; padding: 0 0.25rem; overflow-y: auto }
