@@ -1,4 +1,5 @@
 import ./items { Shape }
+import ./labels { Label }
 import ./order_book
 import ./samples { crates, row_of_three, rows }
 
@@ -12,7 +13,7 @@ test "the first item goes in the middle, and the next beside it" {
 test "nine of the largest crates fill the pallet" {
   var load = Load.empty()
   for i in 0..9 {
-    load = add(load, Item { name: "{i}", shape: :crate(24, 24) })
+    load = add(load, Item { name: Label("{i}"), shape: :crate(24, 24) })
   }
 
   expect add(load, new_item(:plank(12, 4))) fails Refusal.no_room

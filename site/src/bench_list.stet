@@ -22,7 +22,7 @@ pub view BenchList(on.start_afresh, on.write_item: Int) {
       <input
         id="order-title"
         autocomplete="off"
-        value={wording.one_line(saves.bench_title)}
+        value="{saves.bench_title}"
         on.input={saves.keep_bench_title(value)}
       />
     </label>
@@ -38,14 +38,14 @@ pub view BenchList(on.start_afresh, on.write_item: Int) {
         <ListedItem piece={piece} index={index}>
           <button
             class="ghost icon"
-            aria-label="Change {wording.one_line(piece.item.name)}"
+            aria-label="Change {piece.item.name}"
             on.click={on.write_item(index)}
           >
             <Icon name={icons.pencil}/>
           </button>
           <button
             class="ghost icon"
-            aria-label="Remove {wording.one_line(piece.item.name)}"
+            aria-label="Remove {piece.item.name}"
             on.click={game.rework(game.load.without(index))}
           >
             <Icon name={icons.trash_2}/>

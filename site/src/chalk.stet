@@ -3,7 +3,6 @@ import ./drawing
 import ./items { Item, half }
 import ./orders { Order }
 import ./pieces { Piece, Pose }
-import ./wording
 
 pub view ChalkMarks(order: Order, count: Int) {
   live layout = order.foreman_load()
@@ -39,6 +38,6 @@ view Name(item: Item, pose: Pose) {
     stroke-width="20"
     paint-order="stroke"
   >
-    {wording.one_line(item.name)}
+    {item.name}
   </text>
 }

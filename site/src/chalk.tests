@@ -91,7 +91,7 @@ test "in every order, the arrows alone bring a stray item exactly to its mark" {
     load.move(index, sliding.push(load, index, astray))
   }
 
-  (name, mark) = (order.items[index].name, order.foreman[index].at)
+  (name, mark) = (Text(order.items[index].name), order.foreman[index].at)
   tab = open_order(number, load.poses())
   for _ in 0..=index { tab.press("h") }
   for _ in 0..10 {
@@ -120,7 +120,7 @@ test "every chalked name stands out on its own backing, above the whole load" {
   index = each(0..order_book.all.size)
   order = order_book.all[index]
   tab = open_order(index, order.delivered)
-  tab.focus(piece(order.items[0].name))
+  tab.focus(piece(Str(order.items[0].name)))
   for _ in order.items { tab.press("h") }
   has_spikes = order.items.any(item => not item.sharp_corners.is_empty())
   for mark in [".piece", ".corner", ".tag", ".band", ".selection", ".chalk polygon"] {
@@ -130,7 +130,7 @@ test "every chalked name stands out on its own backing, above the whole load" {
   }
 
   for item in order.items {
-    name = chalked(item.name)
+    name = chalked(Str(item.name))
     (ink, backing) = (paint(tab, name, "fill"), paint(tab, name, "stroke"))
     expect ink.alpha() == 255 and backing.alpha() == 255 and palette.contrast(ink, backing) >= 7.0
     expect tab.attribute(name, "paint-order") == "stroke"

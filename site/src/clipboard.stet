@@ -1,6 +1,7 @@
 // The parts of the clipboard, from which an order's packing list and the bench's are both made.
 import ./game
 import ./item_art { ItemArt }
+import ./labels { Label }
 import ./pieces { Piece }
 import ./wording
 
@@ -8,7 +9,7 @@ import ./wording
 pub view Sheet(
   count: Str,
   roll_inches: Int,
-  title: Str,
+  title: Label,
   is_own_title: Bool = false,
   children: view(),
   ...section,
@@ -39,7 +40,7 @@ pub view ListedItem(piece: Piece, index: Int, children: view()) {
     <svg class="picture" viewBox="{-@reach} {-@reach} {2 * @reach} {2 * @reach}" aria-hidden="true">
       <ItemArt item={piece.item} index={index}/>
     </svg>
-    <span class="name">"{wording.one_line(piece.item.name)} "</span>
+    <span class="name">"{piece.item.name} "</span>
     if game.report.is_loose(piece) {
       <span class="stamp fault">"Loose"</span>
     } else if @bare > 0 {

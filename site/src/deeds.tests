@@ -1,6 +1,6 @@
 // Every kind of thing that a player can have saved, and a way to see all that was. They work only
 // through the page, so they don't depend on how it's stored.
-import test_tabs { BrowserTab, css, open_blank_tab }
+import test_tabs { BrowserTab, css }
 import ./earlier_saves { open_earlier_save }
 import ./playing { bays, choose, delete, go_to_bench, link_to, piece, place_of, publish_as, rename }
 import ./samples { row_of_three, row_order, row_orders }

@@ -5,7 +5,6 @@ import json { Json }
 import storage
 import ./entries { Arrival, Entry }
 import ./entry_store
-import ./orders { Order }
 import ./own_orders { is_fair }
 import ./pieces { Pose }
 import ./progress { Progress }

@@ -8,6 +8,7 @@ import ./samples { dozen_drums, row_order, row_orders, slid_drums }
 import ./storing {
   Save, open_empty_browser, open_saved, set_out, store_bench, stored_entries, wrapped_row,
 }
+import ./orders { Order }
 
 with test_tabs
 

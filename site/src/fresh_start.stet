@@ -4,7 +4,6 @@ import ./game
 import ./ledger
 import ./load { Load }
 import ./order_book
-import ./wording
 
 pub view FreshStart(on.close) {
   fn choose(load: Load) {
@@ -24,7 +23,7 @@ pub view FreshStart(on.close) {
       for order in order_book.all + ledger.own {
         <Bay on.click={choose(ledger.progress.draft(order))}>
           <Thumbnail order={order} load={ledger.progress.draft(order)} is_wrapped={false}/>
-          <strong>{wording.one_line(order.title)}</strong>
+          <strong>{order.title}</strong>
         </Bay>
       }
     </Bays>

@@ -3,7 +3,6 @@ import unicode
 import ./drawing
 import ./geometry { ticks_per_inch }
 import ./items { Item, half }
-import ./wording
 
 const paint_count = 6
 
@@ -12,7 +11,7 @@ data Name { text: Text, flip: Int }
 
 // `index` is the item's place on the packing list, which picks its paint.
 pub view ItemArt(item: Item, index: Int, name_flip: Int = 0) {
-  live name = Name { text: wording.one_line(item.name), flip: name_flip }
+  live name = Name { text: "{item.name}", flip: name_flip }
 
   <g class="art paint-{index % paint_count}" class.wobbly={item.is_wobbly} aria-hidden="true">
     match item.shape {

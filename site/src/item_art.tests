@@ -153,7 +153,9 @@ test "no kind of item has its name upside down, at any angle" {
   spots = [(-330, -330), (-450, 450), (0, 560), (500, -50), (450, -450), (400, 400)]
   poses = spots.map(((x, y)) => Pose(x, y, notch))
   tab = open_order(7, poses)
-  for i, item in order_book.all[7].items { expect lean(tab, item.name) == least_lean(poses[i]) }
+  for i, item in order_book.all[7].items {
+    expect lean(tab, Str(item.name)) == least_lean(poses[i])
+  }
 }
 
 test "no chalk mark has its name upside down" {
@@ -162,7 +164,7 @@ test "no chalk mark has its name upside down" {
   tab = open_order(index, order.delivered)
   for i, item in order.items {
     tab.press("h")
-    name = css("#stage text:not(.piece *)", text: item.name)
+    name = css("#stage text:not(.piece *)", text: Str(item.name))
     expect tab.count(name) == 1
     expect from_upright(rotation(tab, name)) == least_lean(order.foreman[i])
   }

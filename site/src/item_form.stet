@@ -4,6 +4,7 @@ import ./alerts { RefusalAlert, form_alert }
 import ./item_art { ItemArt }
 import ./item_rules
 import ./items { Item, Kind, Shape }
+import ./labels { Label }
 import ./markers { Spike }
 import ./wording
 import ./writing
@@ -24,7 +25,7 @@ table usual_shape(kind: Kind) -> Shape {
 
 // `original` is none for a new item. `index` is its place on the packing list, for its paint.
 pub view ItemForm(original: Item?, index: Int, on.close) {
-  var name = wording.one_line(original?.name else "")
+  var name = "{original?.name else ""}"
   var kind = original?.shape.kind() else Kind.crate
   var sizes = typed_sizes(original?.shape else usual_shape(:crate))
   var is_wobbly = original?.is_wobbly else false
@@ -36,7 +37,7 @@ pub view ItemForm(original: Item?, index: Int, on.close) {
 
   // While a size is wrong, the picture has the usual ones.
   live item = Item {
-    name: item_rules.tidied(wording.as_edited(original?.name else "", @name)),
+    name: Label(item_rules.tidied(original?.name.as_edited(@name) else @name)),
     shape: @shape else usual_shape(@kind),
     is_wobbly: @is_wobbly,
     sharp_corners: @spikes,

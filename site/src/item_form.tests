@@ -69,7 +69,7 @@ test "saving an item's form untouched changes nothing" {
   order = order_book.all[9]
   tab = open_bench(order.foreman_load())
   for item in order.items {
-    tab.focus(piece(item.name))
+    tab.focus(piece(Str(item.name)))
     tab.click("Change")
     tab.click("Save")
     expect tab.count(css("dialog")) == 0 and tab.is_disabled("Undo")

@@ -13,7 +13,7 @@ pub fn check(packing_list: [Item]) {
 
   if packing_list.size > max_items { fail Refusal.too_many_items }
   for i, item in packing_list {
-    if not is_label(item.name, max_name_length) { fail Refusal.name_length }
+    if not is_label(Str(item.name), max_name_length) { fail Refusal.name_length }
     if not i.all_below(earlier => are_named_apart(packing_list[earlier], item)) {
       fail Refusal.name_taken
     }
@@ -25,7 +25,7 @@ pub fn check(packing_list: [Item]) {
 
 pub spec fn is_allowed(packing_list: [Item]) -> Bool {
   packing_list.size <= 12 and every i, item in packing_list {
-    is_label(item.name, 12)
+    is_label(Str(item.name), 12)
       and is_stock_size(item.shape)
       and has_outward_spikes(item)
       and every earlier in 0..i { are_named_apart(packing_list[earlier], item) }
@@ -40,7 +40,7 @@ pub fn is_label(text: Str, max_length: Int) -> Bool {
 }
 
 fn are_named_apart(a: Item, b: Item) -> Bool {
-  unicode.name_key(a.name) != unicode.name_key(b.name)
+  unicode.name_key(Str(a.name)) != unicode.name_key(Str(b.name))
 }
 
 pub table is_stock_size(shape: Shape) -> Bool {

@@ -1,7 +1,8 @@
 import ./geometry { Edge }
+import ./labels { Label }
 import ./order_book
 
-fn drum_named(name: Str) -> Item { Item { name, shape: :drum(8) } }
+fn drum_named(name: Str) -> Item { Item { name: Label(name), shape: :drum(8) } }
 
 test "the twelve orders keep the rules" { check(order_book.all[each(0..12)].items) }
 

@@ -2,6 +2,7 @@
 import json { Json }
 import ./compass
 import ./geometry { Point, ticks_per_inch }
+import ./labels { Label }
 
 pub type Shape =
   | drum(diameter: Int)
@@ -19,7 +20,7 @@ pub table Kind | label: Str | outward_corners: List<Int> {
 }
 
 pub data Item {
-  name: Text,
+  name: Label,
   shape: Shape,
   is_wobbly: Bool = false,
   // These are places in the shape's outline. Its other corners are worn smooth.

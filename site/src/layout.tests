@@ -1,7 +1,7 @@
 // What has to be in view together on a small screen. A touch screen gets larger buttons.
-import json
-import test_tabs { BoundingBox, BrowserTab, css, open_blank_tab }
+import test_tabs { BoundingBox, BrowserTab, css }
 import ./earlier_saves { open_earlier_full_shelf }
+import ./labels { Label }
 import ./load { Load }
 import ./order_book
 import ./order_codes
@@ -171,7 +171,7 @@ test "on a phone held either way, a finger renames the seventh of an earlier sav
   tab.tap("Cancel")
   expect_in_view(tab, size, ["{seventh} .own-actions > button"])
   tab.tap(css("{seventh} button", text: "Copy link"))
-  expect order_codes.read((tab.copied() else "").cut('=').1 else "")?.title == "W".repeat(24)
+  expect order_codes.read((tab.copied() else "").cut('=').1 else "")?.title == Label("W".repeat(24))
 }
 
 const app_styles: [u8] = embed "app.css"

@@ -25,7 +25,7 @@ test "a link opens the order in a new browser, as it was delivered and with no p
   friend = open_tab(link_to(order), browser: "friend")
   expect heading(friend) == "Zoë & <b>#1</b> 100%?" and friend.count(css(".best")) == 0
   for i, pose in order.delivered {
-    expect place_of(friend, order.items[i].name)
+    expect place_of(friend, Str(order.items[i].name))
       == "translate({pose.at.x} {pose.at.y}) rotate({pose.degrees()})"
   }
 }

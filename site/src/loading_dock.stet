@@ -55,7 +55,7 @@ pub view LoadingDock(on.close) {
       }
       <Bays>
         for index, order in ledger.own {
-          <div role="group" aria-label={wording.one_line(order.title)}>
+          <div role="group" aria-label={order.title}>
             <OrderBay order={order} number={index + 1} on.choose={choose(order)}/>
             <OwnActions order={order}/>
           </div>
@@ -74,7 +74,7 @@ view OrderBay(order: Order, number: Int, on.choose) {
       load={@best else ledger.progress.draft(order)}
       is_wrapped={@best is not none}
     />
-    <strong>"{number}. {wording.one_line(order.title)} "</strong>
+    <strong>"{number}. {order.title} "</strong>
     if ledger.progress.best_score(order) is some(spare) {
       <span><StarRow stars={order.stars_for(spare)}/>" {wording.inches(spare)}"</span>
     } else {
@@ -85,11 +85,10 @@ view OrderBay(order: Order, number: Int, on.choose) {
 
 view OwnActions(order: Order) {
   var is_renaming = false
-  live title = wording.one_line(order.title)
 
   fn ask_to_delete() {
     is_sure = await dialog.confirm(
-      "Delete “{@title}”?",
+      "Delete “{order.title}”?",
       detail: "Your draft and your best go with it.",
       accept: "Delete",
       is_destructive: true,
@@ -99,11 +98,11 @@ view OwnActions(order: Order) {
 
   <div class="own-actions">
     <CopyLink class="ghost small" order={order}/>
-    <button class="ghost small" aria-label="Rename {@title}" on.click={@is_renaming = true}>
+    <button class="ghost small" aria-label="Rename {order.title}" on.click={@is_renaming = true}>
       <Icon name={icons.pencil}/>
       "Rename"
     </button>
-    <button class="ghost small" aria-label="Delete {@title}" on.click={await ask_to_delete()}>
+    <button class="ghost small" aria-label="Delete {order.title}" on.click={await ask_to_delete()}>
       <Icon name={icons.trash_2}/>
       "Delete"
     </button>

@@ -55,7 +55,7 @@ test "every order can be wrapped in turn, and then the shift is over" {
   })
 
   for i, order in order_book.all {
-    expect tab.texts(css(".clipboard .name")) == order.items.map(item => item.name)
+    expect tab.texts(css(".clipboard .name")) == order.items.map(item => Text(item.name))
     wrap_and_wait(tab)
     tab.click(if i < 11 { "Next order" } else { "Clock out" })
   }
@@ -89,7 +89,7 @@ test "Next order goes through the player's orders, and the last has Clock out" {
   drafts = Map.of(orders, order => (order.id, order.foreman))
   tab = open_in_each_version(Save { open_id: orders[0].id, drafts, own: row_orders(2) })
   for i, order in orders {
-    expect heading(tab) == order.title
+    expect heading(tab) == Str(order.title)
     wrap_and_wait(tab)
     tab.click(if i == 0 { "Next order" } else { "Clock out" })
   }

@@ -5,6 +5,7 @@ import json
 import ./geometry { Coordinate }
 import ./item_rules
 import ./items { Item, Shape }
+import ./labels { Label }
 import ./load { Load }
 import ./orders { Order }
 import ./own_orders { is_fair }
@@ -12,7 +13,7 @@ import ./pieces { Notch, Pose }
 
 // A code is a title and its lines, as JSON in base 64. Tuples keep it short. A line has an item's
 // name, shape, wobbliness and spikes, and then the foreman's place for it and the forklift's.
-type Line = (Text, Shape, Bool, List<Int>, Place, Place)
+type Line = (Label, Shape, Bool, List<Int>, Place, Place)
 type Place = (Coordinate, Coordinate, Notch)
 
 pub fn write(order: Order) -> Text {

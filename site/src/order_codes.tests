@@ -58,7 +58,7 @@ test "an order that breaks any one rule isn't read" {
     :same_names => order.items[3].name = "CANDLES"
     :blank_name => order.items[3].name = " "
     :blank_title => order.title = " "
-    :long_title => order.title = "x".repeat(25)
+    :long_title => order.title = Label("x".repeat(25))
     :two_items => {
       order = with_drum(8)
       order.items.truncate(2)

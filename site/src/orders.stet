@@ -1,13 +1,14 @@
 // An order is one puzzle: a packing list, and the film that's left for it.
 import ./inspection { Inspection }
 import ./items { Item }
+import ./labels { Label }
 import ./load { Load }
 import ./pieces { Pose }
 
 pub data Order {
   // Saved games know an order by this, so it mustn't change.
   key id: Text,
-  title: Text,
+  title: Label,
   note: Text,
   roll_inches: Int,
   items: List<Item>,

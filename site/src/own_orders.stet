@@ -6,6 +6,7 @@ import ./film
 import ./inspection
 import ./item_rules
 import ./items { Item }
+import ./labels { Label }
 import ./load { Load }
 import ./orders { Order }
 import ./pieces { Pose }
@@ -43,7 +44,7 @@ pub fn assemble(title: Str, packing_list: [Item], foreman: [Pose], delivered: [P
   }
 
   claim if succeeds {
-    result.title == title
+    result.title == Label(title)
       and result.items == packing_list
       and result.foreman == foreman
       and result.delivered == delivered
@@ -58,7 +59,7 @@ pub fn assemble(title: Str, packing_list: [Item], foreman: [Pose], delivered: [P
   packed = Load.of(packing_list, foreman) else fail Refusal.no_room
   order = Order {
     id: id_for(title, packed),
-    title,
+    title: Label(title),
     note: "A player wrote this order, and is its foreman.",
     roll_inches: roll_if_sound(packed),
     items: packing_list,
@@ -97,7 +98,7 @@ pub fn roll_for(needed: Int) -> Int {
 }
 
 // An order is known by its title, its items and its foreman's layout.
-pub fn find_same(kept: [Order], title: Str, packing_list: [Item], foreman: [Pose]) -> Order? {
+pub fn find_same(kept: [Order], title: Label, packing_list: [Item], foreman: [Pose]) -> Order? {
   kept.first_where(order => {
     order.title == title and order.items == packing_list and order.foreman == foreman
   })

@@ -75,7 +75,7 @@ test "whatever is heaped on the bench is published short of film, and wraps for 
       else => :ell(dice.between(16, 32), 16, dice.between(6, 12))
     }
 
-    load = bench.add(load, Item { name: "{i}", shape })
+    load = bench.add(load, Item { name: Label("{i}"), shape })
   }
 
   order = publish("Heap", load)

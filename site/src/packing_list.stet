@@ -23,7 +23,7 @@ pub view PackingList(order: Order, on.clock_out) {
     aria-label="Packing list"
     count="{if @is_own { "Your order" } else { "Order" }} {place + 1} of {@series.size}"
     roll_inches={order.roll_inches}
-    title={wording.one_line(order.title)}
+    title={order.title}
     is_own_title={@is_own}
   >
     <Note>{order.note}</Note>

@@ -1,4 +1,4 @@
-import test_tabs { css, open_blank_tab, open_tab }
+import test_tabs { css, open_tab }
 import ./earlier_saves { open_in_each_version }
 import ./order_book
 import ./playing { drag, huddle_drums, place_of, reading, wrap_and_wait }

@@ -3,14 +3,13 @@ import widgets/dialog { Dialog }
 import ./alerts { RefusalAlert, form_alert }
 import ./orders { Order }
 import ./shelving
-import ./wording
 
 pub view RenameForm(order: Order, on.close) {
-  var title = wording.one_line(order.title)
+  var title = "{order.title}"
   live alert = form_alert()
 
   fn submit() {
-    shelving.rename(order.id, wording.as_edited(order.title, @title)) catch refusal {
+    shelving.rename(order.id, order.title.as_edited(@title)) catch refusal {
       @alert.show(refusal)
       Window.focus("new-title")
       return

@@ -1,5 +1,6 @@
 // Loads and orders that the tests share. Positions are in ticks.
 import ./items { Item }
+import ./labels { Label }
 import ./load { Load }
 import ./order_book
 import ./orders { Order }
@@ -9,7 +10,7 @@ import ./pieces { Pose }
 // Square crates that are named A, B, C and so on.
 pub fn crates(inches: Int, poses: [Pose]) -> Load {
   packing_list = List.filled_by(poses.size, i => {
-    Item { name: "ABCDEFGHIJKL"[i..i + 1], shape: :crate(inches, inches) }
+    Item { name: Label("ABCDEFGHIJKL"[i..i + 1]), shape: :crate(inches, inches) }
   })
 
   Load.of(packing_list, poses) else panic("the crates don't fit")
@@ -42,7 +43,8 @@ pub fn row_orders(count: Int) -> List<Order> {
 
 // Twelve steady drums that touch, in three rows of four.
 pub fn dozen_drums(inches: Int) -> Load {
-  packing_list = List.filled_by(12, i => Item { name: "Long name {i + 10}", shape: :drum(inches) })
+  packing_list =
+    List.filled_by(12, i => Item { name: Label("Long name {i + 10}"), shape: :drum(inches) })
   poses = List.filled_by(12, i => Pose((i % 4 * 2 - 3) * inches * 10, (i / 4 - 1) * inches * 20, 0))
   Load.of(packing_list, poses) else panic("the drums don't fit")
 }

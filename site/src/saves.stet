@@ -4,6 +4,7 @@ import ./bench { Bench }
 import ./earlier_saves
 import ./entries { Entry }
 import ./entry_store
+import ./labels { Label }
 import ./ledger
 import ./load { Load }
 import ./order_book
@@ -24,7 +25,7 @@ pub var bench_changes = 0
 pub var reminders = 0
 
 pub live is_waiting = entry_store.is_waiting or @bench_slot.has_failed or @sound_slot.has_failed
-pub live bench_title = @bench_slot.value.title
+pub live bench_title = Label(@bench_slot.value.title)
 pub live is_sound_on = @sound_slot.value
 
 // Here and below, an order that's none stands for the bench.

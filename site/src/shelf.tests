@@ -13,7 +13,7 @@ fn Kept.orders(self) -> List<Order> {
   first_fifty(line_up(@earlier.without_forgotten(@saved).places, @saved))
 }
 
-fn Kept.titles(self) -> List<Text> { @orders().map(order => order.title) }
+fn Kept.titles(self) -> List<Text> { @orders().map(order => Text(order.title)) }
 
 fn Kept.add(edit self, order: Order, titles: Titles = Titles {}) -> Text? {
   entry = try admit(@orders(), titles, order)
@@ -122,7 +122,7 @@ test "adding, renaming and removing match a plain list of titles and ids" (steps
       }
     }
 
-    expect renamed.apply(shelf.orders()).map(order => (order.id, order.title))
+    expect renamed.apply(shelf.orders()).map(order => (order.id, Text(order.title)))
       == List.filled_by(ids.size, i => (ids[i], names[i]))
   }
 }

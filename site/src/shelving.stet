@@ -2,6 +2,7 @@
 // change, warns if it can't be saved, and brings the game up to date.
 import ./entry_store
 import ./game
+import ./labels { Label }
 import ./last_place
 import ./ledger
 import ./load { Load }
@@ -17,7 +18,7 @@ pub fn receive(order: Order) { open(shelve(order)) }
 // Makes a load into an order, and opens that.
 pub fn publish(title: Str, packed: Load) {
   // An order that's kept has its delivery already, even one that the search would miss.
-  kept = own_orders.find_same(ledger.own, title, packed.items(), packed.poses())
+  kept = own_orders.find_same(ledger.own, Label(title), packed.items(), packed.poses())
   open(kept else shelve(own_orders.publish(title, packed)))
 }
 

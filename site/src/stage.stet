@@ -12,7 +12,6 @@ import ./markers { Markers }
 import ./pieces { Piece }
 import ./scenery
 import ./winding
-import ./wording
 
 // The stage shows at least this many ticks each way from the pallet's middle.
 const view_reach = 770
@@ -117,7 +116,7 @@ view Cargo() {
       role="application"
       aria-roledescription="movable item"
       tabindex={if game.phase == :packing { 0 } else { -1 }}
-      aria-label={wording.one_line(piece.item.name)}
+      aria-label={piece.item.name}
       transform={drawing.placement(piece.pose)}
       on.focus={game.select(index)}
       on.pointerdown={press(event, index, :body(piece.pose.at.minus(point_under(event))))}

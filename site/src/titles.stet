@@ -2,6 +2,7 @@
 // from the orders, so renaming one can't change its id, or anything that's saved under that.
 import ./entries { Entry }
 import ./item_rules
+import ./labels { Label }
 import ./orders { Order }
 import ./own_orders
 import ./progress { Progress }
@@ -20,11 +21,11 @@ pub fn Titles.apply(self, shelved: [Order]) -> List<Order> {
 }
 
 // A saved title that breaks the rule is passed over, since no link could carry it.
-pub fn Titles.title_of(self, order: Order) -> Text {
-  claim result == order.title or item_rules.is_label(result, 24)
+pub fn Titles.title_of(self, order: Order) -> Label {
+  claim result == order.title or item_rules.is_label(Str(result), 24)
 
   title = @by_id.get(order.id) else return order.title
-  if item_rules.is_label(title, own_orders.max_title_length) { title } else { order.title }
+  if item_rules.is_label(title, own_orders.max_title_length) { Label(title) } else { order.title }
 }
 
 // These titles, with those that the entries give in their place.
@@ -51,11 +52,12 @@ pub fn Titles.entry_for_rename(self, shelved: [Order], id: Str, typed: Str) -> E
   spec target = shelved.first_where(other => other.id == id)
   claim if target is none { fails }
   claim if target is some(order) {
-    if wanted == item_rules.tidied(@title_of(order)) {
+    if wanted == item_rules.tidied(Str(@title_of(order))) {
       succeeds and result is none
     } else {
-      succeeds == (item_rules.is_label(wanted, 24) and not @has(shelved, wanted, order))
-        and (fails or (result is some(entry) and @with_renames([entry]).title_of(order) == wanted))
+      succeeds == (item_rules.is_label(wanted, 24) and not @has(shelved, Label(wanted), order))
+        and (fails
+          or (result is some(entry) and @with_renames([entry]).title_of(order) == Label(wanted)))
     }
   }
 
@@ -76,9 +78,9 @@ pub fn Titles.entry_for_rename(self, shelved: [Order], id: Str, typed: Str) -> E
   title = item_rules.tidied(typed)
 
   // A title that came by link may not have had its accents joined.
-  if title == item_rules.tidied(order.title) { return none }
+  if title == item_rules.tidied(Str(order.title)) { return none }
   if not item_rules.is_label(title, own_orders.max_title_length) { fail Refusal.title_length }
-  if own_orders.find_same(kept, title, order.items, order.foreman) is not none {
+  if own_orders.find_same(kept, Label(title), order.items, order.foreman) is not none {
     fail Refusal.order_doubled
   }
 
@@ -100,7 +102,7 @@ pub proof fn keeps_progress(titles: Titles, shelved: [Order], i: Int, saved: Pro
 // What follows states the rules for the prover, apart from the code that applies them.
 
 // One of the orders goes by this title, and has the same items and foreman's layout as `like`.
-pub spec fn Titles.has(self, shelved: [Order], title: Str, like: Order) -> Bool {
+pub spec fn Titles.has(self, shelved: [Order], title: Label, like: Order) -> Bool {
   any other in shelved {
     @title_of(other) == title and other.items == like.items and other.foreman == like.foreman
   }

@@ -9,7 +9,7 @@ pub fn rename(edit titles: Titles, shelved: [Order], id: Str, typed: Str) {
 }
 
 fn listed(titles: Titles, shelved: [Order]) -> List<Text> {
-  titles.apply(shelved).map(order => order.title)
+  titles.apply(shelved).map(order => Text(order.title))
 }
 
 test "a rename changes one order's title, and nothing else about it" {
@@ -19,7 +19,8 @@ test "a rename changes one order's title, and nothing else about it" {
 
   var titles = Titles {}
   rename(edit titles, shelved, shelved[1].id, typed)
-  expect titles.apply(shelved) == [shelved[0], Order { ..shelved[1], title }, shelved[2]]
+  expect titles.apply(shelved)
+    == [shelved[0], Order { ..shelved[1], title: Label(title) }, shelved[2]]
 }
 
 test "a blank title or a long one is refused" {

@@ -1,4 +1,4 @@
-// Lengths, verdicts and names, as the page shows them.
+// Lengths, verdicts and refusals, as the page shows them.
 import ./inspection { Inspection }
 import ./own_orders
 import ./refusals { Refusal }
@@ -8,29 +8,6 @@ pub fn inches(tenths: Int) -> Text { "{(F64(tenths) / 10.0).to_fixed(1)} in" }
 pub fn yards(whole_inches: Int) -> Text {
   (whole, rest) = (whole_inches / 36, whole_inches % 36)
   if rest == 0 { "{whole} yd" } else { "{whole} yd {rest} in" }
-}
-
-const line_breaks: List<Text> = [
-  "\r\n",
-  "\n",
-  "\r",
-  "\u{b}",
-  "\u{c}",
-  "\u{85}",
-  "\u{2028}",
-  "\u{2029}",
-]
-
-// A title or a name as it's shown. The order keeps its line breaks, since they're part of its id.
-pub fn one_line(label: Str) -> Text {
-  var shown: Text = label
-  for line_break in line_breaks { shown = shown.replace(line_break, " ") }
-  shown
-}
-
-// What a form's field stands for. One that's left as it was shown doesn't change the label.
-pub fn as_edited(label: Str, field: Str) -> Text {
-  if field == one_line(label) { label } else { field }
 }
 
 // All that stands between a load and its wrap.

@@ -1,5 +1,5 @@
 // Writing an order at the bench, through the page.
-import test_tabs { BrowserTab, css, open_blank_tab, open_tab }
+import test_tabs { css, open_tab }
 import ./earlier_saves { open_in_each_version }
 import ./order_book
 import ./playing {
@@ -103,7 +103,7 @@ test "the foreman's three drums are published as Trio, and play like one of the 
   expect marks == ["0.0", "5.6", "8.4", "11.2"].map(inches => "{inches} in to spare")
   for i, pose in drums.foreman {
     tab.click("Hint")
-    chalked = tab.attribute(css(".chalk-name", text: drums.items[i].name), "transform") else ""
+    chalked = tab.attribute(css(".chalk-name", text: Str(drums.items[i].name)), "transform") else ""
     expect chalked.starts_with("translate({pose.at.x} {pose.at.y})")
   }
 
