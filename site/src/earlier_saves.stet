@@ -30,6 +30,9 @@ StoredTitles is Json
 // puts it ahead of today's orders that have the same count.
 fn StoredOrders.places(self) -> List<PlaceInLine> {
   claim every place in result { is_fair(place.order) }
+  claim every i, place in result {
+    place.arrival.earlier_count == i + 1 and place.arrival.at == Moment.epoch()
+  }
 
   found = shelf.first_fifty(@codes.filter_map(code => shelf.read(code)))
   List.filled_by(found.size, i => {

@@ -67,6 +67,20 @@ proof fn names_its_order(entry: Entry) {
 
 // The entry as it's stored. A new order goes behind all the others, even if the clock was put back.
 pub fn Entry.stamped(self, stored: [Entry], now: Arrival) -> Entry {
+  claim if @fact is not :shelved(_, _) { result == self }
+  claim if @fact is :shelved(code, _) {
+    result.fact is :shelved(_, some(arrival))
+      and result == Entry { id: @id, fact: :shelved(code, arrival) }
+      and arrival.earlier_count >= now.earlier_count
+      and arrival.at >= now.at
+      and every other in stored {
+        if other.fact is :shelved(_, some(ahead)) {
+          arrival.earlier_count >= ahead.earlier_count
+            and (arrival.at > ahead.at or is_end_of_time(ahead.at))
+        }
+      }
+  }
+
   :shelved(code, _) = @fact else return self
   var arrival = copy now
   for other in stored {
@@ -78,9 +92,18 @@ pub fn Entry.stamped(self, stored: [Entry], now: Arrival) -> Entry {
   Entry { id: @id, fact: :shelved(code, arrival) }
 }
 
+// A Moment goes no further than about the year 20,000.
+pub spec fn is_end_of_time(at: Moment) -> Bool { at + 1ms == at }
+
 // The entries that go when an order does.
 pub fn to_erase(entries: [Entry], id: Str) -> List<Entry> {
   claim every entry in result { entry.id == id }
+  claim every entry: Entry {
+    result.has(entry)
+      == (entries.has(entry)
+        and entry.id == id
+        and entry.fact is (:shelved(_, _) | :turned_away | :titled(_) | :draft(_) | :wrap(_, _)))
+  }
 
   entries.filter(entry => entry.id == id and entry.fact is not (:opened | :forgotten))
 }

@@ -27,32 +27,63 @@ pub fn line_up(placed: [PlaceInLine], saved: [Entry]) -> List<Order> {
     }
   }
 
-  var stored: List<PlaceInLine> = placed, waiting = List<Order>()
-  for i, entry in saved {
-    invariant every place in placed { stored.has(place) }
-    invariant every done in saved[..i] {
-      if done.fact is :shelved(code, _) and read(code) is some(order) and order.id == done.id {
-        waiting.has(order) or any place in stored { place.order == order }
-      }
-    }
+  // Nothing else is, and those that are stored come first.
+  claim result[..oldest_first(placed, saved).size]
+    == oldest_first(placed, saved).map(place => place.order)
+  claim every order in result {
+    placed.any(place => place.order == order) or any entry in saved { shelves(entry, order) }
+  }
 
-    invariant every place in stored { placed.has(place) or is_fair(place.order) }
-    invariant every order in waiting { is_fair(order) }
-
-    :shelved(code, stamp) = entry.fact else continue
-    order = read(code) else continue
-    if order.id != entry.id { continue }
-    if stamp is some(arrival) {
-      stored.push(PlaceInLine { arrival, order })
-    } else {
-      waiting.push(order)
+  stored = oldest_first(placed, saved)
+  waiting = saved.filter_map(entry => waiting_in(entry))
+  line = stored.map(place => place.order) + waiting
+  prove every place in stored { line.has(place.order) }
+  prove every entry in saved {
+    if entry.fact is :shelved(_, some(arrival)) and order_in(entry) is some(order) {
+      stored.has(PlaceInLine { arrival, order })
     }
   }
 
-  stored.sort_by(place => (place.arrival.earlier_count, place.arrival.at, place.order.id[..]))
-  line = stored.map(place => place.order) + waiting
-  prove every place in stored { line.has(place.order) }
+  prove every entry in saved {
+    if waiting_in(entry) is some(order) { line.has(order) }
+  }
+
   line
+}
+
+// The line without the orders that are waiting to be stored, which have no arrival yet.
+pub fn oldest_first(placed: [PlaceInLine], saved: [Entry]) -> List<PlaceInLine> {
+  claim every place: PlaceInLine {
+    result.has(place)
+      == (placed.has(place) or any entry in saved {
+        shelves(entry, place.order) and entry.fact is :shelved(_, stamp) and stamp == place.arrival
+      })
+  }
+
+  claim every later in 0..result.size {
+    every earlier in 0..later {
+      not is_before(result[later].arrival, result[earlier].arrival)
+    }
+  }
+
+  var line = placed + saved.filter_map(entry => place_in(entry))
+  line.sort_by(place => (place.arrival.earlier_count, place.arrival.at, place.order.id[..]))
+  line
+}
+
+fn place_in(entry: Entry) -> PlaceInLine? {
+  :shelved(_, some(arrival)) = entry.fact else return none
+  PlaceInLine { arrival, order: try order_in(entry) }
+}
+
+fn waiting_in(entry: Entry) -> Order? {
+  if entry.fact is :shelved(_, none) { order_in(entry) } else { none }
+}
+
+fn order_in(entry: Entry) -> Order? {
+  :shelved(code, _) = entry.fact else return none
+  order = try read(code)
+  if order.id == entry.id { order } else { none }
 }
 
 pub fn first_fifty(line: [Order]) -> List<Order> {
@@ -127,4 +158,14 @@ pub fn read(code: Str) -> Order? {
   suffix_at = code.find('.') else code.size
   order = try order_codes.read(code[..suffix_at])
   Order { ..order, id: order.id + code[suffix_at..] }
+}
+
+// What follows states the rules for the prover, apart from the code that applies them.
+
+pub spec fn shelves(entry: Entry, order: Order) -> Bool {
+  entry.fact is :shelved(code, _) and read(code) == order and order.id == entry.id
+}
+
+pub spec fn is_before(a: Arrival, b: Arrival) -> Bool {
+  a.earlier_count < b.earlier_count or (a.earlier_count == b.earlier_count and a.at < b.at)
 }
