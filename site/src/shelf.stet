@@ -62,7 +62,9 @@ pub fn oldest_first(placed: [PlaceInLine], saved: [Entry]) -> List<PlaceInLine> 
 
   claim every later in 0..result.size {
     every earlier in 0..later {
-      not is_before(result[later].arrival, result[earlier].arrival)
+      is_before(result[earlier].arrival, result[later].arrival)
+        or (result[earlier].arrival == result[later].arrival
+          and result[earlier].order.id <= result[later].order.id)
     }
   }
 
