@@ -1,6 +1,6 @@
 import test_tabs { css, open_tab, role, wait }
 import ./order_book
-import ./playing { drag, listed, verdict }
+import ./playing { drag, heading, listed, piece, reading, verdict, wrap_and_wait }
 import ./storing { open_order }
 
 with test_tabs
@@ -13,6 +13,21 @@ test "the first order is on the pallet, with the film round the outside of its d
   // These are the oil's left, the molasses' top and the pickles' bottom, and then the oil's right.
   expect corners.has("-560,-230") and corners.has("400,-510") and corners.has("170,570")
   expect not corners.has("-160,-230")
+}
+
+test "README.md's first order goes as it says" {
+  set_time_limit(120s)
+  tab = open_tab("/")
+  expect heading(tab) == "Three Drums" and reading(tab) == "55.3 in short"
+  tab.click(piece("Molasses"))
+  for _ in 0..20 { tab.press("left") }
+  tab.click(piece("Pickles"))
+  for _ in 0..15 { tab.press("left") }
+  for _ in 0..20 { tab.press("up") }
+  expect reading(tab) == "7.3 in to spare"
+  wrap_and_wait(tab)
+  expect tab.name_of(css(".shipping-label .stars")) == "3 of 3 stars"
+  expect verdict(tab) == "Shipped with 7.3 in left. The foreman saves 1.9 in more."
 }
 
 test "the band, and the dashes where it falls short, follow the path that's judged" {
