@@ -58,7 +58,8 @@ pub fn EarlierSave.entry_to_forget(self, id: Str) -> Entry? {
 }
 
 pub fn EarlierSave.without_forgotten(self, saved: [Entry]) -> EarlierSave {
-  claim result.places == @places.filter(place => not is_forgotten(saved, place.order.id))
+  claim result.places
+    == @places.filter(place => not saved.has(Entry { id: place.order.id, fact: :forgotten }))
   claim every id: Text {
     if saved.has(Entry { id, fact: :forgotten }) {
       not result.progress.drafts.has(id)
