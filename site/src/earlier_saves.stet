@@ -113,8 +113,11 @@ pub fn forget(id: Str) {
   if @whole.entry_to_forget(id) is some(entry) { entry_store.put(entry) }
 }
 
-pub fn read_again() {
+// Returns true if any of the three had changed.
+pub fn read_again() -> Bool {
+  before = copy @changes
   @progress_slot.read_again()
   @orders_slot.read_again()
   @titles_slot.read_again()
+  @changes != before
 }

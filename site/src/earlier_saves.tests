@@ -3,12 +3,15 @@
 import test_tabs { BrowserTab, css, open_blank_tab, open_tab }
 import ./order_book
 import ./order_codes
-import ./playing { delete, go_to_bench, heading, link_to, listed, publish_as, rename, totals }
+import ./orders { Order }
+import ./playing {
+  delete, go_to_bench, heading, link_to, listed, own_titles, publish_as, rename, totals,
+}
 import ./samples { dozen_drums, row_order, row_orders, slid_drums }
 import ./storing {
-  Save, open_empty_browser, open_saved, set_out, store_bench, stored_entries, wrapped_row,
+  Save, open_empty_browser, open_saved, set_out, store_bench, store_entry, stored_entries,
+  wrapped_row,
 }
-import ./orders { Order }
 
 with test_tabs
 
@@ -146,4 +149,13 @@ test "an order that's forgotten loses its earlier draft and best, and keeps its 
     earlier.without_forgotten(found).progress.with_wraps(found, [drums, row]).with_drafts(found)
   expect saved.best_score(drums) == 76 and saved.draft(drums) == drums.as_delivered()
   expect saved.best_score(row) == 80 and saved.draft(row) == row.foreman_load()
+}
+
+test "a tab leaves an order that an earlier version deleted, even if it only hears of its return" {
+  order = row_order("Row")
+  tab = open_earlier_save(Save { open_id: order.id, own: [order] })
+  expect heading(tab) == "Row"
+  store_earlier_orders(tab, [], is_heard: false)
+  store_entry(tab, Entry { id: order.id, fact: :shelved(order_codes.write(order), none) })
+  expect heading(tab) == "Three Drums" and own_titles(tab) == ["1. Row"]
 }

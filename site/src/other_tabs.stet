@@ -23,7 +23,8 @@ task follow_slots {
 // Takes in what other tabs have saved, whether or not this one has been told, and acts on it. So it
 // may write to storage, turn an order away with a toast, and change what's on the pallet.
 pub fn reconcile() {
-  earlier_saves.read_again()
+  // The game leaves an order that an earlier version has deleted, even if an entry brings it back.
+  if earlier_saves.read_again() { game.catch_up() }
   entry_store.read_again()
   entry_store.drop_orphans((order_book.all + ledger.shelved).map(order => order.id))
   last_place.refuse_late_arrivals()
