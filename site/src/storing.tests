@@ -87,8 +87,9 @@ pub fn store_entry(tab: BrowserTab, entry: Entry, is_heard: Bool = true) {
   tab.store(:local, entry.key(), json.encode(entry), is_heard: is_heard)
 }
 
-pub fn store_bench(tab: BrowserTab, load: Load) {
-  tab.store(:local, "bench", json.encode(Bench { items: load.items(), poses: load.poses() }))
+pub fn store_bench(tab: BrowserTab, load: Load, is_heard: Bool = true) {
+  text = json.encode(Bench { items: load.items(), poses: load.poses() })
+  tab.store(:local, "bench", text, is_heard: is_heard)
 }
 
 // Packs the order that's open, as another tab might.

@@ -7,7 +7,7 @@ import ./playing {
   publish_as, reading, start_bench_from, totals, verdict, wrap_and_wait,
 }
 import ./samples { row_of_three, row_orders, rows }
-import ./storing { Save, open_bench, open_order, set_out }
+import ./storing { Save, open_bench, open_order, set_out, store_bench }
 
 with test_tabs
 
@@ -85,6 +85,16 @@ test "two tabs share one bench, even if one removes what the other is dragging" 
   dragging.pointer_up()
   expect listed(dragging) == ["A Steady", "B Steady"] and dragging.is_disabled("Undo")
   expect place_of(other, "A") == "translate(-200 -20) rotate(0)"
+}
+
+test "a move at a bench that has missed another tab's change shows just what it saves" {
+  tab = open_bench(row_of_three())
+  store_bench(tab, rows(1, 10, 20), is_heard: false)
+  tab.press_in(piece("C"), "down")
+  for is_reloaded in [false, true] {
+    if is_reloaded { tab.reload() }
+    expect place_of(tab, "C") == "translate(200 20) rotate(0)"
+  }
 }
 
 test "the foreman's three drums are published as Trio, and play like one of the twelve" {
